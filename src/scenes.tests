@@ -1,0 +1,15 @@
+// Steps that the scenes share.
+import json
+import server/scenarios { TestClient, anonymous, as_user }
+
+pub fn sign_up(name: Str) -> TestClient {
+  as_user(name).with_login(anonymous().post("/join", "name={name}&password={name}+password", :form))
+}
+
+// Returns the new team's path.
+pub fn found_team(lead: TestClient, name: Str = "Core", time_zone: Str = "UTC") -> Text {
+  created =
+    lead.post("/teams", json.object().put("name", name).put("time_zone", time_zone).finish())
+  expect created.status() == 201
+  "/teams/{created.text_at("id")}"
+}
