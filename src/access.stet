@@ -2,13 +2,80 @@
 // themselves.
 part of state
 
-// Returns the new team and its id.
-pub fn State.found_team(edit self, edit tx: Tx, name: Label, time_zone: ZoneName) -> (Text, Team) {
-  id = tx.new_id()
-  team = Team(name, time_zone, author_of(tx))
-  @teams.insert(id, team)
-  (id, team)
+// A member of the team that's being read or changed.
+pub check Viewer { pub readonly name: Text, is_lead: Bool }
+
+// Someone else's team gets 404, as if it didn't exist.
+fn State.admit(self, user_id: Str, team_id: Str) -> (Viewer, Team) {
+  claim succeeds == (@teams.row(team_id) is some(stored) and stored.has_member(user_id))
+  claim if succeeds { result.1.has_member(user_id) }
+
+  team = error.found(@teams.get(team_id))
+  member = error.found(team.member(user_id))
+  (Viewer { name: member.name, is_lead: team.is_led_by(user_id) }, team)
 }
+
+// ## Reading
+
+pub fn State.read_team(self, caller: SignedIn<Text>, team_id: Str) -> (Viewer, Team) {
+  claim if succeeds { result.1.has_member(caller.id) }
+
+  @admit(caller.id, team_id)
+}
+
+pub fn State.team_ids_of(self, caller: SignedIn<Text>) -> List<Text> {
+  @teams.all_with_key(it => it.member, caller.id).keys()
+}
+
+pub fn Viewer.join_code(self, team: Team) -> Text? {
+  if @is_lead { team.join_code } else { none }
+}
+
+// ## Joining and leaving
+
+// Returns the new team's id.
+pub fn State.found_team(edit self, edit tx: Tx, name: Label, time_zone: ZoneName) -> Text {
+  id = tx.new_id()
+  @teams.insert(id, Team(name, time_zone, author_of(tx), new_join_code()))
+  id
+}
+
+pub fn State.join_team(edit self, tx: Tx, team_id: Str, join_code: Str) {
+  var team = error.found(@teams.get(team_id))
+
+  // Comparing hashes keeps the time that it takes from giving the code away.
+  if sha256.sha256(join_code) != sha256.sha256(team.join_code) { fail error.not_found() }
+  team.add_member(author_of(tx))
+  @teams.put(team_id, team)
+}
+
+// Anyone may leave, and the lead may remove anyone.
+pub fn State.remove_from_team(edit self, edit tx: Tx, team_id: Str, name: Str) {
+  (viewer, team) = @admit(tx.user_id, team_id)
+  member = error.found(team.member_named(name))
+  if member.id != tx.user_id and not viewer.is_lead {
+    fail error.forbidden("Only the lead can remove someone else.", code: "not_allowed")
+  }
+
+  @drop_member(team_id, team, member)
+  tx.withhold_stored_responses(member.id)
+}
+
+// The library calls this for a member whose account has been deleted, as that member.
+pub fn State.leave_all_teams(edit self, edit tx: Tx, _member_id: Str) {
+  for team_id in @teams.all_with_key(it => it.member, tx.user_id).keys() {
+    team = @teams.get(team_id) else panic("the index has just found it")
+    member = team.member(tx.user_id) else panic("the index is of its members")
+    @drop_member(team_id, team, member)
+  }
+}
+
+fn State.drop_member(edit self, team_id: Str, take team: Team, member: Member) {
+  team.remove_member(member, new_join_code())
+  if team.members.is_empty() { @teams.remove(team_id) } else { @teams.put(team_id, team) }
+}
+
+fn new_join_code() -> Text { "{uuid.v4(Random.bytes(16))}" }
 
 // The member that a change is made for.
 fn author_of(tx: Tx) -> Member {

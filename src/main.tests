@@ -1,8 +1,9 @@
 // These tests run the real server on a simulated network, disk and clock.
+import json
 import server/access_test { Customer }
 import server/request_search
-import server/scenarios { anonymous, day, wait }
-import ./scenes { found_team, sign_up }
+import server/scenarios { anonymous, becomes_true, day, stored_rows, wait }
+import ./scenes { found_team, join, sign_up }
 
 with scenarios
 
@@ -38,17 +39,67 @@ test "a member is in at most 100 teams" {
   })
 }
 
+test "someone joins with the team's code, and until then can't tell that the team exists" {
+  with_server(() => {
+    (ann, bo) = (sign_up("ann"), sign_up("bo"))
+    team = found_team(ann)
+    expect bo.get(team).status() == 404
+    expect bo.post("{team}/members", `{"join_code":"a guess"}`).status() == 404
+    for _ in 0..2 {
+      expect join(bo, team, ann).json_at("members") == `["ann","bo"]`
+    }
+
+    expect bo.get("/teams").text_at("teams.0.name") == "Core"
+    expect bo.get(team).text_at("lead") == "ann" and not bo.get(team).contains("join_code")
+  })
+}
+
+test "only the lead removes someone else, who can't come back with the old code" {
+  with_server(() => {
+    (ann, bo, cy) = (sign_up("ann"), sign_up("bo"), sign_up("cy"))
+    team = found_team(ann)
+    old_code = json.object().put("join_code", ann.get(team).text_at("join_code")).finish()
+    for member in [bo, cy] {
+      expect member.post("{team}/members", old_code).status() == 200
+    }
+
+    expect bo.delete("{team}/members/cy").status() == 403
+    expect ann.delete("{team}/members/cy").status() == 204
+    expect cy.get(team).status() == 404 and cy.post("{team}/members", old_code).status() == 404
+    expect bo.delete("{team}/members/bo").status() == 204
+  })
+}
+
+test "the lead passes to the next member, and the last to leave takes the team with them" {
+  with_server(() => {
+    (ann, bo) = (sign_up("ann"), sign_up("bo"))
+    team = found_team(ann)
+    _ = join(bo, team, ann)
+    expect ann.delete("/me").status() == 204
+    expect becomes_true(1m, () => bo.get(team).text_at("lead") == "bo")
+    expect bo.delete("{team}/members/bo").status() == 204
+    expect stored_rows("teams").is_empty()
+  })
+}
+
 // ## Every route
 
 fn set_up_customer(name: Str) -> Customer {
   lead = sign_up(name)
-  _ = found_team(lead, name)
-  Customer { people: [lead] }
+  (member, spare) = (sign_up("{name}2"), sign_up("{name}3"))
+  team = found_team(lead, name)
+  for person in [member, spare] { _ = join(person, team, lead) }
+  Customer {
+    people: [lead, member],
+    leavers: [(spare, lead.new_request("DELETE", "{team}/members/{name}3", ""))],
+  }
 }
 
 test "each route keeps teams apart" {
   set_time_limit(5m)
-  access_test.run(with_server, set_up_customer)
+  access_test.run(with_server, set_up_customer, [
+    :shared_input("POST /teams/:team/members", "join_code"),
+  ])
 }
 
 test "no sequence of requests breaks a rule" (seed: request_search.Seed) {

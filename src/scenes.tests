@@ -1,6 +1,6 @@
 // Steps that the scenes share.
 import json
-import server/scenarios { TestClient, anonymous, as_user }
+import server/scenarios { Reply, TestClient, anonymous, as_user }
 
 pub fn sign_up(name: Str) -> TestClient {
   as_user(name).with_login(anonymous().post("/join", "name={name}&password={name}+password", :form))
@@ -12,4 +12,9 @@ pub fn found_team(lead: TestClient, name: Str = "Core", time_zone: Str = "UTC") 
     lead.post("/teams", json.object().put("name", name).put("time_zone", time_zone).finish())
   expect created.status() == 201
   "/teams/{created.text_at("id")}"
+}
+
+pub fn join(newcomer: TestClient, team: Str, lead: TestClient) -> Reply {
+  code = lead.get(team).text_at("join_code")
+  newcomer.post("{team}/members", json.object().put("join_code", code).finish())
 }

@@ -2,6 +2,10 @@
 // do what.
 part access
 
+import error
+import sha256
+import uuid
+import server/http { SignedIn }
 import server/saved_state { Tx }
 import server/store
 import ./team { Label, Member, Team, ZoneName }
@@ -27,6 +31,13 @@ pub State is saved_state.Stored {
 
   fn rules(before: State, after: State, edit tx: Tx) {
     State { teams } = after  // A new table won't compile until it's listed here.
+
+    by_members = teams.all_changes(before.teams, (_, old_team, new_team) => {
+      (old_team is some(was) and was.has_member(tx.user_id))
+        or (new_team is some(team) and team.has_member(tx.user_id))
+    })
+
+    tx.guard_rule("only its members change a team", by_members)
 
     team_count = teams.count_by(it => it.member, tx.user_id)
     tx.guard_rule(

@@ -1,6 +1,9 @@
 // A team and its members.
+import error
 import tzdata
 import server/store
+
+pub const max_members = 64
 
 pub type Label = Text
   where not it.is_blank() and it.char_count() <= 200, "must have 1 to 200 characters"
@@ -15,16 +18,38 @@ pub type Team {
   pub readonly name: Label,
   pub readonly time_zone: Text,
   pub readonly members: List<Member>,  // in the order that they joined
+  pub readonly join_code: Text,
 }
 
 pub Team is store.Row
 
-pub fn Team.new(name: Label, time_zone: ZoneName, take founder: Member) -> Team {
-  Team { name, time_zone, members: [founder] }
+pub fn Team.new(name: Label, time_zone: ZoneName, take founder: Member, join_code: Str) -> Team {
+  Team { name, time_zone, members: [founder], join_code }
 }
 
 pub fn Team.has_member(self, id: Str) -> Bool {
   claim result == any member in @members { member.id == id }
 
   @members.any(member => member.id == id)
+}
+
+pub fn Team.member(self, id: Str) -> Member? { @members.first_where(member => member.id == id) }
+
+// The member of longest standing leads the team.
+pub fn Team.is_led_by(self, id: Str) -> Bool { @members.first() is some(lead) and lead.id == id }
+
+pub fn Team.member_named(self, name: Str) -> Member? {
+  @members.first_where(member => member.name == name)
+}
+
+pub fn Team.add_member(edit self, take member: Member) {
+  if @has_member(member.id) { return }
+  if @members.size >= max_members { fail error.conflict("The team is full.", code: "team_full") }
+  @members.push(member)
+}
+
+// The code is replaced, since whoever leaves knows the old one.
+pub fn Team.remove_member(edit self, member: Member, new_code: Str) {
+  @members.retain(other => other.id != member.id)
+  @join_code = new_code
 }

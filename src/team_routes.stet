@@ -2,23 +2,71 @@
 import json { Json }
 import server/http { Created, Reply, Request, Response, SignedIn }
 import server/verbs { Verbs }
-import ./state { database }
-import ./team { Label, Team, ZoneName }
+import ./state { database, State }
+import ./team { Label, ZoneName }
 
-pub fn add_routes(edit router: http.Router<Text>) { router.write("POST /teams", create) }
+pub fn add_routes(edit router: http.Router<Text>) {
+  router.read("GET /teams", list)
+  router.write("POST /teams", create)
+  router.read("GET /teams/:team", show)
+  router.write("POST /teams/:team/members", join)
+  router.write("DELETE /teams/:team/members/:name", remove_member)
+}
 
-data TeamView is Json { id: Text, name: Text, time_zone: Text, members: List<Text> }
+data TeamView is Json {
+  id: Text,
+  name: Text,
+  time_zone: Text,
+  lead: Text,
+  members: List<Text>,
+  join_code: Text?,
+}
 
-fn view_of(id: Str, team: Team) -> TeamView {
-  members = team.members.map(member => member.name)
-  TeamView { id, name: team.name, time_zone: team.time_zone, members }
+fn team_view(state: State, caller: SignedIn<Text>, id: Str) -> TeamView {
+  (viewer, team) = state.read_team(caller, id)
+  TeamView {
+    id,
+    name: team.name,
+    time_zone: team.time_zone,
+    lead: team.members[0].name,
+    members: team.members.map(member => member.name),
+    join_code: viewer.join_code(team),
+  }
+}
+
+data TeamList is Json { teams: List<TeamView> }
+
+fn list(caller: SignedIn<Text>, request: Request) -> TeamList {
+  database.read(request, state => TeamList {
+    teams: state.team_ids_of(caller).map(id => team_view(state, caller, id)),
+  })
+}
+
+fn show(caller: SignedIn<Text>, request: Request, team: Str) -> TeamView {
+  database.read(request, state => team_view(state, caller, team))
 }
 
 data NewTeam is Json { name: Label, time_zone: ZoneName }
 
 fn create(caller: SignedIn<Text>, request: Request, new: NewTeam) -> Response {
   database.write(request, caller, (state, tx) => {
-    (id, team) = state.found_team(edit tx, new.name, new.time_zone)
-    Created(view_of(id, team)).respond()
+    id = state.found_team(edit tx, new.name, new.time_zone)
+    Created(team_view(state, caller, id)).respond()
+  })
+}
+
+data Joining is Json { join_code: Text }
+
+fn join(caller: SignedIn<Text>, request: Request, team: Str, joining: Joining) -> Response {
+  database.write(request, caller, (state, tx) => {
+    state.join_team(tx, team, joining.join_code)
+    http.json_of(200, team_view(state, caller, team))
+  })
+}
+
+fn remove_member(caller: SignedIn<Text>, request: Request, team: Str, name: Str) -> Response {
+  database.write(request, caller, (state, tx) => {
+    state.remove_from_team(edit tx, team, name)
+    http.empty(204)
   })
 }
