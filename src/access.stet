@@ -31,6 +31,22 @@ pub fn Viewer.join_code(self, team: Team) -> Text? {
   if @is_lead { team.join_code } else { none }
 }
 
+// ## Changing
+
+// Lets `change` edit a team, if the caller is one of its members.
+pub fn State.change_team(
+  edit self,
+  tx: Tx,
+  team_id: Str,
+  change: fn(Viewer, edit Team) -> http.Response fails error.Error,
+) -> http.Response {
+  (viewer, stored) = @admit(tx.user_id, team_id)
+  var team = stored
+  response = change(viewer, edit team)
+  @teams.put(team_id, team)
+  response
+}
+
 // ## Joining and leaving
 
 // Returns the new team's id.

@@ -12,10 +12,12 @@ import server/saved_state
 import ./accounts
 import ./state { database }
 import ./team_routes
+import ./topic_routes
 
 fn add_routes(edit router: http.Router<Text>) {
   accounts.add_routes(edit router)
   team_routes.add_routes(edit router)
+  topic_routes.add_routes(edit router)
   router.health("/healthz", () => true)
 }
 

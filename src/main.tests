@@ -1,9 +1,11 @@
 // These tests run the real server on a simulated network, disk and clock.
 import json
+import tasks
 import server/access_test { Customer }
 import server/request_search
-import server/scenarios { anonymous, becomes_true, day, stored_rows, wait }
-import ./scenes { found_team, join, sign_up }
+import server/scenarios { Reply, TestClient, anonymous, becomes_true, day, stored_rows, wait }
+import ./scenes { found_team, join, sign_up, submit }
+import ./examples { proposal }
 
 with scenarios
 
@@ -82,6 +84,49 @@ test "the lead passes to the next member, and the last to leave takes the team w
   })
 }
 
+// ## Topics
+
+test "a topic is numbered, filled in with defaults and listed by rank" {
+  with_server(() => {
+    ann = sign_up("ann")
+    team = found_team(ann)
+    body = `{"title":"Flaky test","minutes":10,"essential":["ann"]}`
+    created = ann.post("{team}/topics", body)
+    expect created.status() == 201
+    expect created.body
+      == `{"id":1,"title":"Flaky test","minutes":10,"urgency":"normal","essential":["ann"],`
+        + `"optional":[],"after":[],"author":"ann","carried":0}`
+    expect ann.get("{team}/topics/1").body == created.body
+    expect ann.get("{team}/topics/2").status() == 404
+    expect ann.post("{team}/topics", body.replace("10", "0")).text_at("field") == "minutes"
+    expect ann.post("{team}/topics", body.replace("ann", "zed")).text_at("field") == "essential"
+
+    submit(ann, team, proposal(5, "ann", urgency: :high))
+    expect ann.get("{team}/topics").int_at("topics.0.id") == 2
+  })
+}
+
+test "whatever fails, an acknowledged topic is kept and a retry doesn't save it twice" {
+  with_server(() => {
+    ann = sign_up("ann")
+    team = found_team(ann)
+    replies = simulate(() => tasks.map_index(3, i => submit_once(ann, team, i)))
+    for i, reply in replies {
+      if reply.end is :status(201) {
+        expect ann.get("{team}/topics/{reply.int_at("id")}").int_at("minutes") == i + 1
+      }
+    }
+
+    expect tasks.map_index(3, i => submit_once(ann, team, i)).all(reply => reply.status() == 201)
+    expect ann.get("{team}/topics").int_at("topics.size") == 3
+  })
+}
+
+fn submit_once(author: TestClient, team: Str, i: Int) -> Reply {
+  author.with_header("idempotency-key", "key-{i}")
+    .post("{team}/topics", json.encode(proposal(i + 1, "ann")))
+}
+
 // ## Every route
 
 fn set_up_customer(name: Str) -> Customer {
@@ -89,6 +134,9 @@ fn set_up_customer(name: Str) -> Customer {
   (member, spare) = (sign_up("{name}2"), sign_up("{name}3"))
   team = found_team(lead, name)
   for person in [member, spare] { _ = join(person, team, lead) }
+  submit(member, team, proposal(10, "{name} {name}2", "{name}3"))
+  submit(lead, team, proposal(5, "{name} {name}3", after: [1]))
+  submit(lead, team, proposal(5, name, "{name}2 {name}3", after: [1, 2]))
   Customer {
     people: [lead, member],
     leavers: [(spare, lead.new_request("DELETE", "{team}/members/{name}3", ""))],

@@ -1,6 +1,7 @@
 // Steps that the scenes share.
 import json
 import server/scenarios { Reply, TestClient, anonymous, as_user }
+import ./topics { Proposal }
 
 pub fn sign_up(name: Str) -> TestClient {
   as_user(name).with_login(anonymous().post("/join", "name={name}&password={name}+password", :form))
@@ -17,4 +18,8 @@ pub fn found_team(lead: TestClient, name: Str = "Core", time_zone: Str = "UTC") 
 pub fn join(newcomer: TestClient, team: Str, lead: TestClient) -> Reply {
   code = lead.get(team).text_at("join_code")
   newcomer.post("{team}/members", json.object().put("join_code", code).finish())
+}
+
+pub fn submit(author: TestClient, team: Str, proposal: Proposal) {
+  expect author.post("{team}/topics", json.encode(proposal)).status() == 201
 }

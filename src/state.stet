@@ -8,7 +8,8 @@ import uuid
 import server/http { SignedIn }
 import server/saved_state { Tx }
 import server/store
-import ./team { Label, Member, Team, ZoneName }
+import ./team { Member, Team, ZoneName }
+import ./topics { Label }
 
 pub data TeamIndexes { member: store.Index<Text> }
 

@@ -2,11 +2,10 @@
 import error
 import tzdata
 import server/store
+import ./board { Board }
+import ./topics { Label }
 
 pub const max_members = 64
-
-pub type Label = Text
-  where not it.is_blank() and it.char_count() <= 200, "must have 1 to 200 characters"
 
 pub type ZoneName = Text
   where tzdata.tzif(it) is not none, "must be a time zone, such as Europe/Berlin"
@@ -19,6 +18,7 @@ pub type Team {
   pub readonly time_zone: Text,
   pub readonly members: List<Member>,  // in the order that they joined
   pub readonly join_code: Text,
+  pub board: Board = Board(),
 }
 
 pub Team is store.Row
@@ -32,6 +32,8 @@ pub fn Team.has_member(self, id: Str) -> Bool {
 
   @members.any(member => member.id == id)
 }
+
+pub fn Team.names(self) -> List<Text> { @members.map(member => member.name) }
 
 pub fn Team.member(self, id: Str) -> Member? { @members.first_where(member => member.id == id) }
 

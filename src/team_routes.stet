@@ -3,7 +3,8 @@ import json { Json }
 import server/http { Created, Reply, Request, Response, SignedIn }
 import server/verbs { Verbs }
 import ./state { database, State }
-import ./team { Label, ZoneName }
+import ./team { ZoneName }
+import ./topics { Label }
 
 pub fn add_routes(edit router: http.Router<Text>) {
   router.read("GET /teams", list)
@@ -29,7 +30,7 @@ fn team_view(state: State, caller: SignedIn<Text>, id: Str) -> TeamView {
     name: team.name,
     time_zone: team.time_zone,
     lead: team.members[0].name,
-    members: team.members.map(member => member.name),
+    members: team.names(),
     join_code: viewer.join_code(team),
   }
 }
