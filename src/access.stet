@@ -47,6 +47,12 @@ pub fn State.change_team(
   response
 }
 
+pub fn Viewer.permit_changing(self, topic: Topic) {
+  if topic.author != @name and not @is_lead {
+    fail error.forbidden("Only its author or the lead can change a topic.", code: "not_allowed")
+  }
+}
+
 // ## Joining and leaving
 
 // Returns the new team's id.

@@ -27,6 +27,42 @@ pub fn Board.submit(edit self, take proposal: Proposal, author: Str, members: [T
   @last_id
 }
 
+pub fn Board.topic(self, id: TopicId) -> Topic { error.found(@topics.get(id)) }
+
+// The topic keeps its author, and the standing that it has gained by being carried over.
+pub fn Board.revise(edit self, id: TopicId, take proposal: Proposal, members: [Text]) {
+  topic = @topic(id)
+  check_people(proposal, members)
+  @check_prerequisites(proposal.after)
+  if @with_prerequisites(proposal.after).has(id) {
+    fail invalid("after", "The topic would wait on itself.")
+  }
+
+  @topics[id] = Topic { ..topic, proposal }
+}
+
+// A withdrawn topic is never settled, so those that wait on it have to be revised first.
+pub fn Board.withdraw(edit self, id: TopicId) {
+  if not @topics.has(id) { fail error.not_found() }
+  if @topics.any((_, topic) => topic.proposal.after.has(id)) {
+    fail error.conflict("Another topic waits on this one.", code: "waited_on")
+  }
+
+  @topics.retain((other, _) => other != id)
+}
+
+// These topics and all that they wait on, however indirectly.
+fn Board.with_prerequisites(self, ids: [TopicId]) -> Set<TopicId> {
+  var found = Set.of(ids), to_visit: List<TopicId> = ids
+  while to_visit.pop() is some(id) {
+    for earlier in @topics[id].proposal.after {
+      if found.add(earlier) { to_visit.push(earlier) }
+    }
+  }
+
+  found
+}
+
 // The open topics, from the highest rank down, and the oldest first within a rank.
 pub fn Board.ranked_ids(self) -> List<TopicId> {
   @topics.keys().sorted_by(id => (@topics[id].rank(), id))

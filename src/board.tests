@@ -33,3 +33,21 @@ test "a team has at most 200 topics" {
   expect board_with(List.filled(200, proposal(5, "ann"))).topics.size == 200
   expect board_with(List.filled(201, proposal(5, "ann"))) fails error.Error { status: 409, .. }
 }
+
+test "a topic may be revised to wait on a later one, but never on itself" {
+  var board = board_with([proposal(5, "ann"), proposal(5, "bo"), proposal(5, "cy", after: [2])])
+  board.revise(1, proposal(5, "ann", after: [3]), everyone)
+  expect board.topic(1).proposal.after == [3]
+  expect board.revise(2, proposal(5, "bo", after: [each(1, 2, 3)]), everyone) fails error.Error {
+    status: 400,
+    ..,
+  }
+}
+
+test "a topic can't be withdrawn while another waits on it, and its number isn't used again" {
+  var board = board_with([proposal(5, "ann"), proposal(5, "bo", after: [1])])
+  expect board.withdraw(1) fails error.Error { status: 409, .. }
+  board.withdraw(2)
+  board.withdraw(1)
+  expect board.submit(proposal(5, "ann"), "ann", everyone) == 3
+}

@@ -4,7 +4,7 @@ import tasks
 import server/access_test { Customer }
 import server/request_search
 import server/scenarios { Reply, TestClient, anonymous, becomes_true, day, stored_rows, wait }
-import ./scenes { found_team, join, sign_up, submit }
+import ./scenes { found_team, join, sign_up, submit, team_of_three }
 import ./examples { proposal }
 
 with scenarios
@@ -103,6 +103,21 @@ test "a topic is numbered, filled in with defaults and listed by rank" {
 
     submit(ann, team, proposal(5, "ann", urgency: :high))
     expect ann.get("{team}/topics").int_at("topics.0.id") == 2
+  })
+}
+
+test "only its author or the lead revises or withdraws a topic" {
+  with_server(() => {
+    (team, ann, bo, cy) = team_of_three()
+    for _ in 0..2 { submit(bo, team, proposal(5, "bo")) }
+    longer = json.encode(proposal(15, "bo cy"))
+    expect cy.put("{team}/topics/1", longer).status() == 403
+    expect cy.delete("{team}/topics/1").status() == 403
+    expect bo.put("{team}/topics/1", longer).int_at("minutes") == 15
+    expect ann.put("{team}/topics/2", longer).text_at("author") == "bo"
+    expect bo.delete("{team}/topics/1").status() == 204
+    expect ann.delete("{team}/topics/2").status() == 204
+    expect cy.get("{team}/topics").int_at("topics.size") == 0
   })
 }
 

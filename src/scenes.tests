@@ -23,3 +23,11 @@ pub fn join(newcomer: TestClient, team: Str, lead: TestClient) -> Reply {
 pub fn submit(author: TestClient, team: Str, proposal: Proposal) {
   expect author.post("{team}/topics", json.encode(proposal)).status() == 201
 }
+
+// Returns the team's path, and then Ann, who leads it, Bo and Cy.
+pub fn team_of_three(time_zone: Str = "UTC") -> (Text, TestClient, TestClient, TestClient) {
+  (ann, bo, cy) = (sign_up("ann"), sign_up("bo"), sign_up("cy"))
+  team = found_team(ann, time_zone: time_zone)
+  for member in [bo, cy] { expect join(member, team, ann).status() == 200 }
+  (team, ann, bo, cy)
+}

@@ -9,7 +9,7 @@ import server/http { SignedIn }
 import server/saved_state { Tx }
 import server/store
 import ./team { Member, Team, ZoneName }
-import ./topics { Label }
+import ./topics { Label, Topic }
 
 pub data TeamIndexes { member: store.Index<Text> }
 

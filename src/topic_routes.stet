@@ -1,5 +1,4 @@
 // The routes for a team's topics.
-import error
 import format
 import json { Json }
 import server/http { Created, Reply, Request, Response, SignedIn }
@@ -12,12 +11,14 @@ pub fn add_routes(edit router: http.Router<Text>) {
   router.read("GET /teams/:team/topics", list)
   router.write("POST /teams/:team/topics", submit)
   router.read("GET /teams/:team/topics/:id", show)
+  router.write("PUT /teams/:team/topics/:id", revise)
+  router.write("DELETE /teams/:team/topics/:id", withdraw)
 }
 
 data TopicView is Json { id: TopicId, proposal: format.Flat<Proposal>, author: Text, carried: Int }
 
 fn topic_view(board: Board, id: TopicId) -> TopicView {
-  topic = error.found(board.topics.get(id))
+  topic = board.topic(id)
   TopicView {
     id,
     proposal: format.Flat(topic.proposal),
@@ -47,6 +48,32 @@ fn submit(caller: SignedIn<Text>, request: Request, team: Str, proposal: Proposa
     state.change_team(tx, team, (viewer, edit found) => {
       id = found.board.submit(proposal, viewer.name, found.names())
       Created(topic_view(found.board, id)).respond()
+    })
+  })
+}
+
+fn revise(
+  caller: SignedIn<Text>,
+  request: Request,
+  team: Str,
+  id: TopicId,
+  proposal: Proposal,
+) -> Response {
+  database.write(request, caller, (state, tx) => {
+    state.change_team(tx, team, (viewer, edit found) => {
+      viewer.permit_changing(found.board.topic(id))
+      found.board.revise(id, proposal, found.names())
+      http.json_of(200, topic_view(found.board, id))
+    })
+  })
+}
+
+fn withdraw(caller: SignedIn<Text>, request: Request, team: Str, id: TopicId) -> Response {
+  database.write(request, caller, (state, tx) => {
+    state.change_team(tx, team, (viewer, edit found) => {
+      viewer.permit_changing(found.board.topic(id))
+      found.board.withdraw(id)
+      http.empty(204)
     })
   })
 }
