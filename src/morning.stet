@@ -1,0 +1,199 @@
+// One morning's record of who is where, and what has been discussed. The planner only proposes.
+// Nothing happens unless a method here allows it, so the claims below hold whatever it proposes.
+import time
+import server/store
+import ./topics { Label, Minutes, Proposal, TopicId }
+
+// A conversation that nobody has ended is ended this long after the free time.
+pub const overtime = 60
+
+// Whole minutes since the morning opened.
+pub type Minute = Int where 0 <= it <= topics.max_minutes + overtime
+
+pub type Status = waiting | talking(TopicId) | finished
+pub data Person { free_until: Minute, status: Status = :waiting }
+
+pub type Outcome = settled | unsettled
+
+// It's running until it has an outcome. After that, `end` is when it really ended.
+pub data Conversation {
+  proposal: Proposal,
+  guests: List<Text>,  // the optional people who were there when it began
+  place: Text,
+  start: Minute,
+  end: Minute,
+  outcome: Outcome? = none,
+}
+
+pub type Morning {
+  pub readonly date: time.Date,
+  pub readonly opened_at: Moment,
+  pub readonly length: Minutes,
+  pub readonly people: Map<Text, Person>,
+  pub readonly conversations: Map<TopicId, Conversation> = Map(),
+  pub readonly minute: Minute = 0,
+  places: List<Label>,
+}
+  // A running conversation has all of its essential people. Each person has one status, so nobody
+  // is in two.
+  claim every id, held in @conversations {
+    held.outcome is not none
+      or every name in held.proposal.essential { @people.get(name)?.status == :talking(id) }
+  }
+
+  // Nobody is left in a conversation that has ended.
+  claim every _, person in @people {
+    if person.status is :talking(id) {
+      @conversations.get(id) is some(held) and held.outcome is none
+    }
+  }
+
+  // All that a conversation waited on has been settled.
+  claim every _, held in @conversations {
+    every earlier in held.proposal.after { @conversations.get(earlier)?.outcome == :settled }
+  }
+
+  // Nobody who is finished is called back.
+  claim every method { keeps_finished(old self, self) }
+
+pub Morning is store.Row
+
+pub fn keeps_finished(before: Morning, after: Morning) -> Bool {
+  before.date == after.date and every name, person in before.people {
+    person.status is not :finished or after.people.get(name)?.status == :finished
+  }
+}
+
+// `free_until` has everyone in the team.
+pub fn Morning.new(
+  date: time.Date,
+  opened_at: Moment,
+  length: Minutes,
+  free_until: Map<Text, Minute>,
+  places: [Label],
+) -> Morning {
+  var people = Map<Text, Person>()
+  for name, minute in free_until { people[name] = Person { free_until: minute } }
+  Morning { date, opened_at, length, people, places }
+}
+
+// ## Time
+
+pub fn Morning.time_of(self, minute: Int) -> Moment { @opened_at + 1m * minute }
+
+pub fn Morning.last_minute(self) -> Minute { @length + overtime }
+
+// The morning's clock never goes back, even if the machine's does, and stops at its last minute.
+pub fn Morning.set_clock(edit self, now: Moment) {
+  claim @minute >= old @minute
+
+  elapsed = min((now - @opened_at).seconds() / 60, @last_minute())
+  if elapsed > @minute { @minute = elapsed }
+}
+
+// ## People
+
+// Someone who joined the team after the morning opened has no part in it.
+pub fn Morning.status_of(self, name: Str) -> Status { @people.get(name)?.status else :finished }
+
+pub fn Morning.is_over(self) -> Bool { @people.all((_, person) => person.status is :finished) }
+
+pub fn Morning.people_in(self, id: TopicId) -> List<Text> {
+  @people.keys().filter(name => @people[name].status == :talking(id))
+}
+
+fn Morning.is_free(self, name: Str, minutes: Minutes) -> Bool {
+  @people.get(name) is some(person)
+    and person.status is :waiting
+    and @minute + minutes <= person.free_until
+}
+
+// Tells someone who is waiting that they're finished.
+pub fn Morning.release(edit self, name: Str) {
+  require @status_of(name) is :waiting
+  claim @status_of(name) is :finished
+
+  @people[name].status = :finished
+}
+
+// ## Conversations
+
+pub fn Morning.is_running(self, id: TopicId) -> Bool {
+  @conversations.get(id) is some(held) and held.outcome is none
+}
+
+pub fn Morning.running(self) -> List<TopicId> {
+  @conversations.keys().filter(id => @is_running(id))
+}
+
+pub fn Morning.is_settled(self, id: TopicId) -> Bool { @conversations.get(id)?.outcome == :settled }
+
+// Starts a conversation now, if it can be, with those of the invited guests who are free.
+pub fn Morning.try_start(edit self, id: TopicId, proposal: Proposal, invited: [Text]) -> Bool {
+  claim result == may_start(old self, id, proposal)
+  claim if result {
+    @conversations.get(id) is some(held) and held.outcome is none and held.proposal == proposal
+  } else {
+    identical(self, old self)
+  }
+
+  if @conversations.has(id)
+      or not proposal.after.all(earlier => @is_settled(earlier))
+      or not proposal.essential.all(name => @is_free(name, proposal.minutes))
+      or @minute + proposal.minutes > @length {
+    return false
+  }
+
+  guests = invited.filter(name => @is_free(name, proposal.minutes))
+  place = @vacant_place()
+  for name, edit person in @people {
+    if proposal.essential.has(name) or guests.has(name) { person.status = :talking(id) }
+  }
+
+  @conversations[id] = Conversation {
+    proposal,
+    guests,
+    place,
+    start: @minute,
+    end: @minute + proposal.minutes,
+  }
+
+  true
+}
+
+// A topic gets one conversation in a morning. It needs what it waits on to be settled, and each
+// essential person to be waiting, with time for all of it.
+spec fn may_start(morning: Morning, id: TopicId, proposal: Proposal) -> Bool {
+  end = morning.minute + proposal.minutes
+  not morning.conversations.has(id)
+    and end <= morning.length
+    and (every earlier in proposal.after {
+      morning.conversations.get(earlier) is some(held) and held.outcome == :settled
+    })
+    and every name in proposal.essential {
+      morning.people.get(name) is some(person)
+        and person.status is :waiting
+        and end <= person.free_until
+    }
+}
+
+// The first of the morning's places that isn't in use, or else a numbered one.
+fn Morning.vacant_place(self) -> Text {
+  in_use = @running().map(id => @conversations[id].place)
+  if @places.first_where(place => not in_use.has(place)) is some(place) { return place }
+  var number = 1
+  while in_use.has("Huddle {number}") { number += 1 }
+  "Huddle {number}"
+}
+
+pub fn Morning.end(edit self, id: TopicId, outcome: Outcome) {
+  require @is_running(id)
+  claim @conversations.get(id)?.outcome == outcome
+
+  for _, edit person in @people {
+    if person.status == :talking(id) { person.status = :waiting }
+  }
+
+  @conversations[id].outcome = outcome
+  @conversations[id].end = @minute
+}
