@@ -7,29 +7,91 @@ pub data Request {
   rank: Rank,
   minutes: Minutes,
   essential: Group,
+  optional: Group = 0,
   after: List<Size> = [],
   not_before: Size = 0,
 }
 
-pub data Booking { request: Size, start: Size }
+pub data Booking { request: Size, start: Size, guests: Group = 0 }
+
+// Plans are compared first by `is_left_out`, which has an item for each request, and then by
+// `cost`. So no saving in waiting is worth a topic, and no number of topics is worth one that's
+// ahead of them.
+pub data Plan { bookings: List<Booking>, is_left_out: List<Bool>, cost: Int }
+
+// How long a guest who has nothing else to stay for is asked to wait.
+const guest_patience = 5
+
+// A guest who misses a conversation counts as this many minutes of waiting.
+const missed_guest_cost = 10
+
+// The search stops after about this many steps, since other teams' changes wait for it. An everyday
+// morning needs a small part of it.
+const search_budget = 4_000_000
 
 // Books as many of the requests as it can, around what's already in the timetable. They have to be
-// in order of rank, and none may wait on itself.
-pub fn plan(requests: [Request], timetable: Timetable) -> List<Booking> {
+// in order of rank, and none may wait on itself. Within a rank, an earlier one has the better claim
+// to time that's short.
+//
+// `previous` is the requests that the last plan booked, in its order. That order is kept unless
+// another is better, so that people aren't sent back and forth.
+pub fn plan(requests: [Request], timetable: Timetable, previous: [Size] = []) -> Plan {
   require every i in 1..requests.size { requests[i - 1].rank <= requests[i].rank }
 
-  pack(requests, List.filled_by(requests.size, i => i), timetable).bookings
+  as_given: List<Size> = List.filled_by(requests.size, i => i)
+  as_before = as_given.sorted_by(i => (requests[i].rank, previous.find(i) else previous.size))
+  var search = Search { order: as_before, best: pack(requests, as_before, timetable).0 }
+  _ = search.consider(requests, timetable, as_given)
+  while search.improve(requests, timetable) {}
+  search.best
 }
+
+// ## Choosing an order
+
+type Search { order: List<Size>, best: Plan, steps: Int = 0 }
+
+// Tries each request in each other position within its rank. Returns whether that helped.
+fn Search.improve(edit self, requests: [Request], timetable: Timetable) -> Bool {
+  var has_improved = false
+  for from in 0..@order.size {
+    for to in 0..@order.size {
+      if @steps > search_budget { return false }
+      if from == to or requests[@order[from]].rank != requests[@order[to]].rank { continue }
+      var moved = copy @order
+      wanted = moved.remove(from)
+      moved.insert(to, wanted)
+      if @consider(requests, timetable, moved) { has_improved = true }
+    }
+  }
+
+  has_improved
+}
+
+// Adopts this order if it makes a better plan.
+fn Search.consider(edit self, requests: [Request], timetable: Timetable, order: [Size]) -> Bool {
+  (candidate, steps) = pack(requests, order, timetable)
+  @steps += steps
+  if (candidate.is_left_out, candidate.cost) >= (@best.is_left_out, @best.cost) { return false }
+  @order = order
+  @best = candidate
+  true
+}
+
+// ## Packing in one order
 
 type Draft {
   timetable: Timetable,
   starts: List<Size?>,  // for each request
   bookings: List<Booking> = [],
+  steps: Int = 0,
 }
 
 // Gives each request in turn the earliest time that it can have, so a later one never delays an
-// earlier one, and only fills the gaps.
-fn pack(requests: [Request], order: [Size], timetable: Timetable) -> Draft {
+// earlier one, and only fills the gaps. Also returns how many steps that took.
+fn pack(requests: [Request], order: [Size], timetable: Timetable) -> (Plan, Int) {
+  // A carried-over topic has its turn before any new one of the same urgency.
+  require every i in 1..order.size { requests[order[i - 1]].rank <= requests[order[i]].rank }
+
   var draft = Draft { timetable, starts: List.filled(requests.size, none) }
   for wanted in order {
     kept = draft.bookings.size
@@ -38,13 +100,17 @@ fn pack(requests: [Request], order: [Size], timetable: Timetable) -> Draft {
     if not draft.book(requests, wanted) { draft.cancel_from(requests, kept) }
   }
 
-  draft
+  missed = draft.seat_guests(requests)
+  cost = draft.timetable.waiting() + missed * missed_guest_cost
+  is_left_out = draft.starts.map(start => start is none)
+  (Plan { bookings: draft.bookings, is_left_out, cost }, draft.steps)
 }
 
 // Books what a request waits on, and then the request. Returns false if any of them doesn't fit.
 fn Draft.book(edit self, requests: [Request], wanted: Size) -> Bool {
   if @starts[wanted] is not none { return true }
   request = requests[wanted]
+  @steps += request.after.size + @timetable.size() + 1
   var not_before = request.not_before
   for earlier in request.after {
     if not @book(requests, earlier) { return false }
@@ -65,4 +131,20 @@ fn Draft.cancel_from(edit self, requests: [Request], first: Size) {
     @timetable.cancel(request.essential, booking.start, request.minutes)
     @starts[booking.request] = none
   }
+}
+
+// Gives guests the seats that cost nobody else anything, and returns how many seats stay empty.
+fn Draft.seat_guests(edit self, requests: [Request]) -> Int {
+  var missed = 0
+  for i in List.filled_by(@bookings.size, at => at).sorted_by(at => @bookings[at].start) {
+    start = @bookings[i].start
+    request = requests[@bookings[i].request]
+    var guests = request.optional & @timetable.free_during(start, request.minutes)
+    if start > guest_patience { guests &= @timetable.booked_from(start - guest_patience - 1) }
+    @timetable.book(guests, start, request.minutes)
+    @bookings[i].guests = guests
+    missed += (request.optional & ~guests).count_ones()
+  }
+
+  missed
 }

@@ -13,7 +13,7 @@ fn request(rank: Rank, minutes: Minutes, essential: Group, after: [Size] = []) -
 
 // Returns each request's start, or -1 if it's left out.
 fn starts(requests: [Request], minutes: Size) -> List<Int> {
-  bookings = plan(requests, Timetable(minutes))
+  bookings = plan(requests, Timetable(minutes)).bookings
   List.filled_by(requests.size, i => bookings.first_where(it => it.request == i)?.start else -1)
 }
 
@@ -47,5 +47,136 @@ test "nobody is booked after they have to leave" {
   var timetable = Timetable(30)
   timetable.mark_away(bo, 10)
   requests = [request(new, 11, ann | bo), request(new, 10, ann | bo)]
-  expect plan(requests, timetable).map(booking => booking.request) == [1]
+  expect plan(requests, timetable).bookings.map(booking => booking.request) == [1]
+}
+
+// ## Waiting
+
+test "a short topic goes first, so that its people can leave" {
+  expect starts([request(new, 20, ann | bo), request(new, 5, ann | cy | dee)], 30) == [5, 0]
+}
+
+test "when time is short, the topic that was submitted first keeps its place" {
+  expect starts([request(new, 20, ann | bo), request(new, 5, ann | cy | dee)], 20) == [0, -1]
+}
+
+test "topics are rearranged to fit one more" {
+  requests = [
+    request(new, 10, ann),
+    request(new, 10, bo),
+    request(new, 10, ann | cy),
+    request(new, 10, bo | cy),
+  ]
+  expect not starts(requests, 20).has(-1)
+}
+
+test "the last plan stands if nothing is better" {
+  requests = [request(new, 10, ann | bo), request(new, 10, ann | cy)]
+  expect plan(requests, Timetable(20), [1, 0]).bookings.map(it => it.request) == [1, 0]
+}
+
+// ## Guests
+
+// Returns who is a guest in a topic of Ann's that has to wait for another of hers.
+fn guests_after(minutes: Minutes, others: [Request] = []) -> Group {
+  invitation = Request { ..request(new, 10, ann), optional: bo }
+  bookings = plan([request(urgent, minutes, ann)] + others + [invitation], Timetable(60)).bookings
+  (bookings.last() else panic("they all fit")).guests
+}
+
+test "a guest waits five minutes at most, unless they have to stay anyway" {
+  expect guests_after(5) == bo and guests_after(6) == 0
+  expect guests_after(15, [request(urgent, 10, bo)]) == bo
+  expect guests_after(16, [request(urgent, 10, bo)]) == 0
+  expect guests_after(16, [Request { ..request(urgent, 5, bo), not_before: 40 }]) == bo
+}
+
+test "a guest who is needed elsewhere holds nobody up" {
+  requests = [Request { ..request(carried, 10, ann), optional: bo }, request(new, 10, bo | cy)]
+  expect plan(requests, Timetable(30)).bookings
+    == [Booking { request: 0, start: 0 }, Booking { request: 1, start: 0 }]
+}
+
+// ## Any requests
+
+type Short = Int where 1 <= it <= 12
+type FourPeople = u64 where 1 <= it <= 15
+type Level = Int where 0 <= it <= 2
+type Horizon = Int where 0 <= it <= 45
+
+data Drawn {
+  level: Level,
+  minutes: Short,
+  essential: FourPeople,
+  optional: FourPeople,
+  waits_on: u8?,
+}
+
+// A request can only wait on one that was drawn before it, which may be of any rank.
+fn requests_from(drawn: [Drawn]) -> List<Request> {
+  ranked = List.filled_by(min(drawn.size, 12), i => i).sorted_by(i => drawn[i].level)
+  ranked.map(i => Request {
+    rank: [urgent, carried, new][drawn[i].level],
+    minutes: drawn[i].minutes,
+    essential: drawn[i].essential,
+    optional: drawn[i].optional & ~drawn[i].essential,
+    after: if drawn[i].waits_on is some(n) and i > 0 {
+      [ranked.find(Int(n) % i) else panic("it was drawn")]
+    } else {
+      []
+    },
+  })
+}
+
+fn clashes(requests: [Request], booking: Booking, people: Group, start: Int, minutes: Int) -> Bool {
+  other = requests[booking.request]
+  (other.essential & people) != 0
+    and booking.start < start + minutes
+    and start < booking.start + other.minutes
+}
+
+test "a plan can be kept" (drawn: List<Drawn>, horizon: Horizon) {
+  requests = requests_from(drawn)
+  bookings = plan(requests, Timetable(horizon)).bookings
+  for booking in bookings {
+    wanted = requests[booking.request]
+    expect booking.start + wanted.minutes <= horizon and (booking.guests & ~wanted.optional) == 0
+    for earlier in wanted.after {
+      expect bookings.any(it => {
+        it.request == earlier and it.start + requests[earlier].minutes <= booking.start
+      })
+    }
+  }
+
+  for minute in 0..horizon {
+    var seated: Group = 0
+    for booking in bookings {
+      wanted = requests[booking.request]
+      if not (booking.start <= minute < booking.start + wanted.minutes) { continue }
+      expect (seated & (wanted.essential | booking.guests)) == 0
+      seated |= wanted.essential | booking.guests
+    }
+  }
+}
+
+test "no topic is delayed or left out for one of lower rank" (
+  drawn: List<Drawn>,
+  horizon: Horizon,
+) {
+  requests = requests_from(drawn).map(it => Request { ..it, after: [] })
+  bookings = plan(requests, Timetable(horizon)).bookings
+  for i, wanted in requests {
+    rivals = bookings.filter(it => it.request != i and requests[it.request].rank <= wanted.rank)
+    given = bookings.first_where(it => it.request == i)?.start else horizon - wanted.minutes + 1
+    for sooner in 0..given {
+      expect rivals.any(rival => clashes(requests, rival, wanted.essential, sooner, wanted.minutes))
+    }
+  }
+}
+
+test "planning again is never worse" (drawn: List<Drawn>, horizon: Horizon) {
+  requests = requests_from(drawn)
+  first = plan(requests, Timetable(horizon))
+  again = plan(requests, Timetable(horizon), first.bookings.map(it => it.request))
+  expect (again.is_left_out, again.cost) <= (first.is_left_out, first.cost)
 }

@@ -57,3 +57,28 @@ spec fn fits(timetable: Timetable, group: Group, start: Int, minutes: Int) -> Bo
     and start + minutes <= timetable.rows.size
     and every minute in start..start + minutes { is_free(timetable.rows[minute], group) }
 }
+
+// Who has nothing on, and isn't away, for all of these minutes.
+pub fn Timetable.free_during(self, start: Size, minutes: Size) -> Group {
+  var taken: Group = 0
+  for row in @rows[start..start + minutes] { taken |= row.busy | row.away }
+  ~taken
+}
+
+// Who has something on in this minute or a later one.
+pub fn Timetable.booked_from(self, minute: Size) -> Group {
+  var booked: Group = 0
+  for row in @rows[minute..] { booked |= row.busy }
+  booked
+}
+
+// The minutes that people spend idle before their last conversation, added up.
+pub fn Timetable.waiting(self) -> Int {
+  var needed_later: Group = 0, total = 0
+  for row in reverse @rows {
+    total += (needed_later & ~row.busy).count_ones()
+    needed_later |= row.busy
+  }
+
+  total
+}
