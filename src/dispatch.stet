@@ -1,0 +1,127 @@
+// Plans the rest of a morning, starts what's due, and releases whoever isn't needed any more.
+import ./morning { Minute, Morning }
+import ./planner { Plan, Request }
+import ./timetable { Group, Timetable }
+import ./topics { Topic, TopicId }
+
+// A conversation that's planned. Until it starts, it may be moved or dropped.
+pub data Appointment { topic: TopicId, start: Minute, essential: List<Text>, guests: List<Text> }
+
+pub fn Appointment.includes(self, name: Str) -> Bool { @essential.has(name) or @guests.has(name) }
+
+// `pending` is the topics that haven't had a conversation this morning, in order of rank. Returns
+// the appointments that are still to come.
+pub fn dispatch(
+  edit morning: Morning,
+  pending: [(TopicId, Topic)],
+  previous: [Appointment],
+) -> List<Appointment> {
+  var upcoming = List<Appointment>()
+  roster = Roster { names: morning.people.keys() }
+  for booking in plan_rest(morning, roster, pending, previous).bookings {
+    (id, topic) = pending[booking.request]
+    guests = roster.names_in(booking.guests)
+    if booking.start == 0 and morning.try_start(id, topic.proposal, guests) { continue }
+    start = morning.minute + booking.start
+    upcoming.push(Appointment { topic: id, start, essential: topic.proposal.essential, guests })
+  }
+
+  for name in roster.names {
+    if morning.status_of(name) is :waiting and not upcoming.any(it => it.includes(name)) {
+      morning.release(name)
+    }
+  }
+
+  upcoming
+}
+
+fn plan_rest(
+  morning: Morning,
+  roster: Roster,
+  pending: [(TopicId, Topic)],
+  previous: [Appointment],
+) -> Plan {
+  positions = Map<TopicId, Size>.of_pairs(List.filled_by(pending.size, i => (pending[i].0, i)))
+  requests = pending.map(((_, topic)) => request_for(topic, morning, roster, positions))
+  previous_order = previous.filter_map(it => positions.get(it.topic))
+  planner.plan(requests, timetable_of(morning, roster), previous_order)
+}
+
+fn timetable_of(morning: Morning, roster: Roster) -> Timetable {
+  var timetable = Timetable(minutes_until(morning, morning.length))
+  for name, person in morning.people {
+    leaves_in = if person.status is :finished {
+      0
+    } else {
+      minutes_until(morning, person.free_until)
+    }
+
+    timetable.mark_away(roster.group_of([name]), leaves_in)
+  }
+
+  for id in morning.running() {
+    minutes = min(minutes_left_in(morning, id), timetable.size())
+    timetable.book(roster.group_of(morning.people_in(id)), 0, minutes)
+  }
+
+  timetable
+}
+
+fn request_for(
+  topic: Topic,
+  morning: Morning,
+  roster: Roster,
+  positions: Map<TopicId, Size>,
+) -> Request {
+  proposal = topic.proposal
+  not_today = minutes_until(morning, morning.length)
+  var not_before: Size = 0, after = List<Size>()
+  if not proposal.essential.all(name => roster.names.has(name)) { not_before = not_today }
+  for earlier in proposal.after {
+    if positions.get(earlier) is some(position) {
+      after.push(position)
+    } else if morning.is_running(earlier) {
+      not_before = max(not_before, minutes_left_in(morning, earlier))
+    } else if not morning.is_settled(earlier) {
+      not_before = not_today
+    }
+  }
+
+  Request {
+    rank: topic.rank(),
+    minutes: proposal.minutes,
+    essential: roster.group_of(proposal.essential),
+    optional: roster.group_of(proposal.optional),
+    after,
+    not_before,
+  }
+}
+
+fn minutes_left_in(morning: Morning, id: TopicId) -> Size {
+  minutes_until(morning, morning.conversations[id].end)
+}
+
+// Returns 0 if that minute has passed.
+fn minutes_until(morning: Morning, minute: Minute) -> Size { max(minute - morning.minute, 0) }
+
+// Gives each person in the morning their bit in a Group.
+type Roster { names: List<Text> } where names.size <= 64
+
+// Leaves out anyone who isn't in the morning.
+fn Roster.group_of(self, wanted: [Text]) -> Group {
+  var group: Group = 0
+  for name in wanted {
+    if @names.find(name) is some(bit) { group |= u64(1) << bit }
+  }
+
+  group
+}
+
+fn Roster.names_in(self, group: Group) -> List<Text> {
+  var found = List<Text>()
+  for bit, name in @names {
+    if ((group >> bit) & 1) == 1 { found.push(name) }
+  }
+
+  found
+}
