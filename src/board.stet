@@ -1,18 +1,27 @@
-// A team's open topics.
+// A team's topics and its latest morning, and how leftovers pass from one morning to the next.
 import error
+import json { Json }
+import time
 import server/store
-import ./topics { Proposal, Topic, TopicId }
+import ./dispatch { Appointment }
+import ./morning { Minute, Morning, Outcome }
+import ./topics { Label, Minutes, Proposal, Topic, TopicId }
 
 pub const max_topics = 200
 
 pub type Board {
-  pub readonly topics: Map<TopicId, Topic> = Map(),  // oldest first
+  // A settled one stays until its morning is over.
+  pub readonly topics: Map<TopicId, Topic> = Map(),
+  pub readonly latest: Morning? = none,
+  pub readonly plan: List<Appointment> = [],
   last_id: TopicId = 0,
 }
 
 pub Board is store.Row
 
 pub fn Board.new() -> Board { Board {} }
+
+// ## Topics
 
 // `members` is the names of everyone in the team.
 pub fn Board.submit(edit self, take proposal: Proposal, author: Str, members: [Text]) -> TopicId {
@@ -32,6 +41,7 @@ pub fn Board.topic(self, id: TopicId) -> Topic { error.found(@topics.get(id)) }
 // The topic keeps its author, and the standing that it has gained by being carried over.
 pub fn Board.revise(edit self, id: TopicId, take proposal: Proposal, members: [Text]) {
   topic = @topic(id)
+  @check_is_open(id)
   check_people(proposal, members)
   @check_prerequisites(proposal.after)
   if @with_prerequisites(proposal.after).has(id) {
@@ -44,11 +54,32 @@ pub fn Board.revise(edit self, id: TopicId, take proposal: Proposal, members: [T
 // A withdrawn topic is never settled, so those that wait on it have to be revised first.
 pub fn Board.withdraw(edit self, id: TopicId) {
   if not @topics.has(id) { fail error.not_found() }
+  @check_is_open(id)
   if @topics.any((_, topic) => topic.proposal.after.has(id)) {
     fail error.conflict("Another topic waits on this one.", code: "waited_on")
   }
 
   @topics.retain((other, _) => other != id)
+}
+
+pub type Progress = open | in_conversation | settled
+pub Progress is Json
+
+pub fn Board.progress_of(self, id: TopicId) -> Progress {
+  latest = @latest else return :open
+  if latest.is_running(id) {
+    :in_conversation
+  } else if latest.is_settled(id) {
+    :settled
+  } else {
+    :open
+  }
+}
+
+fn Board.check_is_open(self, id: TopicId) {
+  if @progress_of(id) is not :open {
+    fail error.conflict("The topic is being discussed, or has been settled.", code: "not_open")
+  }
 }
 
 // These topics and all that they wait on, however indirectly.
@@ -63,7 +94,7 @@ fn Board.with_prerequisites(self, ids: [TopicId]) -> Set<TopicId> {
   found
 }
 
-// The open topics, from the highest rank down, and the oldest first within a rank.
+// The topics, from the highest rank down, and the oldest first within a rank.
 pub fn Board.ranked_ids(self) -> List<TopicId> {
   @topics.keys().sorted_by(id => (@topics[id].rank(), id))
 }
@@ -81,9 +112,125 @@ fn check_people(proposal: Proposal, members: [Text]) {
 
 fn Board.check_prerequisites(self, after: [TopicId]) {
   if Set.of(after).size < after.size { fail invalid("after", "A topic is named twice.") }
-  if not after.all(id => @topics.has(id)) { fail invalid("after", "There's no such topic.") }
+  if not after.all(id => @topics.has(id)) { fail invalid("after", "There's no such open topic.") }
 }
 
 fn invalid(field: Str, take reason: error.Sentence) -> error.Error {
   error.with_field(error.bad_request(reason), field)
+}
+
+// ## Mornings
+
+// Minutes from now. 0 is for someone who isn't there.
+pub type FreeMinutes = Int where 0 <= it <= topics.max_minutes
+
+pub type Places = List<Label>
+  where it.size <= 64 and Set.of(it).size == it.size, "must be up to 64 different places"
+
+// `free_for` lists those who have less time than the rest.
+pub data Opening { minutes: Minutes, free_for: Map<Text, FreeMinutes> = Map(), places: Places = [] }
+pub Opening is Json
+
+// A team has one morning a day, or a second could call back those that the first had released.
+pub fn Board.open_morning(
+  edit self,
+  opening: Opening,
+  members: [Text],
+  today: time.Date,
+  now: Moment,
+) {
+  if not opening.free_for.all((name, _) => members.has(name)) {
+    fail invalid("free_for", "Someone named isn't in the team.")
+  }
+
+  if @latest is some(latest) {
+    if not latest.is_over() {
+      fail error.conflict("A morning is under way.", code: "under_way")
+    }
+
+    if today <= latest.date {
+      fail error.conflict("Today's morning is over.", code: "already_held")
+    }
+  }
+
+  if @topics.is_empty() {
+    fail error.conflict("There are no topics.", code: "no_topics")
+  }
+
+  free_until = Map<Text, Minute>.of(members, name => {
+    (name, min(opening.free_for.get(name) else opening.minutes, opening.minutes))
+  })
+
+  @latest = Morning(today, now, opening.minutes, free_until, opening.places)
+  @redirect()
+}
+
+pub fn Board.end_conversation(edit self, id: TopicId, outcome: Outcome, now: Moment) {
+  @change_morning(now, (edit latest) => {
+    if not latest.is_running(id) {
+      fail error.conflict("That topic isn't being discussed.", code: "not_running")
+    }
+
+    latest.end(id, outcome)
+  })
+}
+
+// Brings a morning that's under way up to date with the time and the topics.
+pub fn Board.advance(edit self, now: Moment) {
+  if @is_under_way() {
+    @change_morning(now, (edit _latest) => {})
+  }
+}
+
+pub fn Board.is_under_way(self) -> Bool { @latest is some(latest) and not latest.is_over() }
+
+// Every change to a morning goes through here, so that everyone is told what follows from it.
+fn Board.change_morning(edit self, now: Moment, change: fn(edit Morning) fails error.Error) {
+  if not @is_under_way() {
+    fail error.conflict("No morning is under way.", code: "no_morning")
+  }
+
+  edit latest = @latest else panic("it's under way")
+  latest.set_clock(now)
+  change(edit latest)
+  @redirect()
+}
+
+fn Board.redirect(edit self) {
+  ranked = @ranked_ids()
+  edit latest = @latest else panic("only a morning that has opened is redirected")
+  pending = ranked.filter(id => not latest.conversations.has(id)).map(id => (id, @topics[id]))
+  @plan = dispatch.dispatch(edit latest, pending, @plan)
+  if latest.is_over() { @topics = leftovers(@topics, latest) }
+}
+
+// The topics that go on to the next morning.
+fn leftovers(all: Map<TopicId, Topic>, ended: Morning) -> Map<TopicId, Topic> {
+  claim every id: TopicId { result.has(id) == (all.has(id) and not ended.is_settled(id)) }
+  claim every id, kept in result {
+    all.get(id) is some(topic) and is_carried(topic, kept, ended)
+  }
+
+  var kept = Map<TopicId, Topic>()
+  for id, topic in all {
+    if ended.is_settled(id) { continue }
+    after = topic.proposal.after.filter(earlier => not ended.is_settled(earlier))
+    kept[id] = Topic {
+      ..topic,
+      proposal: Proposal { ..topic.proposal, after },
+      carried: topic.carried + 1,
+    }
+  }
+
+  kept
+}
+
+// It has been carried once more, waits on just what wasn't settled, and is otherwise the same.
+spec fn is_carried(topic: Topic, kept: Topic, ended: Morning) -> Bool {
+  kept.carried == topic.carried + 1
+    and kept.author == topic.author
+    and Proposal { ..kept.proposal, after: topic.proposal.after } == topic.proposal
+    and every id: TopicId {
+      kept.proposal.after.has(id) == (topic.proposal.after.has(id) and not ended.is_settled(id))
+    }
 }

@@ -1,4 +1,4 @@
-import ./examples { everyone, proposal }
+import ./examples { everyone, names, proposal }
 import ./topics { Urgency }
 
 fn board_with(proposals: [Proposal]) -> Board {
@@ -50,4 +50,93 @@ test "a topic can't be withdrawn while another waits on it, and its number isn't
   board.withdraw(2)
   board.withdraw(1)
   expect board.submit(proposal(5, "ann"), "ann", everyone) == 3
+}
+
+// ## Mornings
+
+fn at(minute: Int, day: Int = 0) -> Moment { Moment.epoch() + 24h * day + 9h + 1m * minute }
+
+fn Board.open(edit self, minutes: Minutes, day: Int = 0) {
+  @open_morning(Opening { minutes }, everyone, time.date(at(0, day)), at(0, day))
+}
+
+fn Board.today(self) -> Morning { @latest else panic("no morning has opened") }
+
+fn Board.still_here(self) -> List<Text> {
+  everyone.filter(name => @today().status_of(name) is not :finished)
+}
+
+test "when a conversation ends early, the next starts at once and its people go" {
+  var board = board_with([proposal(10, "ann bo"), proposal(10, "cy dee"), proposal(20, "bo cy")])
+  board.open(30)
+  expect board.today().running() == [1, 2] and board.still_here() == names("ann bo cy dee")
+  board.end_conversation(1, :settled, at(3))
+  expect board.today().running() == [2] and board.still_here() == names("bo cy dee")
+  board.end_conversation(2, :settled, at(4))
+  expect board.today().conversations[3].start == 4 and board.still_here() == names("bo cy")
+  board.end_conversation(3, :settled, at(20))
+  expect not board.is_under_way() and board.topics.is_empty()
+}
+
+test "time that's saved goes to a topic that didn't fit, unless its people have gone" {
+  var board = board_with([proposal(20, "ann bo"), proposal(5, "ann cy"), proposal(5, "ann bo")])
+  board.open(20)
+  expect board.plan.is_empty() and board.still_here() == names("ann bo")
+  board.end_conversation(1, :settled, at(5))
+  expect board.today().running() == [3]
+  board.end_conversation(3, :settled, at(10))
+  expect not board.is_under_way() and board.topics.keys() == [2]
+}
+
+test "a late topic is held today only if its people are still here" {
+  var board = board_with([proposal(10, "ann bo")])
+  board.open(30)
+  expect board.submit(proposal(5, "ann cy", urgency: :high), "ann", everyone) == 2
+  expect board.submit(proposal(5, "ann", "cy"), "ann", everyone) == 3
+  board.advance(at(2))
+  expect board.plan.map(it => (it.topic, it.start, it.guests.size)) == [(3, 10, 0)]
+}
+
+test "leftovers outrank tomorrow's topics of the same urgency, but not more urgent ones" {
+  var board = board_with([proposal(10, "ann bo"), proposal(10, "ann bo", after: [1])])
+  board.open(10)
+  board.end_conversation(1, :settled, at(10))
+  expect board.topic(2).carried == 1 and board.topic(2).proposal.after.is_empty()
+
+  // The short new one would mean less waiting if it went first.
+  _ = board.submit(proposal(2, "ann cy dee eli"), "ann", everyone)
+  _ = board.submit(proposal(5, "ann fay", urgency: :high), "ann", everyone)
+  board.open(30, day: 1)
+  expect board.today().running() == [4]
+  expect board.plan.map(it => (it.topic, it.start)) == [(2, 5), (3, 15)]
+}
+
+test "an unsettled topic is carried over, and so is one that waits on it" {
+  var board = board_with([proposal(5, "ann"), proposal(5, "bo", after: [1])])
+  for day in 0..2 {
+    board.open(30, day)
+    board.end_conversation(1, :unsettled, at(5, day))
+    board.advance(at(6, day))
+    expect board.topics.values().map(topic => topic.carried) == [day + 1, day + 1]
+  }
+
+  expect board.topic(2).proposal.after == [1]
+}
+
+test "a team has one morning a day" {
+  var board = board_with([proposal(5, "ann")])
+  board.open(30, day: 1)
+  expect board.open(30, day: 2) fails error.Error { status: 409, .. }
+  board.end_conversation(1, :unsettled, at(5, day: 1))
+  expect board.open(30, day: each(0, 1)) fails error.Error { status: 409, .. }
+  board.open(30, day: 2)
+}
+
+test "a topic can't be changed once it's being discussed or is settled" {
+  var board = board_with([proposal(5, "ann"), proposal(5, "bo")])
+  board.open(30)
+  board.end_conversation(1, :settled, at(1))
+  id = each(1, 2)
+  expect board.withdraw(id) fails error.Error { status: 409, .. }
+  expect board.revise(id, proposal(5, "cy"), everyone) fails error.Error { status: 409, .. }
 }
