@@ -53,6 +53,16 @@ pub fn Viewer.permit_changing(self, topic: Topic) {
   }
 }
 
+// A running conversation is steered by those who are in it, or by the lead.
+pub fn Viewer.permit_steering(self, board: Board, id: TopicId) {
+  if board.latest is some(latest)
+      and latest.is_running(id)
+      and latest.status_of(@name) != :talking(id)
+      and not @is_lead {
+    fail error.forbidden("You aren't in that conversation.", code: "not_allowed")
+  }
+}
+
 // ## Joining and leaving
 
 // Returns the new team's id.

@@ -24,7 +24,13 @@ pub fn Board.new() -> Board { Board {} }
 // ## Topics
 
 // `members` is the names of everyone in the team.
-pub fn Board.submit(edit self, take proposal: Proposal, author: Str, members: [Text]) -> TopicId {
+pub fn Board.submit(
+  edit self,
+  take proposal: Proposal,
+  author: Str,
+  members: [Text],
+  now: Moment,
+) -> TopicId {
   check_people(proposal, members)
   @check_prerequisites(proposal.after)
   if @topics.size >= max_topics {
@@ -33,13 +39,14 @@ pub fn Board.submit(edit self, take proposal: Proposal, author: Str, members: [T
 
   @last_id += 1
   @topics[@last_id] = Topic { proposal, author }
+  @advance(now)
   @last_id
 }
 
 pub fn Board.topic(self, id: TopicId) -> Topic { error.found(@topics.get(id)) }
 
 // The topic keeps its author, and the standing that it has gained by being carried over.
-pub fn Board.revise(edit self, id: TopicId, take proposal: Proposal, members: [Text]) {
+pub fn Board.revise(edit self, id: TopicId, take proposal: Proposal, members: [Text], now: Moment) {
   topic = @topic(id)
   @check_is_open(id)
   check_people(proposal, members)
@@ -49,10 +56,11 @@ pub fn Board.revise(edit self, id: TopicId, take proposal: Proposal, members: [T
   }
 
   @topics[id] = Topic { ..topic, proposal }
+  @advance(now)
 }
 
 // A withdrawn topic is never settled, so those that wait on it have to be revised first.
-pub fn Board.withdraw(edit self, id: TopicId) {
+pub fn Board.withdraw(edit self, id: TopicId, now: Moment) {
   if not @topics.has(id) { fail error.not_found() }
   @check_is_open(id)
   if @topics.any((_, topic) => topic.proposal.after.has(id)) {
@@ -60,6 +68,7 @@ pub fn Board.withdraw(edit self, id: TopicId) {
   }
 
   @topics.retain((other, _) => other != id)
+  @advance(now)
 }
 
 pub type Progress = open | in_conversation | settled

@@ -3,7 +3,7 @@ import ./topics { Urgency }
 
 fn board_with(proposals: [Proposal]) -> Board {
   var board = Board()
-  for each_one in proposals { _ = board.submit(each_one, "ann", everyone) }
+  for each_one in proposals { _ = board.submit(each_one, "ann", everyone, at(2)) }
   board
 }
 
@@ -36,20 +36,22 @@ test "a team has at most 200 topics" {
 
 test "a topic may be revised to wait on a later one, but never on itself" {
   var board = board_with([proposal(5, "ann"), proposal(5, "bo"), proposal(5, "cy", after: [2])])
-  board.revise(1, proposal(5, "ann", after: [3]), everyone)
+  board.revise(1, proposal(5, "ann", after: [3]), everyone, at(2))
   expect board.topic(1).proposal.after == [3]
-  expect board.revise(2, proposal(5, "bo", after: [each(1, 2, 3)]), everyone) fails error.Error {
-    status: 400,
-    ..,
-  }
+  expect board.revise(
+    2,
+    proposal(5, "bo", after: [each(1, 2, 3)]),
+    everyone,
+    at(2),
+  ) fails error.Error { status: 400, .. }
 }
 
 test "a topic can't be withdrawn while another waits on it, and its number isn't used again" {
   var board = board_with([proposal(5, "ann"), proposal(5, "bo", after: [1])])
-  expect board.withdraw(1) fails error.Error { status: 409, .. }
-  board.withdraw(2)
-  board.withdraw(1)
-  expect board.submit(proposal(5, "ann"), "ann", everyone) == 3
+  expect board.withdraw(1, at(2)) fails error.Error { status: 409, .. }
+  board.withdraw(2, at(2))
+  board.withdraw(1, at(2))
+  expect board.submit(proposal(5, "ann"), "ann", everyone, at(2)) == 3
 }
 
 // ## Mornings
@@ -91,9 +93,8 @@ test "time that's saved goes to a topic that didn't fit, unless its people have 
 test "a late topic is held today only if its people are still here" {
   var board = board_with([proposal(10, "ann bo")])
   board.open(30)
-  expect board.submit(proposal(5, "ann cy", urgency: :high), "ann", everyone) == 2
-  expect board.submit(proposal(5, "ann", "cy"), "ann", everyone) == 3
-  board.advance(at(2))
+  expect board.submit(proposal(5, "ann cy", urgency: :high), "ann", everyone, at(2)) == 2
+  expect board.submit(proposal(5, "ann", "cy"), "ann", everyone, at(2)) == 3
   expect board.plan.map(it => (it.topic, it.start, it.guests.size)) == [(3, 10, 0)]
 }
 
@@ -104,8 +105,8 @@ test "leftovers outrank tomorrow's topics of the same urgency, but not more urge
   expect board.topic(2).carried == 1 and board.topic(2).proposal.after.is_empty()
 
   // The short new one would mean less waiting if it went first.
-  _ = board.submit(proposal(2, "ann cy dee eli"), "ann", everyone)
-  _ = board.submit(proposal(5, "ann fay", urgency: :high), "ann", everyone)
+  _ = board.submit(proposal(2, "ann cy dee eli"), "ann", everyone, at(2))
+  _ = board.submit(proposal(5, "ann fay", urgency: :high), "ann", everyone, at(2))
   board.open(30, day: 1)
   expect board.today().running() == [4]
   expect board.plan.map(it => (it.topic, it.start)) == [(2, 5), (3, 15)]
@@ -137,6 +138,6 @@ test "a topic can't be changed once it's being discussed or is settled" {
   board.open(30)
   board.end_conversation(1, :settled, at(1))
   id = each(1, 2)
-  expect board.withdraw(id) fails error.Error { status: 409, .. }
-  expect board.revise(id, proposal(5, "cy"), everyone) fails error.Error { status: 409, .. }
+  expect board.withdraw(id, at(2)) fails error.Error { status: 409, .. }
+  expect board.revise(id, proposal(5, "cy"), everyone, at(2)) fails error.Error { status: 409, .. }
 }

@@ -10,6 +10,7 @@ import server/http
 import server/members
 import server/saved_state
 import ./accounts
+import ./morning_routes
 import ./state { database }
 import ./team_routes
 import ./topic_routes
@@ -18,6 +19,7 @@ fn add_routes(edit router: http.Router<Text>) {
   accounts.add_routes(edit router)
   team_routes.add_routes(edit router)
   topic_routes.add_routes(edit router)
+  morning_routes.add_routes(edit router)
   router.health("/healthz", () => true)
 }
 

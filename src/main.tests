@@ -3,8 +3,10 @@ import json
 import tasks
 import server/access_test { Customer }
 import server/request_search
-import server/scenarios { Reply, TestClient, anonymous, becomes_true, day, stored_rows, wait }
-import ./scenes { found_team, join, sign_up, submit, team_of_three }
+import server/scenarios {
+  Reply, TestClient, anonymous, kill, start, becomes_true, day, stored_rows, wait,
+}
+import ./scenes { found_team, join, open_morning, settle, sign_up, statuses, submit, team_of_three }
 import ./examples { proposal }
 
 with scenarios
@@ -95,7 +97,7 @@ test "a topic is numbered, filled in with defaults and listed by rank" {
     expect created.status() == 201
     expect created.body
       == `{"id":1,"title":"Flaky test","minutes":10,"urgency":"normal","essential":["ann"],`
-        + `"optional":[],"after":[],"author":"ann","carried":0}`
+        + `"optional":[],"after":[],"author":"ann","carried":0,"progress":"open"}`
     expect ann.get("{team}/topics/1").body == created.body
     expect ann.get("{team}/topics/2").status() == 404
     expect ann.post("{team}/topics", body.replace("10", "0")).text_at("field") == "minutes"
@@ -142,6 +144,71 @@ fn submit_once(author: TestClient, team: Str, i: Int) -> Reply {
     .post("{team}/topics", json.encode(proposal(i + 1, "ann")))
 }
 
+// ## Mornings
+
+test "a morning runs from its opening, through a crash, to tomorrow's leftovers" {
+  with_server(() => {
+    (team, ann, bo, cy) = team_of_three("Europe/Berlin")
+    expect open_morning(bo, team, 20).text_at("error") == "no_topics"
+    expect bo.get("{team}/morning").status() == 404
+    submit(ann, team, proposal(10, "ann bo"))
+    submit(ann, team, proposal(10, "bo cy", after: [1]))
+    submit(ann, team, proposal(15, "ann bo"))
+    opened = bo.post("{team}/morning", `{"minutes":20,"places":["Kitchen"]}`)
+    expect opened.status() == 201 and opened.json_at("for_tomorrow") == "[3]"
+    expect ann.get("{team}/morning/me").text_at("message") == "Go to Kitchen for: A topic"
+    expect cy.get("{team}/morning/me").text_at("message") == "Wait until about 10:10 for: A topic"
+
+    wait(6m)
+    expect settle(cy, team, 1).status() == 403
+    expect settle(bo, team, 1).text_at("conversations.0.stage") == "settled"
+    kill()
+    start([])
+    expect statuses([ann, bo, cy], team) == "finished go go"
+
+    // There's time for this one, but Ann has been told that she's finished.
+    submit(cy, team, proposal(1, "ann cy", urgency: :high))
+    expect settle(ann, team, 2).json_at("is_over") == "true"
+    expect open_morning(ann, team, 20).text_at("error") == "already_held"
+
+    wait(day)
+    submit(cy, team, proposal(1, "ann bo cy"))
+    tomorrow = open_morning(ann, team, 16)
+    expect tomorrow.int_at("conversations.0.topic") == 4
+      and tomorrow.int_at("upcoming.0.topic") == 3
+    expect tomorrow.json_at("for_tomorrow") == "[5]"
+  })
+}
+
+test "a day is the team's own, and someone who's away is finished from the start" {
+  with_server(() => {
+    (team, ann, bo, cy) = team_of_three("Pacific/Honolulu")  // where it's 23:00
+    submit(ann, team, proposal(5, "ann bo"))
+    expect ann.post("{team}/morning", `{"minutes":9,"free_for":{"zed":0}}`).status() == 400
+    opened = ann.post("{team}/morning", `{"minutes":9,"free_for":{"bo":0}}`)
+    expect opened.text_at("date") == "2027-02-28" and opened.json_at("is_over") == "true"
+    wait(2h)
+    expect open_morning(ann, team, 9).text_at("date") == "2027-03-01"
+    expect statuses([ann, bo, cy], team) == "go go finished"
+  })
+}
+
+test "when several people act at once, a morning opens once and a conversation ends once" {
+  with_server(() => {
+    (team, ann, bo, cy) = team_of_three()
+    for people in ["ann bo", "cy"] { submit(ann, team, proposal(5, people)) }
+    submit(ann, team, proposal(5, "bo cy", after: [1, 2]))
+    endings = [(ann, 1), (bo, 1), (cy, 2)]
+    (opened, ended) = simulate(only: [], () => {
+      openings = tasks.map_index(2, i => open_morning([ann, bo][i], team, 30).status())
+      (openings, tasks.map_index(3, i => settle(endings[i].0, team, endings[i].1).status()))
+    })
+
+    expect opened.sorted() == [201, 409] and ended.sorted() == [200, 200, 409]
+    expect statuses([ann, bo, cy], team) == "finished go go"
+  })
+}
+
 // ## Every route
 
 fn set_up_customer(name: Str) -> Customer {
@@ -152,6 +219,11 @@ fn set_up_customer(name: Str) -> Customer {
   submit(member, team, proposal(10, "{name} {name}2", "{name}3"))
   submit(lead, team, proposal(5, "{name} {name}3", after: [1]))
   submit(lead, team, proposal(5, name, "{name}2 {name}3", after: [1, 2]))
+  free_for = json.object().put("{name}2", 40).put("{name}3", 50)
+  places: List<Text> = ["{name}'s desk", "Hall"]
+  opening = json.object().put("minutes", 60).object("free_for", free_for).put("places", places)
+  expect lead.post("{team}/morning", opening.finish()).status() == 201
+  expect settle(member, team, 1).status() == 200
   Customer {
     people: [lead, member],
     leavers: [(spare, lead.new_request("DELETE", "{team}/members/{name}3", ""))],

@@ -31,3 +31,16 @@ pub fn team_of_three(time_zone: Str = "UTC") -> (Text, TestClient, TestClient, T
   for member in [bo, cy] { expect join(member, team, ann).status() == 200 }
   (team, ann, bo, cy)
 }
+
+pub fn open_morning(member: TestClient, team: Str, minutes: Int) -> Reply {
+  member.post("{team}/morning", json.object().put("minutes", minutes).finish())
+}
+
+pub fn settle(member: TestClient, team: Str, id: Int) -> Reply {
+  member.post("{team}/topics/{id}/end", `{"settled":true}`)
+}
+
+// What each of these people is told to do, as in "go wait finished".
+pub fn statuses(people: [TestClient], team: Str) -> Text {
+  people.map(person => person.get("{team}/morning/me").text_at("status")).join(" ")
+}

@@ -8,8 +8,9 @@ import uuid
 import server/http { SignedIn }
 import server/saved_state { Tx }
 import server/store
+import ./board { Board }
 import ./team { Member, Team, ZoneName }
-import ./topics { Label, Topic }
+import ./topics { Label, Topic, TopicId }
 
 pub data TeamIndexes { member: store.Index<Text> }
 

@@ -1,8 +1,9 @@
 // A team and its members.
 import error
 import tzdata
+import zone { Zone }
 import server/store
-import ./board { Board }
+import ./board { Board, Opening }
 import ./topics { Label }
 
 pub const max_members = 64
@@ -54,4 +55,12 @@ pub fn Team.add_member(edit self, take member: Member) {
 pub fn Team.remove_member(edit self, member: Member, new_code: Str) {
   @members.retain(other => other.id != member.id)
   @join_code = new_code
+}
+
+pub fn Team.zone(self) -> Zone {
+  tzdata.load(@time_zone) else panic("the name was checked when the team was founded")
+}
+
+pub fn Team.open_morning(edit self, opening: Opening, now: Moment) {
+  @board.open_morning(opening, @names(), @zone().to_local(now).date, now)
 }

@@ -3,7 +3,7 @@ import format
 import json { Json }
 import server/http { Created, Reply, Request, Response, SignedIn }
 import server/verbs { Verbs }
-import ./board { Board }
+import ./board { Board, Progress }
 import ./state { database }
 import ./topics { Proposal, TopicId }
 
@@ -15,7 +15,13 @@ pub fn add_routes(edit router: http.Router<Text>) {
   router.write("DELETE /teams/:team/topics/:id", withdraw)
 }
 
-data TopicView is Json { id: TopicId, proposal: format.Flat<Proposal>, author: Text, carried: Int }
+data TopicView is Json {
+  id: TopicId,
+  proposal: format.Flat<Proposal>,
+  author: Text,
+  carried: Int,
+  progress: Progress,
+}
 
 fn topic_view(board: Board, id: TopicId) -> TopicView {
   topic = board.topic(id)
@@ -24,6 +30,7 @@ fn topic_view(board: Board, id: TopicId) -> TopicView {
     proposal: format.Flat(topic.proposal),
     author: topic.author,
     carried: topic.carried,
+    progress: board.progress_of(id),
   }
 }
 
@@ -46,7 +53,7 @@ fn show(caller: SignedIn<Text>, request: Request, team: Str, id: TopicId) -> Top
 fn submit(caller: SignedIn<Text>, request: Request, team: Str, proposal: Proposal) -> Response {
   database.write(request, caller, (state, tx) => {
     state.change_team(tx, team, (viewer, edit found) => {
-      id = found.board.submit(proposal, viewer.name, found.names())
+      id = found.board.submit(proposal, viewer.name, found.names(), tx.now)
       Created(topic_view(found.board, id)).respond()
     })
   })
@@ -62,7 +69,7 @@ fn revise(
   database.write(request, caller, (state, tx) => {
     state.change_team(tx, team, (viewer, edit found) => {
       viewer.permit_changing(found.board.topic(id))
-      found.board.revise(id, proposal, found.names())
+      found.board.revise(id, proposal, found.names(), tx.now)
       http.json_of(200, topic_view(found.board, id))
     })
   })
@@ -72,7 +79,7 @@ fn withdraw(caller: SignedIn<Text>, request: Request, team: Str, id: TopicId) ->
   database.write(request, caller, (state, tx) => {
     state.change_team(tx, team, (viewer, edit found) => {
       viewer.permit_changing(found.board.topic(id))
-      found.board.withdraw(id)
+      found.board.withdraw(id, tx.now)
       http.empty(204)
     })
   })

@@ -1,0 +1,136 @@
+// What people are told about the latest morning. It's only ever read from what has been saved, so
+// nobody hears that they're finished before that's final.
+import error
+import json { Json }
+import time
+import zone { Zone }
+import ./board { Board }
+import ./dispatch { Appointment }
+import ./morning { Morning }
+import ./topics { TopicId }
+
+pub type Stage = running | overrunning | settled | unsettled
+
+pub data ConversationView {
+  topic: TopicId,
+  title: Text,
+  stage: Stage,
+  place: Text,
+  people: List<Text>,
+  starts_at: Moment,
+  ends_at: Moment,
+}
+
+pub data AppointmentView {
+  topic: TopicId,
+  title: Text,
+  essential: List<Text>,
+  guests: List<Text>,
+  starts_at: Moment,
+  ends_at: Moment,
+}
+
+pub type Instruction = go | wait | finished
+
+pub data Directions {
+  name: Text,
+  status: Instruction,
+  message: Text,
+  now: ConversationView?,
+  next: AppointmentView?,
+}
+
+pub Directions is Json { writes_null = true }
+
+pub data MorningView {
+  date: time.Date,
+  opened_at: Moment,
+  free_until: Moment,
+  is_over: Bool,
+  conversations: List<ConversationView>,
+  upcoming: List<AppointmentView>,
+  for_tomorrow: List<TopicId>,
+  people: List<Directions>,
+}
+
+pub MorningView is Json { writes_null = true }
+
+pub fn overview(board: Board, time_zone: Zone) -> MorningView {
+  latest = error.found(board.latest)
+  MorningView {
+    date: latest.date,
+    opened_at: latest.opened_at,
+    free_until: latest.time_of(latest.length),
+    is_over: latest.is_over(),
+    conversations: latest.conversations.keys().map(id => conversation_view(latest, id)),
+    upcoming: board.plan.sorted_by(it => it.start).map(it => appointment_view(board, latest, it)),
+    for_tomorrow: board.ranked_ids().filter(id => {
+      board.progress_of(id) is :open and not board.plan.any(it => it.topic == id)
+    }),
+    people: latest.people.keys().map(name => for_person(board, time_zone, name)),
+  }
+}
+
+pub fn for_person(board: Board, time_zone: Zone, name: Str) -> Directions {
+  claim if succeeds {
+    board.latest is some(morning)
+      and (result.status is :finished) == (morning.status_of(name) is :finished)
+  }
+
+  claim if succeeds and result.status is :finished { result.now is none and result.next is none }
+
+  latest = error.found(board.latest)
+  next = board.plan
+    .filter(it => it.includes(name))
+    .min_by(it => it.start)
+    .map(it => appointment_view(board, latest, it))
+  match latest.status_of(name) {
+    :talking(id) => {
+      now = conversation_view(latest, id)
+      Directions { name, status: :go, message: "Go to {now.place} for: {now.title}", now, next }
+    }
+    :waiting => {
+      awaited = next else panic("someone with nothing to wait for is released")
+      message =
+        "Wait until about {time_zone.format("%H:%M", awaited.starts_at)} for: {awaited.title}"
+      Directions { name, status: :wait, message, now: none, next }
+    }
+    :finished => {
+      message = "You're finished for this morning."
+      Directions { name, status: :finished, message, now: none, next: none }
+    }
+  }
+}
+
+fn conversation_view(latest: Morning, id: TopicId) -> ConversationView {
+  held = latest.conversations[id]
+  ConversationView {
+    topic: id,
+    title: held.proposal.title,
+    stage: match held.outcome {
+      some(:settled) => :settled
+      some(:unsettled) => :unsettled
+      none => if latest.minute > held.end { :overrunning } else { :running }
+    },
+    place: held.place,
+    people: if held.outcome is none {
+      latest.people_in(id)
+    } else {
+      held.proposal.essential + held.guests
+    },
+    starts_at: latest.time_of(held.start),
+    ends_at: latest.time_of(held.end),
+  }
+}
+
+fn appointment_view(board: Board, latest: Morning, appointment: Appointment) -> AppointmentView {
+  proposal = board.topics[appointment.topic].proposal
+  AppointmentView {
+    topic: appointment.topic,
+    title: proposal.title,
+    essential: appointment.essential,
+    guests: appointment.guests,
+    starts_at: latest.time_of(appointment.start),
+    ends_at: latest.time_of(appointment.start + proposal.minutes),
+  }
+}
