@@ -176,12 +176,24 @@ pub fn Board.open_morning(
 
 pub fn Board.end_conversation(edit self, id: TopicId, outcome: Outcome, now: Moment) {
   @change_morning(now, (edit latest) => {
-    if not latest.is_running(id) {
-      fail error.conflict("That topic isn't being discussed.", code: "not_running")
-    }
-
+    check_is_running(latest, id)
     latest.end(id, outcome)
   })
+}
+
+pub fn Board.extend_conversation(edit self, id: TopicId, minutes: Minutes, now: Moment) {
+  @change_morning(now, (edit latest) => {
+    check_is_running(latest, id)
+    if not latest.try_extend(id, minutes) {
+      fail error.conflict("That's over an hour past the free time.", code: "too_long")
+    }
+  })
+}
+
+fn check_is_running(latest: Morning, id: TopicId) {
+  if not latest.is_running(id) {
+    fail error.conflict("That topic isn't being discussed.", code: "not_running")
+  }
 }
 
 // Brings a morning that's under way up to date with the time and the topics.
@@ -190,6 +202,9 @@ pub fn Board.advance(edit self, now: Moment) {
     @change_morning(now, (edit _latest) => {})
   }
 }
+
+// When `advance` should next be called, if nothing else happens first.
+pub fn Board.next_review(self) -> Moment? { (try @latest).next_review() }
 
 pub fn Board.is_under_way(self) -> Bool { @latest is some(latest) and not latest.is_over() }
 
@@ -202,6 +217,10 @@ fn Board.change_morning(edit self, now: Moment, change: fn(edit Morning) fails e
   edit latest = @latest else panic("it's under way")
   latest.set_clock(now)
   change(edit latest)
+  if latest.minute == latest.last_minute() {
+    for id in latest.running() { latest.end(id, :unsettled) }
+  }
+
   @redirect()
 }
 

@@ -141,3 +141,64 @@ test "a topic can't be changed once it's being discussed or is settled" {
   expect board.withdraw(id, at(2)) fails error.Error { status: 409, .. }
   expect board.revise(id, proposal(5, "cy"), everyone, at(2)) fails error.Error { status: 409, .. }
 }
+
+// ## Overruns
+
+// Ann and Bo are talking until minute 10, and Cy is waiting to talk to Bo for 10 more.
+fn board_with_cy_waiting(length: Minutes) -> Board {
+  var board = board_with([proposal(10, "ann bo"), proposal(10, "bo cy", after: [1])])
+  board.open(length)
+  board
+}
+
+test "a conversation that ends within its last minute costs the next one nothing" {
+  var board = board_with_cy_waiting(20)
+  board.advance(at(10) + 30s)
+  expect board.today().running() == [1] and board.next_review() == at(11)
+  board.end_conversation(1, :settled, at(10) + 59s)
+  expect board.today().running() == [2]
+}
+
+test "an overrun puts the next conversation back, and gives it up only when it can't fit" {
+  var board = board_with_cy_waiting(30)
+  for (minute, start) in [(11, 12), (15, 20), (16, 16), (20, 20)] {
+    board.advance(at(minute))
+    expect board.today().running() == [1] and board.plan.map(it => it.start) == [start]
+  }
+
+  board.advance(at(21))
+  expect board.plan.is_empty() and board.still_here() == names("ann bo")
+}
+
+test "those who wait for an overrun get on with something else" {
+  var board = board_with([
+    proposal(10, "ann bo", urgency: :high),
+    proposal(10, "cy dee", urgency: :high),
+    proposal(10, "bo cy"),
+    proposal(3, "cy dee", urgency: :low),
+  ])
+  board.open(60)
+  board.end_conversation(2, :settled, at(10))
+  board.advance(at(12))
+  expect board.today().running() == [1]
+  board.advance(at(13))
+  expect board.today().running() == [1, 4]
+}
+
+test "asking for more time releases at once whoever it would keep waiting in vain" {
+  var board = board_with_cy_waiting(25)
+  board.extend_conversation(1, 5, at(8))
+  expect board.plan.map(it => it.start) == [15] and board.next_review() == at(16)
+  board.extend_conversation(1, 1, at(9))
+  expect board.still_here() == names("ann bo")
+  expect board.extend_conversation(1, 70, at(9)) fails error.Error { status: 409, .. }
+}
+
+test "a conversation that nobody ends is carried over, an hour after the free time" {
+  var board = board_with_cy_waiting(30)
+  board.advance(at(89))
+  expect board.is_under_way()
+  board.advance(each(at(90), at(0, day: 9_000)))
+  expect not board.is_under_way() and board.next_review() is none
+  expect board.topics.values().map(topic => topic.carried) == [1, 1]
+}

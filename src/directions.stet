@@ -110,7 +110,7 @@ fn conversation_view(latest: Morning, id: TopicId) -> ConversationView {
     stage: match held.outcome {
       some(:settled) => :settled
       some(:unsettled) => :unsettled
-      none => if latest.minute > held.end { :overrunning } else { :running }
+      none => if latest.is_overrunning(id) { :overrunning } else { :running }
     },
     place: held.place,
     people: if held.outcome is none {

@@ -18,7 +18,7 @@ pub fn dispatch(
 ) -> List<Appointment> {
   var upcoming = List<Appointment>()
   roster = Roster { names: morning.people.keys() }
-  for booking in plan_rest(morning, roster, pending, previous).bookings {
+  for booking in best_plan(morning, roster, pending, previous).bookings {
     (id, topic) = pending[booking.request]
     guests = roster.names_in(booking.guests)
     if booking.start == 0 and morning.try_start(id, topic.proposal, guests) { continue }
@@ -35,19 +35,37 @@ pub fn dispatch(
   upcoming
 }
 
-fn plan_rest(
+// How long a conversation that's overrunning is expected to go on.
+type Forecast = any_moment | as_long_again
+
+// Expecting an overrun to go on lets those who were waiting for it get on with something else. But
+// that's only a guess, so no topic is given up on the strength of it.
+fn best_plan(
   morning: Morning,
   roster: Roster,
   pending: [(TopicId, Topic)],
   previous: [Appointment],
 ) -> Plan {
-  positions = Map<TopicId, Size>.of_pairs(List.filled_by(pending.size, i => (pending[i].0, i)))
-  requests = pending.map(((_, topic)) => request_for(topic, morning, roster, positions))
-  previous_order = previous.filter_map(it => positions.get(it.topic))
-  planner.plan(requests, timetable_of(morning, roster), previous_order)
+  cautious = plan_rest(morning, :as_long_again, roster, pending, previous)
+  if not morning.running().any(id => morning.is_overrunning(id)) { return cautious }
+  hopeful = plan_rest(morning, :any_moment, roster, pending, previous)
+  if hopeful.is_left_out < cautious.is_left_out { hopeful } else { cautious }
 }
 
-fn timetable_of(morning: Morning, roster: Roster) -> Timetable {
+fn plan_rest(
+  morning: Morning,
+  forecast: Forecast,
+  roster: Roster,
+  pending: [(TopicId, Topic)],
+  previous: [Appointment],
+) -> Plan {
+  positions = Map<TopicId, Size>.of_pairs(List.filled_by(pending.size, i => (pending[i].0, i)))
+  requests = pending.map(((_, topic)) => request_for(topic, morning, forecast, roster, positions))
+  previous_order = previous.filter_map(it => positions.get(it.topic))
+  planner.plan(requests, timetable_of(morning, forecast, roster), previous_order)
+}
+
+fn timetable_of(morning: Morning, forecast: Forecast, roster: Roster) -> Timetable {
   var timetable = Timetable(minutes_until(morning, morning.length))
   for name, person in morning.people {
     leaves_in = if person.status is :finished {
@@ -60,7 +78,7 @@ fn timetable_of(morning: Morning, roster: Roster) -> Timetable {
   }
 
   for id in morning.running() {
-    minutes = min(minutes_left_in(morning, id), timetable.size())
+    minutes = min(minutes_left_in(morning, forecast, id), timetable.size())
     timetable.book(roster.group_of(morning.people_in(id)), 0, minutes)
   }
 
@@ -70,6 +88,7 @@ fn timetable_of(morning: Morning, roster: Roster) -> Timetable {
 fn request_for(
   topic: Topic,
   morning: Morning,
+  forecast: Forecast,
   roster: Roster,
   positions: Map<TopicId, Size>,
 ) -> Request {
@@ -81,7 +100,7 @@ fn request_for(
     if positions.get(earlier) is some(position) {
       after.push(position)
     } else if morning.is_running(earlier) {
-      not_before = max(not_before, minutes_left_in(morning, earlier))
+      not_before = max(not_before, minutes_left_in(morning, forecast, earlier))
     } else if not morning.is_settled(earlier) {
       not_before = not_today
     }
@@ -97,8 +116,13 @@ fn request_for(
   }
 }
 
-fn minutes_left_in(morning: Morning, id: TopicId) -> Size {
-  minutes_until(morning, morning.conversations[id].end)
+fn minutes_left_in(morning: Morning, forecast: Forecast, id: TopicId) -> Size {
+  end = morning.conversations[id].end
+  if end >= morning.minute { return end - morning.minute }
+  match forecast {
+    :any_moment => 0
+    :as_long_again => morning.minute - end
+  }
 }
 
 // Returns 0 if that minute has passed.

@@ -180,6 +180,28 @@ test "a morning runs from its opening, through a crash, to tomorrow's leftovers"
   })
 }
 
+test "the clock alone deals with an overrun, even across a restart" {
+  with_server(() => {
+    (team, ann, bo, cy) = team_of_three()
+    submit(ann, team, proposal(10, "ann bo"))
+    submit(ann, team, proposal(10, "bo cy", after: [1]))
+    expect open_morning(ann, team, 25).status() == 201
+    expect cy.post("{team}/topics/1/extend", `{"minutes":2}`).status() == 403
+    expect bo.post("{team}/topics/1/extend", `{"minutes":2}`).status() == 200
+    wait(13m + 5s)
+    expect bo.get("{team}/morning/me").text_at("now.stage") == "overrunning"
+    expect statuses([ann, bo, cy], team) == "go go wait"
+    wait(3m)
+    expect statuses([ann, bo, cy], team) == "go go finished"
+
+    kill()
+    wait(day)
+    start([])
+    expect becomes_true(1m, () => ann.get("{team}/topics/1").int_at("carried") == 1)
+    expect open_morning(ann, team, 25).status() == 201
+  })
+}
+
 test "a day is the team's own, and someone who's away is finished from the start" {
   with_server(() => {
     (team, ann, bo, cy) = team_of_three("Pacific/Honolulu")  // where it's 23:00
@@ -219,9 +241,8 @@ fn set_up_customer(name: Str) -> Customer {
   submit(member, team, proposal(10, "{name} {name}2", "{name}3"))
   submit(lead, team, proposal(5, "{name} {name}3", after: [1]))
   submit(lead, team, proposal(5, name, "{name}2 {name}3", after: [1, 2]))
-  free_for = json.object().put("{name}2", 40).put("{name}3", 50)
   places: List<Text> = ["{name}'s desk", "Hall"]
-  opening = json.object().put("minutes", 60).object("free_for", free_for).put("places", places)
+  opening = json.object().put("minutes", 60).put("places", places)
   expect lead.post("{team}/morning", opening.finish()).status() == 201
   expect settle(member, team, 1).status() == 200
   Customer {

@@ -91,6 +91,13 @@ pub fn Morning.set_clock(edit self, now: Moment) {
   if elapsed > @minute { @minute = elapsed }
 }
 
+// When the clock alone next changes anything: as a conversation begins to overrun, and then each
+// minute.
+pub fn Morning.next_review(self) -> Moment? {
+  first_end = try @running().map(id => @conversations[id].end).min()
+  @time_of(min(max(first_end, @minute) + 1, @last_minute()))
+}
+
 // ## People
 
 // Someone who joined the team after the morning opened has no part in it.
@@ -124,6 +131,10 @@ pub fn Morning.is_running(self, id: TopicId) -> Bool {
 
 pub fn Morning.running(self) -> List<TopicId> {
   @conversations.keys().filter(id => @is_running(id))
+}
+
+pub fn Morning.is_overrunning(self, id: TopicId) -> Bool {
+  @is_running(id) and @minute > @conversations[id].end
 }
 
 pub fn Morning.is_settled(self, id: TopicId) -> Bool { @conversations.get(id)?.outcome == :settled }
@@ -196,4 +207,14 @@ pub fn Morning.end(edit self, id: TopicId, outcome: Outcome) {
 
   @conversations[id].outcome = outcome
   @conversations[id].end = @minute
+}
+
+// Expects a conversation to take this much longer. Returns false if that's past the last minute.
+pub fn Morning.try_extend(edit self, id: TopicId, minutes: Minutes) -> Bool {
+  require @is_running(id)
+
+  end = max(@conversations[id].end, @minute) + minutes
+  if end > @last_minute() { return false }
+  @conversations[id].end = end
+  true
 }

@@ -6,17 +6,19 @@ import error
 import sha256
 import uuid
 import server/http { SignedIn }
+import server/jobs
 import server/saved_state { Tx }
 import server/store
 import ./board { Board }
 import ./team { Member, Team, ZoneName }
 import ./topics { Label, Topic, TopicId }
 
-pub data TeamIndexes { member: store.Index<Text> }
+pub data TeamIndexes { member: store.Index<Text>, review: store.Due }
 
 pub TeamIndexes is store.Indexes<Text, Team> {
   fn add_keys(edit self, _id: Text, team: Team) {
     for member in team.members { @member.add(member.id) }
+    @review.add(team.board.next_review())
   }
 }
 
@@ -25,6 +27,20 @@ pub type State { teams: store.Table<Text, Team, store.InMemory, TeamIndexes> = s
 pub State is store.Tables
 
 pub const database = saved_state.Database<State>.new()
+
+// Keeps each morning moving while a conversation overruns, even if nobody sends a request.
+pub fn review_mornings_when_due() {
+  jobs.when_due(database, state => state.teams.times(it => it.review), review_morning)
+}
+
+fn review_morning(edit state: State, edit tx: Tx, team_id: Str) {
+  _ = state.teams.update(team_id, team => team.board.advance(tx.now))
+}
+
+// Whether a change is one that the clock may make, with no caller.
+fn is_review(before: Team, after: Team, now: Moment) -> Bool {
+  before.board.next_review() is some(due) and due <= now and after.members == before.members
+}
 
 const max_teams_per_member = 100
 
@@ -37,9 +53,13 @@ pub State is saved_state.Stored {
     by_members = teams.all_changes(before.teams, (_, old_team, new_team) => {
       (old_team is some(was) and was.has_member(tx.user_id))
         or (new_team is some(team) and team.has_member(tx.user_id))
+        or (tx.user_id == ""
+          and old_team is some(earlier)
+          and new_team is some(later)
+          and is_review(earlier, later, tx.now))
     })
 
-    tx.guard_rule("only its members change a team", by_members)
+    tx.guard_rule("only its members and the clock change a team", by_members)
 
     team_count = teams.count_by(it => it.member, tx.user_id)
     tx.guard_rule(
