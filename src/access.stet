@@ -63,6 +63,12 @@ pub fn Viewer.permit_steering(self, board: Board, id: TopicId) {
   }
 }
 
+pub fn Viewer.permit_acting_for(self, name: Str) {
+  if name != @name and not @is_lead {
+    fail error.forbidden("Only the lead can do that for someone else.", code: "not_allowed")
+  }
+}
+
 // ## Joining and leaving
 
 // Returns the new team's id.
@@ -85,11 +91,8 @@ pub fn State.join_team(edit self, tx: Tx, team_id: Str, join_code: Str) {
 pub fn State.remove_from_team(edit self, edit tx: Tx, team_id: Str, name: Str) {
   (viewer, team) = @admit(tx.user_id, team_id)
   member = error.found(team.member_named(name))
-  if member.id != tx.user_id and not viewer.is_lead {
-    fail error.forbidden("Only the lead can remove someone else.", code: "not_allowed")
-  }
-
-  @drop_member(team_id, team, member)
+  viewer.permit_acting_for(name)
+  @drop_member(team_id, team, member, tx.now)
   tx.withhold_stored_responses(member.id)
 }
 
@@ -98,12 +101,12 @@ pub fn State.leave_all_teams(edit self, edit tx: Tx, _member_id: Str) {
   for team_id in @teams.all_with_key(it => it.member, tx.user_id).keys() {
     team = @teams.get(team_id) else panic("the index has just found it")
     member = team.member(tx.user_id) else panic("the index is of its members")
-    @drop_member(team_id, team, member)
+    @drop_member(team_id, team, member, tx.now)
   }
 }
 
-fn State.drop_member(edit self, team_id: Str, take team: Team, member: Member) {
-  team.remove_member(member, new_join_code())
+fn State.drop_member(edit self, team_id: Str, take team: Team, member: Member, now: Moment) {
+  team.remove_member(member, new_join_code(), now)
   if team.members.is_empty() { @teams.remove(team_id) } else { @teams.put(team_id, team) }
 }
 

@@ -196,6 +196,34 @@ fn check_is_running(latest: Morning, id: TopicId) {
   }
 }
 
+pub fn Board.set_free_for(edit self, name: Str, minutes: FreeMinutes, now: Moment) {
+  @change_morning(now, (edit latest) => {
+    if latest.status_of(name) is :finished {
+      fail error.conflict("They're finished for this morning.", code: "finished")
+    }
+
+    latest.set_free_for(name, minutes)
+  })
+}
+
+pub fn Board.step_out(edit self, name: Str, now: Moment) {
+  @change_morning(now, (edit latest) => {
+    if not latest.try_step_out(name) {
+      fail error.conflict("Only a guest can step out of a conversation.", code: "not_a_guest")
+    }
+  })
+}
+
+// For someone who has left the team. A conversation that needed them ends unsettled.
+pub fn Board.dismiss(edit self, name: Str, now: Moment) {
+  if not @is_under_way() { return }
+  @change_morning(now, (edit latest) => {
+    _ = latest.try_step_out(name)
+    if latest.status_of(name) is :talking(id) { latest.end(id, :unsettled) }
+    if latest.status_of(name) is :waiting { latest.release(name) }
+  })
+}
+
 // Brings a morning that's under way up to date with the time and the topics.
 pub fn Board.advance(edit self, now: Moment) {
   if @is_under_way() {

@@ -202,3 +202,34 @@ test "a conversation that nobody ends is carried over, an hour after the free ti
   expect not board.is_under_way() and board.next_review() is none
   expect board.topics.values().map(topic => topic.carried) == [1, 1]
 }
+
+// ## Coming and going
+
+test "a guest holds up a conversation that needs them until they step out" {
+  var board = board_with([proposal(10, "ann", "bo"), proposal(10, "cy")])
+  board.open(30)
+  _ = board.submit(proposal(5, "bo cy"), "ann", everyone, at(1))
+  board.end_conversation(2, :settled, at(2))
+  expect board.today().running() == [1]
+  expect board.step_out(each("ann", "cy", "dee"), at(3)) fails error.Error { status: 409, .. }
+  board.step_out("bo", at(3))
+  expect board.today().running() == [1, 3] and board.today().people_in(1) == names("ann")
+}
+
+test "someone who can't stay for their topic is released, and can't come back" {
+  var board = board_with_cy_waiting(30)
+  board.set_free_for("cy", 18, at(2))
+  expect board.plan.size == 1
+  board.set_free_for("cy", 17, at(2))
+  expect board.still_here() == names("ann bo")
+  expect board.set_free_for("cy", 30, at(3)) fails error.Error { status: 409, .. }
+}
+
+test "a conversation goes on without a guest who leaves the team, but not without someone essential" {
+  var board = board_with([proposal(10, "ann bo", "cy")])
+  board.open(30)
+  board.dismiss("cy", at(1))
+  expect board.today().people_in(1) == names("ann bo")
+  board.dismiss("bo", at(2))
+  expect not board.is_under_way() and board.topic(1).carried == 1
+}

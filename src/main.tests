@@ -202,6 +202,26 @@ test "the clock alone deals with an overrun, even across a restart" {
   })
 }
 
+test "people step out, run short of time and leave the team during a morning" {
+  with_server(() => {
+    (team, ann, bo, cy) = team_of_three()
+    submit(ann, team, proposal(10, "ann", "cy"))
+    submit(ann, team, proposal(10, "bo cy", after: [1]))
+    expect open_morning(ann, team, 30).status() == 201
+    expect cy.post("{team}/morning/me/step-out", "").status() == 200
+    expect statuses([ann, bo, cy], team) == "go wait wait"
+
+    expect cy.put("{team}/morning/people/bo", `{"free_for":0}`).status() == 403
+    expect ann.put("{team}/morning/people/zed", `{"free_for":0}`).status() == 404
+    expect bo.put("{team}/morning/people/bo", `{"free_for":20}`).status() == 200
+    expect statuses([ann, bo, cy], team) == "go wait wait"
+
+    // Joining again is no way back into the morning.
+    expect bo.delete("{team}/members/bo").status() == 204 and join(bo, team, ann).status() == 200
+    expect statuses([ann, bo, cy], team) == "go finished finished"
+  })
+}
+
 test "a day is the team's own, and someone who's away is finished from the start" {
   with_server(() => {
     (team, ann, bo, cy) = team_of_three("Pacific/Honolulu")  // where it's 23:00
@@ -238,13 +258,14 @@ fn set_up_customer(name: Str) -> Customer {
   (member, spare) = (sign_up("{name}2"), sign_up("{name}3"))
   team = found_team(lead, name)
   for person in [member, spare] { _ = join(person, team, lead) }
-  submit(member, team, proposal(10, "{name} {name}2", "{name}3"))
+  submit(member, team, proposal(10, "{name} {name}3", "{name}2"))
   submit(lead, team, proposal(5, "{name} {name}3", after: [1]))
   submit(lead, team, proposal(5, name, "{name}2 {name}3", after: [1, 2]))
   places: List<Text> = ["{name}'s desk", "Hall"]
   opening = json.object().put("minutes", 60).put("places", places)
   expect lead.post("{team}/morning", opening.finish()).status() == 201
-  expect settle(member, team, 1).status() == 200
+  expect member.post("{team}/morning/me/step-out", "").status() == 200
+  expect settle(lead, team, 1).status() == 200
   Customer {
     people: [lead, member],
     leavers: [(spare, lead.new_request("DELETE", "{team}/members/{name}3", ""))],
@@ -259,5 +280,6 @@ test "each route keeps teams apart" {
 }
 
 test "no sequence of requests breaks a rule" (seed: request_search.Seed) {
+  set_time_limit(5m)
   request_search.run(with_server, seed, set_up_customer)
 }

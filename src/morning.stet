@@ -123,6 +123,21 @@ pub fn Morning.release(edit self, name: Str) {
   @people[name].status = :finished
 }
 
+// Says how much longer someone can stay. It doesn't take them out of a conversation.
+pub fn Morning.set_free_for(edit self, name: Str, minutes: Size) {
+  require @status_of(name) is not :finished
+
+  @people[name].free_until = min(@minute + minutes, @length)
+}
+
+// Takes a guest out of their conversation. Returns false for anyone who isn't a guest in one.
+pub fn Morning.try_step_out(edit self, name: Str) -> Bool {
+  :talking(id) = @status_of(name) else return false
+  if @conversations[id].proposal.essential.has(name) { return false }
+  @people[name].status = :waiting
+  true
+}
+
 // ## Conversations
 
 pub fn Morning.is_running(self, id: TopicId) -> Bool {

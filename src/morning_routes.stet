@@ -1,8 +1,9 @@
 // The routes for running a morning.
+import error
 import json { Json }
 import server/http { Created, Reply, Request, Response, SignedIn }
 import server/verbs { Verbs }
-import ./board { Opening }
+import ./board { FreeMinutes, Opening }
 import ./directions { Directions, MorningView }
 import ./state { database, review_mornings_when_due }
 import ./team { Team }
@@ -12,6 +13,8 @@ pub fn add_routes(edit router: http.Router<Text>) {
   router.write("POST /teams/:team/morning", open)
   router.read("GET /teams/:team/morning", show)
   router.read("GET /teams/:team/morning/me", show_own)
+  router.write("POST /teams/:team/morning/me/step-out", step_out)
+  router.write("PUT /teams/:team/morning/people/:name", set_free_time)
   router.write("POST /teams/:team/topics/:id/end", end)
   router.write("POST /teams/:team/topics/:id/extend", extend)
   router.background(() => review_mornings_when_due())
@@ -36,6 +39,34 @@ fn show_own(caller: SignedIn<Text>, request: Request, team: Str) -> Directions {
   database.read(request, state => {
     (viewer, found) = state.read_team(caller, team)
     directions.for_person(found.board, found.zone(), viewer.name)
+  })
+}
+
+fn step_out(caller: SignedIn<Text>, request: Request, team: Str) -> Response {
+  database.write(request, caller, (state, tx) => {
+    state.change_team(tx, team, (viewer, edit found) => {
+      found.board.step_out(viewer.name, tx.now)
+      http.json_of(200, overview(found))
+    })
+  })
+}
+
+data FreeTime is Json { free_for: FreeMinutes }
+
+fn set_free_time(
+  caller: SignedIn<Text>,
+  request: Request,
+  team: Str,
+  name: Str,
+  wanted: FreeTime,
+) -> Response {
+  database.write(request, caller, (state, tx) => {
+    state.change_team(tx, team, (viewer, edit found) => {
+      _ = error.found(found.member_named(name))
+      viewer.permit_acting_for(name)
+      found.board.set_free_for(name, wanted.free_for, tx.now)
+      http.json_of(200, overview(found))
+    })
   })
 }
 

@@ -52,9 +52,10 @@ pub fn Team.add_member(edit self, take member: Member) {
 }
 
 // The code is replaced, since whoever leaves knows the old one.
-pub fn Team.remove_member(edit self, member: Member, new_code: Str) {
+pub fn Team.remove_member(edit self, member: Member, new_code: Str, now: Moment) {
   @members.retain(other => other.id != member.id)
   @join_code = new_code
+  @board.dismiss(member.name, now)
 }
 
 pub fn Team.zone(self) -> Zone {
