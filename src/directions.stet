@@ -34,6 +34,7 @@ pub type Instruction = go | wait | finished
 
 pub data Directions {
   name: Text,
+  date: time.Date,
   status: Instruction,
   message: Text,
   now: ConversationView?,
@@ -87,17 +88,24 @@ pub fn for_person(board: Board, time_zone: Zone, name: Str) -> Directions {
   match latest.status_of(name) {
     :talking(id) => {
       now = conversation_view(latest, id)
-      Directions { name, status: :go, message: "Go to {now.place} for: {now.title}", now, next }
+      Directions {
+        name,
+        date: latest.date,
+        status: :go,
+        message: "Go to {now.place} for: {now.title}",
+        now,
+        next,
+      }
     }
     :waiting => {
       awaited = next else panic("someone with nothing to wait for is released")
       message =
         "Wait until about {time_zone.format("%H:%M", awaited.starts_at)} for: {awaited.title}"
-      Directions { name, status: :wait, message, now: none, next }
+      Directions { name, date: latest.date, status: :wait, message, now: none, next }
     }
     :finished => {
       message = "You're finished for this morning."
-      Directions { name, status: :finished, message, now: none, next: none }
+      Directions { name, date: latest.date, status: :finished, message, now: none, next: none }
     }
   }
 }

@@ -222,6 +222,24 @@ test "people step out, run short of time and leave the team during a morning" {
   })
 }
 
+test "a stream tells someone where to go as it changes, until they leave the team" {
+  with_server(() => {
+    (team, ann, _, cy) = team_of_three()
+    submit(ann, team, proposal(10, "ann bo"))
+    submit(ann, team, proposal(10, "bo cy", after: [1]))
+    expect sign_up("dee").get("{team}/morning/me/events").status() == 404
+    events = cy.stream("{team}/morning/me/events")
+    expect open_morning(ann, team, 30).status() == 201
+    expect events.next(5s).text_at("status") == "wait"
+    expect settle(ann, team, 1).status() == 200
+    expect events.next(5s).text_at("now.place") == "Huddle 1"
+    expect settle(cy, team, 2).status() == 200
+    expect events.next(5s).text_at("status") == "finished"
+    expect ann.delete("{team}/members/cy").status() == 204
+    expect events.next(1m).is_closed()
+  })
+}
+
 test "a day is the team's own, and someone who's away is finished from the start" {
   with_server(() => {
     (team, ann, bo, cy) = team_of_three("Pacific/Honolulu")  // where it's 23:00
