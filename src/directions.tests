@@ -1,0 +1,216 @@
+// Plays any sequence of events over several days, and watches only what people are told.
+import ./board { Opening }
+import ./examples { everyone }
+import ./morning { Outcome }
+import ./topics { Proposal, Urgency }
+
+type Someone = Int where 0 <= it < 6
+type Short = Int where 1 <= it <= 12
+type Seconds = Int where -200 <= it <= 900  // The clock may be set back.
+
+// Each number picks from whatever there is at the time.
+data Wish {
+  minutes: Short,
+  urgency: Urgency,
+  people: (Someone, Someone),
+  guest: Someone,
+  after: u8?,
+}
+
+type Event =
+  | submit(Wish)
+  | revise(u8, Wish)
+  | withdraw(u8)
+  | end(u8, Outcome)
+  | extend(u8, Short)
+  | step_out(Someone)
+  | run_short(Someone, Short)
+  | dismiss(Someone)
+  | pass(Seconds)
+  | open_again
+
+data Day { wishes: List<Wish>, length: Short, events: List<Event> }
+
+fn pick(ids: [TopicId], number: u8) -> TopicId {
+  if ids.is_empty() { 0 } else { ids[Int(number) % ids.size] }
+}
+
+fn Wish.proposal(self, board: Board) -> Proposal {
+  essential = Set.of([everyone[@people.0], everyone[@people.1]]).keys()
+  var proposal = Proposal { title: "A topic", minutes: @minutes, urgency: @urgency, essential }
+  if not essential.has(everyone[@guest]) { proposal.optional.push(everyone[@guest]) }
+  if @after is some(number) and not board.topics.is_empty() {
+    proposal.after.push(pick(board.topics.keys(), number))
+  }
+
+  proposal
+}
+
+type World {
+  board: Board = Board(),
+  now: Moment = Moment.epoch(),
+  owed: Map<TopicId, Proposal> = Map(),  // submitted, and neither settled nor withdrawn
+  settled: Set<TopicId> = Set(),
+  told_finished: Set<(time.Date, Text)> = Set(),
+}
+
+fn World.running(self) -> List<TopicId> { @board.latest.map(latest => latest.running()) else [] }
+
+// As in the server, an event that's refused changes nothing.
+fn World.play(edit self, event: Event) {
+  before = copy self
+  @apply(event) catch e {
+    expect 400 <= e.status < 500
+    self = before
+  }
+
+  @check()
+}
+
+fn World.apply(edit self, event: Event) {
+  match event {
+    :submit(wish) => {
+      proposal = wish.proposal(@board)
+      id = @board.submit(proposal, "ann", everyone, @now)
+      @owed[id] = proposal
+    }
+    :revise(number, wish) => {
+      (id, proposal) = (pick(@board.topics.keys(), number), wish.proposal(@board))
+      @board.revise(id, proposal, everyone, @now)
+      @owed[id] = proposal
+    }
+    :withdraw(number) => {
+      id = pick(@board.topics.keys(), number)
+      @board.withdraw(id, @now)
+      _ = @owed.swap_remove(id)
+    }
+    :end(number, outcome) => {
+      id = pick(@running(), number)
+      @board.end_conversation(id, outcome, @now)
+      if outcome is :settled {
+        _ = @settled.add(id)
+        _ = @owed.swap_remove(id)
+      }
+    }
+    :extend(number, minutes) => @board.extend_conversation(pick(@running(), number), minutes, @now)
+    :step_out(who) => @board.step_out(everyone[who], @now)
+    :run_short(who, minutes) => @board.set_free_for(everyone[who], minutes, @now)
+    :dismiss(who) => @board.dismiss(everyone[who], @now)
+    :pass(seconds) => {
+      @now += 1s * seconds
+      if @board.next_review() is some(due) and due <= @now { @board.advance(@now) }
+    }
+    :open_again => @open(30)
+  }
+}
+
+fn World.open(edit self, minutes: Int) {
+  @board.open_morning(Opening { minutes }, everyone, time.date(@now), @now)
+}
+
+fn World.check(edit self) {
+  expect @board.topics.keys().filter(id => not @settled.has(id)).sorted() == @owed.keys().sorted()
+  if @board.latest is none { return }
+  view = overview(@board, Zone.new_utc())
+  going_on = view.conversations.filter(it => it.stage is :running | :overrunning)
+
+  // A morning never stalls with people waiting for nothing.
+  expect going_on.is_empty() == view.is_over
+  expect view.is_over or @board.next_review() is some(due) and due > @now
+  expect Set.of(going_on.map(it => it.place)).size == going_on.size
+  for held in going_on {
+    expect @owed[held.topic].essential.all(name => held.people.has(name))
+    expect @owed[held.topic].after.all(id => @settled.has(id))
+  }
+
+  expect view.upcoming.all(it => it.ends_at <= view.free_until)
+  for person in view.people {
+    groups = going_on.count(it => it.people.has(person.name))
+    is_expected = view.upcoming.any(it => (it.essential + it.guests).has(person.name))
+    expect groups == if person.status is :go { 1 } else { 0 }
+    expect (person.status is :finished) == (groups == 0 and not is_expected)
+    if person.status is :finished {
+      _ = @told_finished.add((view.date, person.name))
+    } else {
+      expect not @told_finished.has((view.date, person.name))
+    }
+  }
+}
+
+test "whatever happens, nobody is double-booked, called back or kept for nothing, and no topic is lost" (
+  days: [Day; 3],
+) {
+  var world = World {}
+  for number, day in days {
+    world.now = Moment.epoch() + 24h * number + 9h
+    world.play(:pass(0))
+    for wish in day.wishes.first_items(12) { world.play(:submit(wish)) }
+    if world.board.topics.is_empty() { continue }
+    world.open(day.length * 5)
+    world.check()
+    for event in day.events.first_items(40) { world.play(event) }
+  }
+}
+
+// The topics wait on nothing, since one that does may bring a new topic forward with it.
+test "new topics never make a carried-over one of the same urgency miss its turn" (
+  leftovers: List<Wish>,
+  new: List<Wish>,
+  length: Short,
+) {
+  var world = World {}
+  for wish in leftovers.first_items(6) {
+    world.play(:submit(Wish { ..wish, urgency: :normal, after: none }))
+  }
+
+  if world.board.topics.is_empty() { return }
+  all_away = Opening { minutes: 1, free_for: Map.of(everyone, name => (name, 0)) }
+  world.board.open_morning(all_away, everyone, time.date(world.now), world.now)
+  world.now += 24h
+  carried = world.board.topics.keys()
+  for wish in new.first_items(6) {
+    world.play(:submit(Wish { ..wish, urgency: :normal, after: none }))
+  }
+
+  world.open(length * 2)
+
+  // At each minute that a carried-over topic isn't booked to start, though it could have been,
+  // another carried-over one has its people.
+  slots = world.starts()
+  for id in carried {
+    wanted = world.owed[id]
+    for minute in 0..(slots.get(id) else length * 2 - wanted.minutes + 1) {
+      expect carried.any(other => {
+        other != id
+          and slots.get(other) is some(start)
+          and start < minute + wanted.minutes
+          and minute < start + world.owed[other].minutes
+          and world.owed[other].essential.any(name => wanted.essential.has(name))
+      })
+    }
+  }
+
+  // Later plans may reorder them, but only give one up for an older one.
+  world.run_to_time()
+  held = world.starts()
+  expect carried.map(id => held.has(id)) >= carried.map(id => slots.has(id))
+}
+
+// The minute that each conversation began, or is planned to.
+fn World.starts(self) -> Map<TopicId, Int> {
+  var starts = Map<TopicId, Int>.of(@board.plan, it => (it.topic, it.start))
+  for id, held in (@board.latest else panic("it has opened")).conversations {
+    starts[id] = held.start
+  }
+
+  starts
+}
+
+// Ends each conversation exactly when it's due to end.
+fn World.run_to_time(edit self) {
+  loop {
+    latest = copy (@board.latest else panic("it has opened"))
+    id = latest.running().min_by(it => latest.conversations[it].end) else return
+    @board.end_conversation(id, :settled, latest.time_of(latest.conversations[id].end))
+  }
+}
