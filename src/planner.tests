@@ -1,3 +1,5 @@
+import random
+
 const ann: Group = 1
 const bo: Group = 2
 const cy: Group = 4
@@ -179,4 +181,21 @@ test "planning again is never worse" (drawn: List<Drawn>, horizon: Horizon) {
   first = plan(requests, Timetable(horizon))
   again = plan(requests, Timetable(horizon), first.bookings.map(it => it.request))
   expect (again.is_left_out, again.cost) <= (first.is_left_out, first.cost)
+}
+
+test "on everyday mornings, the search saves at least 40% of the waiting" {
+  var rng = random.new(1), plain = 0, searched = 0
+  for _ in 0..50 {
+    var requests = List<Request>()
+    for _ in 0..12 {
+      var people: Group = 0
+      for _ in 0..3 { people |= u64(1) << rng.below(9) }
+      requests.push(request(new, 3 + rng.below(8), people))
+    }
+
+    plain += pack(requests, List.filled_by(12, i => i), Timetable(120)).0.cost
+    searched += plan(requests, Timetable(120)).cost
+  }
+
+  expect searched * 100 <= plain * 60
 }
