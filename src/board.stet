@@ -16,8 +16,23 @@ pub type Board {
   pub readonly plan: List<Appointment> = [],
   last_id: TopicId = 0,
 }
+  claim every method { calls_nobody_back(old self, self) }
+
+  // A topic only leaves the board when it's withdrawn or settled.
+  claim every method except [withdraw] {
+    every id, _ in old @topics {
+      @topics.has(id) or (@latest is some(latest) and latest.is_settled(id))
+    }
+  }
 
 pub Board is store.Row
+
+// Whoever was finished still is, unless it's a later day's morning.
+pub fn calls_nobody_back(before: Board, after: Board) -> Bool {
+  earlier = before.latest else return true
+  later = after.latest else return false
+  earlier.date < later.date or morning.keeps_finished(earlier, later)
+}
 
 pub fn Board.new() -> Board { Board {} }
 
@@ -237,7 +252,7 @@ pub fn Board.next_review(self) -> Moment? { (try @latest).next_review() }
 pub fn Board.is_under_way(self) -> Bool { @latest is some(latest) and not latest.is_over() }
 
 // Every change to a morning goes through here, so that everyone is told what follows from it.
-fn Board.change_morning(edit self, now: Moment, change: fn(edit Morning) fails error.Error) {
+inline fn Board.change_morning(edit self, now: Moment, change: fn(edit Morning) fails error.Error) {
   if not @is_under_way() {
     fail error.conflict("No morning is under way.", code: "no_morning")
   }

@@ -1,5 +1,5 @@
 // Plans the rest of a morning, starts what's due, and releases whoever isn't needed any more.
-import ./morning { Minute, Morning }
+import ./morning { Minute, Morning, keeps_finished }
 import ./planner { Plan, Request }
 import ./timetable { Group, Timetable }
 import ./topics { Topic, TopicId }
@@ -16,6 +16,8 @@ pub fn dispatch(
   pending: [(TopicId, Topic)],
   previous: [Appointment],
 ) -> List<Appointment> {
+  claim keeps_finished(old morning, morning)
+
   var upcoming = List<Appointment>()
   roster = Roster { names: morning.people.keys() }
   for booking in best_plan(morning, roster, pending, previous).bookings {
@@ -92,6 +94,8 @@ fn request_for(
   roster: Roster,
   positions: Map<TopicId, Size>,
 ) -> Request {
+  claim result.rank == topic.rank()
+
   proposal = topic.proposal
   not_today = minutes_until(morning, morning.length)
   var not_before: Size = 0, after = List<Size>()

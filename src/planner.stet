@@ -36,7 +36,9 @@ const search_budget = 4_000_000
 // `previous` is the requests that the last plan booked, in its order. That order is kept unless
 // another is better, so that people aren't sent back and forth.
 pub fn plan(requests: [Request], timetable: Timetable, previous: [Size] = []) -> Plan {
-  require every i in 1..requests.size { requests[i - 1].rank <= requests[i].rank }
+  require every later in 0..requests.size {
+    every earlier in 0..later { requests[earlier].rank <= requests[later].rank }
+  }
 
   as_given: List<Size> = List.filled_by(requests.size, i => i)
   as_before = as_given.sorted_by(i => (requests[i].rank, previous.find(i) else previous.size))
@@ -48,27 +50,47 @@ pub fn plan(requests: [Request], timetable: Timetable, previous: [Size] = []) ->
 
 // ## Choosing an order
 
+spec fn is_by_rank(requests: [Request], order: [Size]) -> Bool {
+  (every position in order { position < requests.size }) and every later in 0..order.size {
+    every earlier in 0..later { requests[order[earlier]].rank <= requests[order[later]].rank }
+  }
+}
+
 type Search { order: List<Size>, best: Plan, steps: Int = 0 }
 
 // Tries each request in each other position within its rank. Returns whether that helped.
 fn Search.improve(edit self, requests: [Request], timetable: Timetable) -> Bool {
+  proved require is_by_rank(requests, @order)
+  claim is_by_rank(requests, @order)
+
   var has_improved = false
   for from in 0..@order.size {
     for to in 0..@order.size {
       if @steps > search_budget { return false }
       if from == to or requests[@order[from]].rank != requests[@order[to]].rank { continue }
-      var moved = copy @order
-      wanted = moved.remove(from)
-      moved.insert(to, wanted)
-      if @consider(requests, timetable, moved) { has_improved = true }
+      if @consider(requests, timetable, moved(requests, @order, from, to)) { has_improved = true }
     }
   }
 
   has_improved
 }
 
+fn moved(requests: [Request], order: [Size], from: Size, to: Size) -> List<Size> {
+  proved require is_by_rank(requests, order) and from < order.size and to < order.size
+  proved require requests[order[from]].rank == requests[order[to]].rank
+  claim is_by_rank(requests, result)
+
+  var reordered: List<Size> = order
+  wanted = reordered.remove(from)
+  reordered.insert(to, wanted)
+  reordered
+}
+
 // Adopts this order if it makes a better plan.
 fn Search.consider(edit self, requests: [Request], timetable: Timetable, order: [Size]) -> Bool {
+  proved require is_by_rank(requests, order)
+  claim @order == if result { order } else { old @order }
+
   (candidate, steps) = pack(requests, order, timetable)
   @steps += steps
   if (candidate.is_left_out, candidate.cost) >= (@best.is_left_out, @best.cost) { return false }
@@ -90,7 +112,7 @@ type Draft {
 // earlier one, and only fills the gaps. Also returns how many steps that took.
 fn pack(requests: [Request], order: [Size], timetable: Timetable) -> (Plan, Int) {
   // A carried-over topic has its turn before any new one of the same urgency.
-  require every i in 1..order.size { requests[order[i - 1]].rank <= requests[order[i]].rank }
+  proved require is_by_rank(requests, order)
 
   var draft = Draft { timetable, starts: List.filled(requests.size, none) }
   for wanted in order {
@@ -113,6 +135,7 @@ fn Draft.book(edit self, requests: [Request], wanted: Size) -> Bool {
   @steps += request.after.size + @timetable.size() + 1
   var not_before = request.not_before
   for earlier in request.after {
+    // allow(may-not-terminate): The board refuses a topic that waits on itself, and has 200 at most.
     if not @book(requests, earlier) { return false }
     earlier_start = @starts[earlier] else panic("it has just been booked")
     not_before = max(not_before, earlier_start + requests[earlier].minutes)

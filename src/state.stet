@@ -37,9 +37,17 @@ fn review_morning(edit state: State, edit tx: Tx, team_id: Str) {
   _ = state.teams.update(team_id, team => team.board.advance(tx.now))
 }
 
-// Whether a change is one that the clock may make, with no caller.
-fn is_review(before: Team, after: Team, now: Moment) -> Bool {
-  before.board.next_review() is some(due) and due <= now and after.members == before.members
+// A member may change anything. A newcomer may only join, and the clock, which has no caller, may
+// only change a board that's due.
+fn may_change(tx: Tx, before: Team?, after: Team?) -> Bool {
+  was = before else return after is some(founded) and founded.has_member(tx.user_id)
+  if was.has_member(tx.user_id) { return true }
+  team = after else return false
+  if tx.user_id != "" {
+    return team.has_member(tx.user_id) and team.board == was.board
+  }
+
+  team.members == was.members and was.board.next_review() is some(due) and due <= tx.now
 }
 
 const max_teams_per_member = 100
@@ -50,16 +58,15 @@ pub State is saved_state.Stored {
   fn rules(before: State, after: State, edit tx: Tx) {
     State { teams } = after  // A new table won't compile until it's listed here.
 
-    by_members = teams.all_changes(before.teams, (_, old_team, new_team) => {
-      (old_team is some(was) and was.has_member(tx.user_id))
-        or (new_team is some(team) and team.has_member(tx.user_id))
-        or (tx.user_id == ""
-          and old_team is some(earlier)
-          and new_team is some(later)
-          and is_review(earlier, later, tx.now))
+    allowed = teams.all_changes(before.teams, (_, was, team) => may_change(tx, was, team))
+    tx.guard_rule("only its members and the clock change a team", allowed)
+
+    final = teams.all_changes(before.teams, (_, was, team) => {
+      board.calls_nobody_back((was else return true).board, (team else return true).board)
     })
 
-    tx.guard_rule("only its members and the clock change a team", by_members)
+    kept_final = tx.keeps_rule("nobody who is finished is called back that day", final)
+    proved require kept_final
 
     team_count = teams.count_by(it => it.member, tx.user_id)
     tx.guard_rule(
