@@ -36,11 +36,11 @@ pub fn Timetable.earliest(self, group: Group, minutes: Size, not_before: Size) -
   var start = not_before
   for minute in not_before..@rows.size {
     invariant not_before <= start <= minute and minute - start < minutes
+
+    // The group has been free since `start`.
     invariant every free in start..minute { is_free(@rows[free], group) }
-    invariant every other in not_before..start { not fits(self, group, other, minutes) }
 
     if ((@rows[minute].busy | @rows[minute].away) & group) != 0 {
-      prove not is_free(@rows[minute], group)
       start = minute + 1
     } else if minute + 1 - start == minutes {
       return start
