@@ -269,6 +269,23 @@ test "when several people act at once, a morning opens once and a conversation e
   })
 }
 
+test "whatever fails, someone who has been told that they're finished stays finished" {
+  with_server(() => {
+    (team, ann, bo, cy) = team_of_three()
+    submit(ann, team, proposal(10, "ann bo"))
+    submit(ann, team, proposal(10, "bo cy", after: [1]))
+    expect open_morning(ann, team, 60).status() == 201
+    (ended, told) = simulate(() => (settle(bo, team, 1), ann.get("{team}/morning/me")))
+    was_released = ended.end is :status(200)
+      or (told.end is :status(200) and told.text_at("status") == "finished")
+
+    // Ending one conversation and starting the next are saved together or not at all.
+    submit(cy, team, proposal(1, "ann", urgency: :high))
+    after = statuses([ann, bo, cy], team)
+    expect after == "finished go go" or (after == "go go wait" and not was_released)
+  })
+}
+
 // ## Every route
 
 fn set_up_customer(name: Str) -> Customer {

@@ -8,6 +8,7 @@ import web
 data Login is Json { name: Text, password: Text }
 data Joined is Json { token: Text }
 data Created is Json { id: Text }
+data Directions is Json { status: Text, message: Text }
 
 // Starts the server, and waits until it says that it's ready.
 fn start() -> exec.Child {
@@ -24,7 +25,18 @@ fn main() {
   login = Login { name: "ann", password: "a long password" }
   token = api.post_json<Joined>("/join", json.encode(login)).token
   api.auth = web.bearer_from_secret(copy token, url)
-  _ = api.post_json<Created>("/teams", `{"name":"Core","time_zone":"UTC"}`)
+  team = api.post_json<Created>("/teams", `{"name":"Core","time_zone":"UTC"}`).id
+  topic = `{"title":"Flaky test","minutes":5,"essential":["ann"]}`
+  _ = api.post_json<json.RawJson>("/teams/{team}/topics", topic)
+  _ = api.post_json<json.RawJson>("/teams/{team}/morning", `{"minutes":30,"places":["Kitchen"]}`)
+
+  // The morning is really on the disk.
+  _ = exec.stop(server, :kill, 0s)
+  server = start()
+  expected = Directions { status: "go", message: "Go to Kitchen for: Flaky test" }
+  if api.get_json<Directions>("/teams/{team}/morning/me") != expected {
+    panic("the morning is lost")
+  }
 
   // On Windows, :term is a kill.
   stopped = exec.stop(server, :term, 10s)
