@@ -1,12 +1,17 @@
 #!/usr/bin/env python3
-"""Runs the largest team through every route of the built server: 64 people and 200 topics."""
+"""Runs the largest team through the built server: 64 people and 200 topics.
+
+The first replans of a morning are its largest, so this stops after ten unless it's given --to-the-end.
+"""
 import json
 import os
 import random
 import subprocess
+import sys
 import time
 import urllib.request
 
+to_the_end = "--to-the-end" in sys.argv
 slowest = {}
 
 
@@ -46,13 +51,14 @@ def run_morning(tokens, topic_for):
     send("PUT", "/topics/{id}", topics[spare], id=spare)
 
     settled = 0
-    while not morning["is_over"]:
+    while not morning["is_over"] and (to_the_end or settled < 10):
         running = next(held["topic"] for held in morning["conversations"] if held["stage"].endswith("running"))
         if settled == 0:
             send("POST", "/topics/{id}/extend", {"minutes": 1}, id=running)
         morning = send("POST", "/topics/{id}/end", {"settled": True}, id=running)
         settled += 1
-    assert settled >= 100 and settled + len(send("GET", "/topics")["topics"]) == 200
+    unsettled = [topic for topic in send("GET", "/topics")["topics"] if topic["progress"] != "settled"]
+    assert settled >= (100 if to_the_end else 10) and settled + len(unsettled) == 200
     send("DELETE", "/members/{name}", name=names[1])
 
 
