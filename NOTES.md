@@ -12,3 +12,30 @@
 4. A topic isn't discussed until those that it waits on are settled.
 5. No topic is lost. One that isn't settled or withdrawn is there tomorrow.
 6. Nobody outside my team can see or change its topics or its mornings.
+
+## Other rules
+Ranking and packing
+- Topics rank by urgency, and then by how many mornings they've been carried. Equals may go in whichever order means least waiting, but when time is short, the older one keeps its place.
+- A topic is booked only if all of it fits in the free time of the morning and of each essential person. That time is one stretch from the opening, so there's no arriving late or leaving and returning.
+- Optional people never delay a booking. They get a seat if they're free for all of it, and wait at most five minutes, by the current plan, if they have nothing else to stay for.
+- Any number of groups can meet at once. Each gets the first of the `places` that's vacant, or else "Huddle 1", "Huddle 2" and so on.
+
+During a morning
+- Any member can open it, once in each of the team's calendar days, if there's a topic. It's over when everyone is finished.
+- Time counts in whole minutes from the opening, so ending less than a minute late costs the next topic nothing.
+- Conversations start by themselves, but last until someone ends them. One that overruns is expected to go on for as long again, unless that guess would cost a topic its place. An hour after the free time, it's ended as unsettled.
+- Someone is finished as soon as they're in no conversation and no booking has them. A topic that needs them then waits for the next morning, even if it's urgent or time turns up.
+- Changing your free time doesn't take you out of the conversation that you're in.
+- A topic gets one conversation in a morning. If that ends unsettled, it's carried over with all that waits on it.
+- Whatever is open when a morning ends counts as carried, even if it was submitted during it. A day with no morning doesn't count.
+
+Topics
+- A topic can't be revised or withdrawn while it's being discussed or once it's settled, nor withdrawn while another waits on it. Revising it keeps its count of carries.
+- Only the latest morning is kept. Settled topics leave the list when it's over, and can't be named in `after` from then on.
+
+Teams
+- People are named exactly as the team lists them. Whoever has been in the team longest leads it, and it's deleted when the last member leaves.
+- The join code changes whenever someone leaves.
+- Someone who joins during a morning is finished for that morning.
+- If someone leaves the team, a conversation in which they're essential ends unsettled. Their name stays on topics, and those that need them wait until they're revised or someone of that name joins.
+- Limits: 64 members and 200 topics in a team, 100 teams for a person, 240 minutes for a topic or a morning, 64 places, and 200 characters in a title or a team's or place's name.

@@ -1,3 +1,72 @@
 # Huddles After the Standup
 
-An HTTP service that books the follow-up conversations raised in a daily team meeting, runs them side by side, and lets people go as early as it can.
+An HTTP service that books the follow-up conversations raised in a daily team meeting. Members submit topics, and when the meeting ends, someone opens the *morning*. The service starts separate groups at once, replans whenever a conversation ends or overruns, tells each person to go, wait or leave, and carries leftovers into the next morning.
+
+## Running it
+
+    stet build && tmp/main
+
+It listens on 127.0.0.1:8080 and keeps its data in data/. Set `HOST`, `PORT` and `DATA` to change those, and `HOSTS` to the names that it's reached by. This session uses curl and Python:
+
+```sh
+api() { curl -s -w '\n' -H "Authorization: Bearer $1" "127.0.0.1:8080$2" ${3:+--json "$3"}; }
+field() { python3 -c 'import json, sys; print(json.load(sys.stdin)[sys.argv[1]])' "$1"; }
+sign_up() { curl -s 127.0.0.1:8080/join --json "{\"name\": \"$1\", \"password\": \"a long password\"}" | field token; }
+
+ann=$(sign_up ann); bo=$(sign_up bo); cy=$(sign_up cy)
+team=/teams/$(api $ann /teams '{"name": "Core", "time_zone": "Europe/Berlin"}' | field id)
+code=$(api $ann $team | field join_code)
+for member in $bo $cy; do api $member $team/members "{\"join_code\": \"$code\"}"; done
+
+api $ann $team/topics '{"title": "Flaky test", "minutes": 10, "essential": ["ann", "bo"]}'
+api $cy $team/topics '{"title": "Release date", "minutes": 5, "essential": ["bo", "cy"], "after": [1]}'
+api $ann $team/morning '{"minutes": 30, "places": ["Kitchen", "Booth"]}'
+api $cy $team/morning/me | field message     # Wait until about 09:40 for: Release date
+api $bo $team/topics/1/end '{"settled": true}'
+api $cy $team/morning/me | field message     # Go to Kitchen for: Release date
+api $ann $team/morning/me | field message    # You're finished for this morning.
+```
+
+## Routes
+
+Bodies are JSON. A failure is `{"error", "message"}`, with `field` if one is at fault. A write that repeats an `idempotency-key` header gets the first reply. In the table, `…` is `/teams/:team`, and `?` marks what may be left out.
+
+| Route | Body | What it does |
+|-|-|-|
+| `POST /join`, `POST /login` | `name`, `password` | Returns the bearer `token` that the other routes need |
+| `POST /logout`, `DELETE /me` | `password?` to delete | Ends the session, or deletes the account |
+| `POST /teams` | `name`, `time_zone` | Founds a team, which you lead |
+| `GET /teams`, `GET …` | | Shows your teams. The lead also sees the `join_code` |
+| `POST …/members` | `join_code` | Joins the team |
+| `DELETE …/members/:name` | | Leaves it. The lead may remove anyone |
+| `POST …/topics` | `title`, `minutes`, `essential`, `optional?`, `after?`, `urgency?` | Submits a topic. `after` lists the topics to settle first, and `urgency` is `low`, `normal` or `high` |
+| `GET …/topics`, `GET …/topics/:id` | | Shows topics by rank, with how often each was `carried` |
+| `PUT …/topics/:id`, `DELETE …/topics/:id` | As for submitting | Revises or withdraws one, for its author or the lead |
+| `POST …/morning` | `minutes`, `free_for?`, `places?` | Opens the morning now. `"free_for": {"bo": 20, "cy": 0}` says that Bo has 20 minutes and Cy is away |
+| `GET …/morning` | | Shows the latest morning: `conversations`, `upcoming`, `for_tomorrow` and `people` |
+| `GET …/morning/me` | | Your directions: a `status` of `go`, `wait` or `finished`, a `message`, `now` and `next` |
+| `GET …/morning/me/events` | | The same as server-sent events named `directions`, whenever they change |
+| `POST …/topics/:id/end` | `settled` | Ends a conversation, for those in it or the lead |
+| `POST …/topics/:id/extend` | `minutes` | Asks for more time, likewise |
+| `POST …/morning/me/step-out` | | Leaves a conversation in which you're optional |
+| `PUT …/morning/people/:name` | `free_for` | Says how many more minutes you have. The lead may say so for anyone |
+
+NOTES.md has the finer rules and the limits.
+
+## What's proved, and what's tested
+
+Proved, for every input:
+- A conversation starts only if all its essential people are waiting and have time for it, and what it waits on is settled. It keeps those people until it ends, and nobody is in two at once.
+- No route or timer calls back someone who is finished, until a later day's morning. Their directions say `finished` exactly when that's recorded.
+- A carried-over topic ranks above a new one of the same urgency, and every order that the planner tries gives topics their turns by rank. The search for a slot returns the earliest one that's free in the timetable.
+- A topic leaves the list only by being withdrawn or settled. When a morning's leftovers are carried over, each counts as carried once more, and loses nothing but its settled prerequisites.
+- The lookup by which routes read a team, its topics and its mornings succeeds only for its members.
+
+Checked on every change: only a team's members and its timer change it, apart from someone joining.
+
+Only tested:
+- The rest of the planner, and so that new topics never push back a carried-over one or take its time, unless a topic of higher rank waits on them. Its order comes from a bounded search, and may not be the best possible. On generated mornings of a dozen topics, it has about half the waiting of first come, first served.
+- That people are released as soon as no booking needs them, that a morning never stalls, that its leftovers are carried just once, and what happens in an overrun.
+- Guests, places, roles, join codes, time zones, the event stream, and surviving crashes and power failures.
+
+At the largest size, of 64 people and 200 topics, a replan takes about a tenth of a second.
