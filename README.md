@@ -45,7 +45,7 @@ Bodies are JSON. A failure is `{"error", "message"}`, with `field` if one is at 
 | `POST …/morning` | `minutes`, `free_for?`, `places?` | Opens the morning now. `"free_for": {"bo": 20, "cy": 0}` says that Bo has 20 minutes and Cy is away |
 | `GET …/morning` | | Shows the latest morning: `conversations`, `upcoming`, `for_tomorrow` and `people` |
 | `GET …/morning/me` | | Your directions: a `status` of `go`, `wait` or `finished`, a `message`, `now` and `next` |
-| `GET …/morning/me/events` | | The same as server-sent events named `directions`, whenever they change |
+| `GET …/morning/events` | | Sends a server-sent event named `changed` whenever those two should be read again |
 | `POST …/topics/:id/end` | `settled` | Ends a conversation, for those in it or the lead |
 | `POST …/topics/:id/extend` | `minutes` | Asks for more time, likewise |
 | `POST …/morning/me/step-out` | | Leaves a conversation in which you're optional |

@@ -14,6 +14,7 @@ pub type Board {
   pub readonly topics: Map<TopicId, Topic> = Map(),
   pub readonly latest: Morning? = none,
   pub readonly plan: List<Appointment> = [],
+  pub readonly replans: Int = 0,  // This goes up whenever anyone's directions may have changed.
   last_id: TopicId = 0,
 }
   claim every method { calls_nobody_back(old self, self) }
@@ -272,6 +273,7 @@ fn Board.redirect(edit self) {
   edit latest = @latest else panic("only a morning that has opened is redirected")
   pending = ranked.filter(id => not latest.conversations.has(id)).map(id => (id, @topics[id]))
   @plan = dispatch.dispatch(edit latest, pending, @plan)
+  @replans += 1
   if latest.is_over() { @topics = leftovers(@topics, latest) }
 }
 

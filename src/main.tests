@@ -222,19 +222,20 @@ test "people step out, run short of time and leave the team during a morning" {
   })
 }
 
-test "a stream tells someone where to go as it changes, until they leave the team" {
+test "a stream tells someone when their directions change, until they leave the team" {
   with_server(() => {
     (team, ann, _, cy) = team_of_three()
     submit(ann, team, proposal(10, "ann bo"))
     submit(ann, team, proposal(10, "bo cy", after: [1]))
-    expect sign_up("dee").get("{team}/morning/me/events").status() == 404
-    events = cy.stream("{team}/morning/me/events")
+    expect sign_up("dee").get("{team}/morning/events").status() == 404
+    events = cy.stream("{team}/morning/events")
+    expect events.next(5s).contains("changed")
     expect open_morning(ann, team, 30).status() == 201
-    expect events.next(5s).text_at("status") == "wait"
+    expect events.next(5s).contains("changed") and statuses([cy], team) == "wait"
     expect settle(ann, team, 1).status() == 200
-    expect events.next(5s).text_at("now.place") == "Huddle 1"
+    expect events.next(5s).contains("changed") and statuses([cy], team) == "go"
     expect settle(cy, team, 2).status() == 200
-    expect events.next(5s).text_at("status") == "finished"
+    expect events.next(5s).contains("changed") and statuses([cy], team) == "finished"
     expect ann.delete("{team}/members/cy").status() == 204
     expect events.next(1m).is_closed()
   })

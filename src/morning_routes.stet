@@ -1,9 +1,7 @@
 // The routes for running a morning.
 import error
 import json { Json }
-import sse
 import server/http { Created, Reply, Request, Response, SignedIn }
-import server/rules
 import server/updates
 import server/verbs { Verbs }
 import ./board { FreeMinutes, Opening }
@@ -16,7 +14,7 @@ pub fn add_routes(edit router: http.Router<Text>) {
   router.write("POST /teams/:team/morning", open)
   router.read("GET /teams/:team/morning", show)
   router.read("GET /teams/:team/morning/me", show_own)
-  router.stream("GET /teams/:team/morning/me/events", follow_own)
+  router.stream("GET /teams/:team/morning/events", follow)
   router.write("POST /teams/:team/morning/me/step-out", step_out)
   router.write("PUT /teams/:team/morning/people/:name", set_free_time)
   router.write("POST /teams/:team/topics/:id/end", end)
@@ -46,24 +44,11 @@ fn show_own(caller: SignedIn<Text>, request: Request, team: Str) -> Directions {
   })
 }
 
-// Sends the caller's directions as they are now, and again whenever they change.
-fn follow_own(caller: SignedIn<Text>, edit out: http.Stream, request: Request, team: Str) {
-  updates.stream(
-    request,
-    rules.caller(caller),
-    updates.Options {},
-    edit out,
-    Text(),
-    () => (database.state(), database.members()),
-    (state, edit last_sent, edit events) => {
-      (viewer, found) = state.read_team(caller, team)
-      if found.board.latest is none { return :wait }
-      current = json.encode(directions.for_person(found.board, found.zone(), viewer.name))
-      if current != last_sent { events.push(sse.Event { name: "directions", data: current }) }
-      last_sent = current
-      :wait
-    },
-  )
+// Tells the caller when to read the morning, or their directions, again.
+fn follow(caller: SignedIn<Text>, edit out: http.Stream, request: Request, team: Str) {
+  updates.notify_on_change(request, caller.id, edit out, () => {
+    database.state().read_team(caller, team).1.board.replans
+  })
 }
 
 fn step_out(caller: SignedIn<Text>, request: Request, team: Str) -> Response {
