@@ -33,6 +33,10 @@ const search_budget = 4_000_000
 // in order of rank, and none may wait on itself. Within a rank, an earlier one has the better claim
 // to time that's short.
 //
+// It decides who is booked one rank at a time, without looking at lower ranks, except for what that
+// rank waits on. A search of them all at once would let a new topic steer it, or use up its budget,
+// and so cost a carried-over topic its booking.
+//
 // `previous` is the requests that the last plan booked, in its order. That order is kept unless
 // another is better, so that people aren't sent back and forth.
 pub fn plan(requests: [Request], timetable: Timetable, previous: [Size] = []) -> Plan {
@@ -40,11 +44,15 @@ pub fn plan(requests: [Request], timetable: Timetable, previous: [Size] = []) ->
     every earlier in 0..later { requests[earlier].rank <= requests[later].rank }
   }
 
-  as_given: List<Size> = List.filled_by(requests.size, i => i)
-  as_before = as_given.sorted_by(i => (requests[i].rank, previous.find(i) else previous.size))
-  var search = Search { order: as_before, best: pack(requests, as_before, timetable).0 }
-  _ = search.consider(requests, timetable, as_given)
-  while search.improve(requests, timetable) {}
+  var search = Search { order: [], best: pack(requests, [], timetable).0 }
+  for end in 1..=requests.size {
+    // Once the budget is spent there's no search to steer, so the remaining ranks go in together.
+    if end == requests.size
+        or (requests[end - 1].rank != requests[end].rank and search.steps <= search_budget) {
+      search.decide(requests, timetable, previous, end)
+    }
+  }
+
   search.best
 }
 
@@ -56,7 +64,53 @@ spec fn is_by_rank(requests: [Request], order: [Size]) -> Bool {
   }
 }
 
-type Search { order: List<Size>, best: Plan, steps: Int = 0 }
+// The first `count` requests by rank, and within a rank as `preferred` has them, ahead of any
+// others.
+fn ordered_like(requests: [Request], count: Size, preferred: [Size]) -> List<Size> {
+  require count <= requests.size
+  claim is_by_rank(requests, result)
+
+  positions: List<Size> = List.filled_by(count, i => i)
+  turns = positions.map(i => preferred.find(i) else preferred.size)
+  positions.sorted_by(i => (requests[i].rank, turns[i]))
+}
+
+// The first `decided` requests may still trade places, but which of them are booked is final.
+type Search { order: List<Size>, best: Plan, decided: Size = 0, steps: Int = 0 }
+  claim every method { books_the_same(old @best, @best, old @decided) }
+
+// Whether two plans agree on which of the first `count` requests are booked.
+fn books_the_same(one: Plan, other: Plan, count: Size) -> Bool {
+  every i in 0..count { one.is_left_out.get(i) == other.is_left_out.get(i) }
+}
+
+// Decides which of the requests before `end` are booked.
+fn Search.decide(
+  edit self,
+  requests: [Request],
+  timetable: Timetable,
+  previous: [Size],
+  end: Size,
+) {
+  proved require is_by_rank(requests, @order)
+  claim is_by_rank(requests, @order)
+
+  so_far = copy @order
+  @best.cost = Int.max_value()  // It doesn't count the requests that are being added.
+
+  // It starts from the best of the last plan's order and the given one, each either as it is or
+  // after the order so far. The first wins a tie.
+  var tried = List<List<Size>>()
+  for preferred in [copy previous, so_far + previous, [], so_far] {
+    order = ordered_like(requests, end, preferred)
+    if tried.has(order) { continue }
+    _ = @consider(requests, timetable, order)
+    tried.push(order)
+  }
+
+  while @improve(requests, timetable) {}
+  @decided = end
+}
 
 // Tries each request in each other position within its rank. Returns whether that helped.
 fn Search.improve(edit self, requests: [Request], timetable: Timetable) -> Bool {
@@ -93,6 +147,7 @@ fn Search.consider(edit self, requests: [Request], timetable: Timetable, order: 
 
   (candidate, steps) = pack(requests, order, timetable)
   @steps += steps
+  if not books_the_same(@best, candidate, @decided) { return false }
   if (candidate.is_left_out, candidate.cost) >= (@best.is_left_out, @best.cost) { return false }
   @order = order
   @best = candidate
@@ -103,7 +158,8 @@ fn Search.consider(edit self, requests: [Request], timetable: Timetable, order: 
 
 type Draft {
   timetable: Timetable,
-  starts: List<Size?>,  // for each request
+  starts: List<Size?>,       // for each request
+  has_had_turn: List<Bool>,  // likewise
   bookings: List<Booking> = [],
   steps: Int = 0,
 }
@@ -114,12 +170,18 @@ fn pack(requests: [Request], order: [Size], timetable: Timetable) -> (Plan, Int)
   // A carried-over topic has its turn before any new one of the same urgency.
   proved require is_by_rank(requests, order)
 
-  var draft = Draft { timetable, starts: List.filled(requests.size, none) }
+  var draft = Draft {
+    timetable,
+    starts: List.filled(requests.size, none),
+    has_had_turn: List.filled(requests.size, false),
+  }
+
   for wanted in order {
     kept = draft.bookings.size
 
     // What it waits on only jumps the queue if that gets this request booked.
     if not draft.book(requests, wanted) { draft.cancel_from(requests, kept) }
+    draft.has_had_turn[wanted] = true
   }
 
   missed = draft.seat_guests(requests)
@@ -131,6 +193,9 @@ fn pack(requests: [Request], order: [Size], timetable: Timetable) -> (Plan, Int)
 // Books what a request waits on, and then the request. Returns false if any of them doesn't fit.
 fn Draft.book(edit self, requests: [Request], wanted: Size) -> Bool {
   if @starts[wanted] is not none { return true }
+
+  // A second try would make its booking depend on the lower-ranked request that waits on it.
+  if @has_had_turn[wanted] { return false }
   request = requests[wanted]
   @steps += request.after.size + @timetable.size() + 1
   var not_before = request.not_before

@@ -45,6 +45,18 @@ test "an urgent topic takes what it waits on to the front, but only if both fit"
   expect starts(requests, 19) == [-1, 0, -1]
 }
 
+test "a new topic doesn't steer the search away from fitting all the carried-over ones" {
+  leftovers = [
+    request(carried, 2, bo | cy),
+    request(carried, 4, ann),
+    request(carried, 7, bo | dee),
+    request(carried, 2, ann | bo),
+    request(carried, 5, ann | dee),
+  ]
+  expect not starts(leftovers, 15).has(-1)
+  expect not starts(leftovers + [request(new, 2, bo | cy)], 15)[..5].has(-1)
+}
+
 test "nobody is booked after they have to leave" {
   var timetable = Timetable(30)
   timetable.mark_away(bo, 10)
@@ -173,6 +185,19 @@ test "no topic is delayed or left out for one of lower rank" (
     for sooner in 0..given {
       expect rivals.any(rival => clashes(requests, rival, wanted.essential, sooner, wanted.minutes))
     }
+  }
+}
+
+test "which topics are booked doesn't depend on lower ranks that they don't wait on" (
+  drawn: List<Drawn>,
+  horizon: Horizon,
+) {
+  requests = requests_from(drawn)
+  is_left_out = plan(requests, Timetable(horizon)).is_left_out
+  for rank in [urgent, carried] {
+    ahead = requests.filter(it => it.rank <= rank)
+    if ahead.any(it => it.after.any(earlier => earlier >= ahead.size)) { continue }
+    expect plan(ahead, Timetable(horizon)).is_left_out == is_left_out[..ahead.size]
   }
 }
 
