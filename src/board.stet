@@ -3,7 +3,7 @@ import error
 import json { Json }
 import time
 import server/store
-import ./dispatch { Appointment }
+import ./dispatch { Appointment, Cause }
 import ./morning { Minute, Morning, Outcome }
 import ./topics { Label, Minutes, Proposal, Topic, TopicId }
 
@@ -55,7 +55,7 @@ pub fn Board.submit(
 
   @last_id += 1
   @topics[@last_id] = Topic { proposal, author }
-  @advance(now)
+  @advance(now, :topic_changed(@topics[@last_id].rank()))
   @last_id
 }
 
@@ -72,19 +72,24 @@ pub fn Board.revise(edit self, id: TopicId, take proposal: Proposal, members: [T
   }
 
   @topics[id] = Topic { ..topic, proposal }
-  @advance(now)
+  rank = min(topic.rank(), @topics[id].rank())
+  @advance(now, if @is_waited_on(id) { :other } else { :topic_changed(rank) })
 }
 
 // A withdrawn topic is never settled, so those that wait on it have to be revised first.
 pub fn Board.withdraw(edit self, id: TopicId, now: Moment) {
-  if not @topics.has(id) { fail error.not_found() }
+  rank = @topic(id).rank()
   @check_is_open(id)
-  if @topics.any((_, topic) => topic.proposal.after.has(id)) {
+  if @is_waited_on(id) {
     fail error.conflict("Another topic waits on this one.", code: "waited_on")
   }
 
   @topics.retain((other, _) => other != id)
-  @advance(now)
+  @advance(now, :topic_changed(rank))
+}
+
+fn Board.is_waited_on(self, id: TopicId) -> Bool {
+  @topics.any((_, topic) => topic.proposal.after.has(id))
 }
 
 pub type Progress = open | in_conversation | settled
@@ -187,13 +192,15 @@ pub fn Board.open_morning(
   })
 
   @latest = Morning(today, now, opening.minutes, free_until, opening.places)
-  @redirect()
+  @redirect(:other)
 }
 
 pub fn Board.end_conversation(edit self, id: TopicId, outcome: Outcome, now: Moment) {
   @change_morning(now, (edit latest) => {
     check_is_running(latest, id)
+    is_as_planned = outcome is :settled and latest.minute == latest.conversations[id].end
     latest.end(id, outcome)
+    if is_as_planned { :ended_on_time } else { :other }
   })
 }
 
@@ -203,6 +210,8 @@ pub fn Board.extend_conversation(edit self, id: TopicId, minutes: Minutes, now: 
     if not latest.try_extend(id, minutes) {
       fail error.conflict("That's over an hour past the free time.", code: "too_long")
     }
+
+    :other
   })
 }
 
@@ -219,6 +228,7 @@ pub fn Board.set_free_for(edit self, name: Str, minutes: FreeMinutes, now: Momen
     }
 
     latest.set_free_for(name, minutes)
+    :other
   })
 }
 
@@ -227,6 +237,8 @@ pub fn Board.step_out(edit self, name: Str, now: Moment) {
     if not latest.try_step_out(name) {
       fail error.conflict("Only a guest can step out of a conversation.", code: "not_a_guest")
     }
+
+    :other
   })
 }
 
@@ -237,14 +249,13 @@ pub fn Board.dismiss(edit self, name: Str, now: Moment) {
     _ = latest.try_step_out(name)
     if latest.status_of(name) is :talking(id) { latest.end(id, :unsettled) }
     if latest.status_of(name) is :waiting { latest.release(name) }
+    :other
   })
 }
 
 // Brings a morning that's under way up to date with the time and the topics.
-pub fn Board.advance(edit self, now: Moment) {
-  if @is_under_way() {
-    @change_morning(now, (edit _latest) => {})
-  }
+pub fn Board.advance(edit self, now: Moment, cause: Cause = :other) {
+  if @is_under_way() { @change_morning(now, (edit _latest) => cause) }
 }
 
 // When `advance` should next be called, if nothing else happens first.
@@ -253,26 +264,30 @@ pub fn Board.next_review(self) -> Moment? { (try @latest).next_review() }
 pub fn Board.is_under_way(self) -> Bool { @latest is some(latest) and not latest.is_over() }
 
 // Every change to a morning goes through here, so that everyone is told what follows from it.
-inline fn Board.change_morning(edit self, now: Moment, change: fn(edit Morning) fails error.Error) {
+inline fn Board.change_morning(
+  edit self,
+  now: Moment,
+  change: fn(edit Morning) -> Cause fails error.Error,
+) {
   if not @is_under_way() {
     fail error.conflict("No morning is under way.", code: "no_morning")
   }
 
   edit latest = @latest else panic("it's under way")
   latest.set_clock(now)
-  change(edit latest)
+  cause = change(edit latest)
   if latest.minute == latest.last_minute() {
     for id in latest.running() { latest.end(id, :unsettled) }
   }
 
-  @redirect()
+  @redirect(cause)
 }
 
-fn Board.redirect(edit self) {
+fn Board.redirect(edit self, cause: Cause) {
   ranked = @ranked_ids()
   edit latest = @latest else panic("only a morning that has opened is redirected")
   pending = ranked.filter(id => not latest.conversations.has(id)).map(id => (id, @topics[id]))
-  @plan = dispatch.dispatch(edit latest, pending, @plan)
+  @plan = dispatch.dispatch(edit latest, pending, @plan, cause)
   @replans += 1
   if latest.is_over() { @topics = leftovers(@topics, latest) }
 }

@@ -60,6 +60,61 @@ test "a new topic takes a carried-over one's booking if something of higher rank
   }
 }
 
+test "a new topic that overruns keeps its people, even from a carried-over one" {
+  leftovers = [proposal(10, "ann"), proposal(10, "ann bo", after: [1])]
+  var board = second_morning(leftovers, [proposal(10, "bo")], 20)
+  board.end_conversation(1, :settled, opening_time(1) + 10m)
+  expect starts(board).get(2) == 10
+  board.advance(opening_time(1) + 11m)
+  expect not starts(board).has(2)
+}
+
+// Prerequisites are packed in the order that they're listed, and here Bo can't stay for the second.
+test "a topic with several prerequisites may fit only once one has begun, and then takes its place by rank" {
+  var board = Board()
+  for wanted in [
+    proposal(5, "ann"),
+    proposal(5, "ann bo"),
+    proposal(5, "ann"),
+    proposal(5, "ann", urgency: :high, after: [1, 2]),
+  ] {
+    _ = board.submit(wanted, "ann", everyone, opening_time(0))
+  }
+
+  carry_over(edit board, everyone, 0)
+  open(edit board, Opening { minutes: 15, free_for: Map.of_pairs([("bo", 5)]) }, everyone, 1)
+  expect starts(board) == Map.of_pairs([(2, 0), (1, 5), (3, 10)])
+  expect starts(run_to_time(board)) == Map.of_pairs([(2, 0), (1, 5), (4, 10)])
+}
+
+test "a carried-over topic that's shortened, or whose prerequisite is, takes its place from a younger one" {
+  var board = second_morning(
+    [proposal(5, "ann bo", urgency: :high), proposal(11, "ann"), proposal(10, "ann")],
+    [proposal(20, "bo")],
+    15,
+  )
+  expect starts(board).keys().sorted() == [1, 3]
+  if each(false, true) {
+    board.revise(2, proposal(5, "ann", after: [4]), everyone, opening_time(1))
+    expect starts(board).keys().sorted() == [1, 3]
+    board.revise(4, proposal(5, "bo"), everyone, opening_time(1))
+  } else {
+    board.revise(2, proposal(10, "ann"), everyone, opening_time(1))
+  }
+
+  expect starts(board).has(2) and not starts(board).has(3)
+}
+
+test "a carried-over topic that an early end makes room for takes its place from a younger one" {
+  var board = second_morning(
+    [proposal(5, "ann", urgency: :high), proposal(11, "ann"), proposal(10, "ann")],
+    [],
+    15,
+  )
+  board.end_conversation(1, :settled, opening_time(1) + 4m)
+  expect starts(board) == Map.of_pairs([(1, 0), (2, 4)])
+}
+
 // ## Generated teams
 
 // There's far too little time for the topics. A large team uses up the search's budget before or
@@ -74,7 +129,6 @@ table Scale | people: Int | leftovers: Int | new: Int | minutes: Minutes | sampl
 type Sample {
   rng: Rng,
   members: List<Text>,
-  has_urgencies: Bool,
   has_prerequisites: Bool,
   board: Board = Board(),
   opening: Opening,
@@ -83,10 +137,10 @@ type Sample {
 const today = 2
 
 fn Sample.new(scale: Scale, seed: Int) -> Sample {
+  has_urgencies = seed % 3 == 2
   var sample = Sample {
     rng: random.new(seed),
     members: List.filled_by(scale.people, i => "person {i}"),
-    has_urgencies: seed % 3 == 2,
     has_prerequisites: seed % 2 == 1,
     opening: Opening { minutes: scale.minutes },
   }
@@ -94,7 +148,11 @@ fn Sample.new(scale: Scale, seed: Int) -> Sample {
   // A few of the leftovers are carried over twice.
   older = 1 + sample.rng.below(scale.leftovers / 4)
   for day, count in [older, scale.leftovers - older, scale.new] {
-    for _ in 0..count { _ = sample.submit(opening_time(day)) }
+    for _ in 0..count {
+      wanted = sample.draw(if has_urgencies { Urgency.all[sample.rng.below(3)] } else { :normal })
+      _ = sample.board.submit(wanted, "person 0", sample.members, opening_time(day))
+    }
+
     if day < today { carry_over(edit sample.board, sample.members, day) }
   }
 
@@ -107,20 +165,18 @@ fn Sample.new(scale: Scale, seed: Int) -> Sample {
   sample
 }
 
-fn Sample.submit(edit self, now: Moment) -> TopicId {
+fn Sample.draw(edit self, urgency: Urgency) -> Proposal {
   var people = copy @members, earlier = @board.topics.keys()
   @rng.shuffle(edit people)
   @rng.shuffle(edit earlier)
-  wanted = Proposal {
+  Proposal {
     title: "A topic",
     minutes: 1 + @rng.below(10),
-    urgency: if @has_urgencies { Urgency.all[@rng.below(3)] } else { :normal },
+    urgency,
     essential: people[..1 + @rng.below(3)],
     optional: people.last_items(@rng.below(3)),
     after: earlier.first_items(if @has_prerequisites { [0, 0, 0, 1, 2][@rng.below(5)] } else { 0 }),
   }
-
-  @board.submit(wanted, "person 0", @members, now)
 }
 
 fn Sample.opened(self, take board: Board) -> Board {
@@ -162,8 +218,9 @@ test "a morning opens with the same carried-over topics booked, with or without 
   for seed in 0..scale.samples {
     sample = Sample(scale, seed)
     ahead = ahead_of_new(sample.board)
-    expect (seed, booked_among(ahead, sample.opened(sample.board)))
-      == (seed, booked_among(ahead, sample.opened(without_new(sample.board))))
+    if ahead.is_empty() { continue }
+    expect booked_among(ahead, sample.opened(sample.board))
+      == booked_among(ahead, sample.opened(without_new(sample.board)))
   }
 }
 
@@ -188,9 +245,72 @@ test "after an early end, an overrun or a change of free time, a replan books th
       changed.set_clock(now)
       changed.set_free_for(changed.people_in(id)[0], sample.rng.below(scale.minutes))
       changed.end(id, :settled)
-      expect (seed, booked_by_replan(board, changed, []))
-        == (seed, booked_by_replan(board, changed, dispensable(board)))
+      expect booked_by_replan(board, changed, [])
+        == booked_by_replan(board, changed, dispensable(board))
       board.end_conversation(id, :settled, now)
     }
+  }
+}
+
+// Ends the next conversation that's due, exactly on time.
+fn end_on_time(edit board: Board) {
+  latest = copy morning_of(board)
+  id = latest.running().min_by(it => latest.conversations[it].end) else return
+  board.end_conversation(id, :settled, latest.time_of(latest.conversations[id].end))
+}
+
+fn run_to_time(take board: Board) -> Board {
+  while board.is_under_way() { end_on_time(edit board) }
+  board
+}
+
+// Whether the same carried-over topics among `ahead` are booked. That may only change from the rank
+// at which a topic with several prerequisites gains a booking, as in the example above.
+fn books_the_same(ahead: [TopicId], before: Board, after: Board) -> Bool {
+  (was, now) = (booked_among(ahead, before), booked_among(ahead, after))
+  changed = before.ranked_ids().filter(id => was.has(id) != now.has(id))
+  first = changed.find_where(id => before.topics[id].carried > 0) else return true
+  changed[..=first].any(id => now.has(id) and waits_on_several(before, id))
+}
+
+fn waits_on_several(board: Board, id: TopicId) -> Bool {
+  var after = board.topics[id].proposal.after
+  while after.size == 1 { after = board.topics[after[0]].proposal.after }
+  after.size > 1
+}
+
+test "a morning that runs to time holds the same carried-over topics, with or without new ones" {
+  set_time_limit(120s)
+  scale = each(Scale.all)
+  for seed in 0..scale.samples {
+    sample = Sample(scale, seed)
+    ahead = ahead_of_new(sample.board)
+    if ahead.is_empty() { continue }
+    before = sample.opened(sample.board)
+    for board in [sample.board, without_new(sample.board)] {
+      expect books_the_same(ahead, before, run_to_time(sample.opened(board)))
+    }
+  }
+}
+
+test "submitting, revising or withdrawing a new topic during a morning leaves the carried-over ones booked" {
+  set_time_limit(120s)
+  scale = each(Scale.all)
+  for seed in 0..scale.samples {
+    var sample = Sample(scale, seed), board = sample.opened(sample.board)
+    for _ in 0..sample.rng.below(3) { end_on_time(edit board) }
+    if not board.is_under_way() { continue }
+    now = morning_of(board).time_of(morning_of(board).minute)
+    ahead = ahead_of_new(board)
+    before = copy board
+
+    id = board.submit(sample.draw(:normal), "person 0", sample.members, now)
+    expect books_the_same(ahead, before, board)
+    if board.progress_of(id) is not :open { continue }
+    board.revise(id, sample.draw(:normal), sample.members, now)
+    expect books_the_same(ahead, before, board)
+    if board.progress_of(id) is not :open { continue }
+    board.withdraw(id, now)
+    expect books_the_same(ahead, before, board)
   }
 }

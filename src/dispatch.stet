@@ -2,12 +2,15 @@
 import ./morning { Minute, Morning, keeps_finished }
 import ./planner { Plan, Request }
 import ./timetable { Group, Timetable }
-import ./topics { Topic, TopicId }
+import ./topics { Rank, Topic, TopicId }
 
 // A conversation that's planned. Until it starts, it may be moved or dropped.
 pub data Appointment { topic: TopicId, start: Minute, essential: List<Text>, guests: List<Text> }
 
 pub fn Appointment.includes(self, name: Str) -> Bool { @essential.has(name) or @guests.has(name) }
+
+// What has happened since the last plan.
+pub type Cause = ended_on_time | topic_changed(Rank) | other
 
 // `pending` is the topics that haven't had a conversation this morning, in order of rank. Returns
 // the appointments that are still to come.
@@ -15,12 +18,14 @@ pub fn dispatch(
   edit morning: Morning,
   pending: [(TopicId, Topic)],
   previous: [Appointment],
+  cause: Cause = :other,
 ) -> List<Appointment> {
   claim keeps_finished(old morning, morning)
 
   var upcoming = List<Appointment>()
   roster = Roster { names: morning.people.keys() }
-  for booking in best_plan(morning, roster, pending, previous).bookings {
+  standing = standing_count(morning, pending, cause)
+  for booking in best_plan(morning, roster, pending, previous, standing).bookings {
     (id, topic) = pending[booking.request]
     guests = roster.names_in(booking.guests)
     if booking.start == 0 and morning.try_start(id, topic.proposal, guests) { continue }
@@ -37,6 +42,25 @@ pub fn dispatch(
   upcoming
 }
 
+// How many of the pending topics keep what the last plan decided: those down to the last
+// carried-over one that the cause doesn't touch. Searching again could swap one of them for
+// another, for no better reason than that a new topic had set off a replan.
+fn standing_count(morning: Morning, pending: [(TopicId, Topic)], cause: Cause) -> Size {
+  if has_overrun(morning) { return 0 }
+  last = pending.find_last_where(((_, topic)) => topic.carried > 0 and not cause.touches(topic))
+  (last else return 0) + 1
+}
+
+fn Cause.touches(self, topic: Topic) -> Bool {
+  match self {
+    :ended_on_time => false
+    :topic_changed(rank) => rank <= topic.rank()
+    :other => true
+  }
+}
+
+fn has_overrun(morning: Morning) -> Bool { morning.running().any(id => morning.is_overrunning(id)) }
+
 // How long a conversation that's overrunning is expected to go on.
 type Forecast = any_moment | as_long_again
 
@@ -47,10 +71,11 @@ fn best_plan(
   roster: Roster,
   pending: [(TopicId, Topic)],
   previous: [Appointment],
+  standing: Size,
 ) -> Plan {
-  cautious = plan_rest(morning, :as_long_again, roster, pending, previous)
-  if not morning.running().any(id => morning.is_overrunning(id)) { return cautious }
-  hopeful = plan_rest(morning, :any_moment, roster, pending, previous)
+  cautious = plan_rest(morning, :as_long_again, roster, pending, previous, standing)
+  if not has_overrun(morning) { return cautious }
+  hopeful = plan_rest(morning, :any_moment, roster, pending, previous, standing)
   if hopeful.is_left_out < cautious.is_left_out { hopeful } else { cautious }
 }
 
@@ -60,11 +85,12 @@ fn plan_rest(
   roster: Roster,
   pending: [(TopicId, Topic)],
   previous: [Appointment],
+  standing: Size,
 ) -> Plan {
   positions = Map<TopicId, Size>.of_pairs(List.filled_by(pending.size, i => (pending[i].0, i)))
   requests = pending.map(((_, topic)) => request_for(topic, morning, forecast, roster, positions))
   previous_order = previous.filter_map(it => positions.get(it.topic))
-  planner.plan(requests, timetable_of(morning, forecast, roster), previous_order)
+  planner.plan(requests, timetable_of(morning, forecast, roster), previous_order, standing)
 }
 
 fn timetable_of(morning: Morning, forecast: Forecast, roster: Roster) -> Timetable {

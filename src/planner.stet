@@ -38,14 +38,22 @@ const search_budget = 4_000_000
 // and so cost a carried-over topic its booking.
 //
 // `previous` is the requests that the last plan booked, in its order. That order is kept unless
-// another is better, so that people aren't sent back and forth.
-pub fn plan(requests: [Request], timetable: Timetable, previous: [Size] = []) -> Plan {
+// another is better, so that people aren't sent back and forth. Nothing has changed for the first
+// `standing` requests since that plan, so which of those are booked isn't decided again.
+pub fn plan(
+  requests: [Request],
+  timetable: Timetable,
+  previous: [Size] = [],
+  standing: Size = 0,
+) -> Plan {
+  require standing <= requests.size
   require every later in 0..requests.size {
     every earlier in 0..later { requests[earlier].rank <= requests[later].rank }
   }
 
-  var search = Search { order: [], best: pack(requests, [], timetable).0 }
-  for end in 1..=requests.size {
+  order = ordered_like(requests, standing, previous)
+  var search = Search { order, best: pack(requests, order, timetable).0, decided: standing }
+  for end in standing + 1..=requests.size {
     // Once the budget is spent there's no search to steer, so the remaining ranks go in together.
     if end == requests.size
         or (requests[end - 1].rank != requests[end].rank and search.steps <= search_budget) {
@@ -158,8 +166,8 @@ fn Search.consider(edit self, requests: [Request], timetable: Timetable, order: 
 
 type Draft {
   timetable: Timetable,
-  starts: List<Size?>,       // for each request
-  has_had_turn: List<Bool>,  // likewise
+  starts: List<Size?>,  // for each request
+  turns: List<Size?>,   // likewise, once it has had its turn
   bookings: List<Booking> = [],
   steps: Int = 0,
 }
@@ -173,21 +181,24 @@ fn pack(requests: [Request], order: [Size], timetable: Timetable) -> (Plan, Int)
   var draft = Draft {
     timetable,
     starts: List.filled(requests.size, none),
-    has_had_turn: List.filled(requests.size, false),
+    turns: List.filled(requests.size, none),
   }
 
-  for wanted in order {
+  for turn, wanted in order {
     kept = draft.bookings.size
 
     // What it waits on only jumps the queue if that gets this request booked.
     if not draft.book(requests, wanted) { draft.cancel_from(requests, kept) }
-    draft.has_had_turn[wanted] = true
+    draft.turns[wanted] = turn
   }
 
   missed = draft.seat_guests(requests)
   cost = draft.timetable.waiting() + missed * missed_guest_cost
   is_left_out = draft.starts.map(start => start is none)
-  (Plan { bookings: draft.bookings, is_left_out, cost }, draft.steps)
+
+  // A prerequisite may have been booked out of turn, and only the turns give this plan again.
+  bookings = draft.bookings.sorted_by(it => draft.turns[it.request] else order.size)
+  (Plan { bookings, is_left_out, cost }, draft.steps)
 }
 
 // Books what a request waits on, and then the request. Returns false if any of them doesn't fit.
@@ -195,7 +206,7 @@ fn Draft.book(edit self, requests: [Request], wanted: Size) -> Bool {
   if @starts[wanted] is not none { return true }
 
   // A second try would make its booking depend on the lower-ranked request that waits on it.
-  if @has_had_turn[wanted] { return false }
+  if @turns[wanted] is not none { return false }
   request = requests[wanted]
   @steps += request.after.size + @timetable.size() + 1
   var not_before = request.not_before

@@ -89,6 +89,19 @@ test "the last plan stands if nothing is better" {
   expect plan(requests, Timetable(20), [1, 0]).bookings.map(it => it.request) == [1, 0]
 }
 
+test "a plan that stands is packed again as it was, even where a prerequisite went out of turn" {
+  requests = [
+    request(carried, 5, cy, after: [2, 1]),
+    request(carried, 5, ann),
+    request(new, 5, ann | bo),
+  ]
+  var timetable = Timetable(15)
+  timetable.mark_away(bo, 5)
+  first = plan(requests, timetable)
+  expect first.bookings.size == 3
+  expect plan(requests, timetable, first.bookings.map(it => it.request), standing: 2) == first
+}
+
 // ## Guests
 
 // Returns who is a guest in a topic of Ann's that has to wait for another of hers.
