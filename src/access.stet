@@ -98,8 +98,10 @@ pub fn State.remove_from_team(edit self, edit tx: Tx, team_id: Str, name: Str) {
 
 // The library calls this for a member whose account has been deleted, as that member.
 pub fn State.leave_all_teams(edit self, edit tx: Tx, _member_id: Str) {
+  original = copy @teams
   for team_id in @teams.all_with_key(it => it.member, tx.user_id).keys() {
     team = @teams.get(team_id) else panic("the index has just found it")
+    if original.get(team_id) != team { panic("the index lists each team once") }
     member = team.member(tx.user_id) else panic("the index is of its members")
     @drop_member(team_id, team, member, tx.now)
   }

@@ -15,14 +15,27 @@ pub type Board {
   pub readonly latest: Morning? = none,
   pub readonly plan: List<Appointment> = [],
   pub readonly replans: Int = 0,  // This goes up whenever anyone's directions may have changed.
-  last_id: TopicId = 0,
+  pub readonly last_id: TopicId = 0,
 }
   claim every method { calls_nobody_back(old self, self) }
 
-  // A topic only leaves the board when it's withdrawn or settled.
-  claim every method except [withdraw] {
-    every id, _ in old @topics {
-      @topics.has(id) or (@latest is some(latest) and latest.is_settled(id))
+  // A number is never used again, so a new topic can't overwrite another or pass for a settled one.
+  claim every id, _ in @topics { id <= @last_id }
+  claim if @latest is some(latest) {
+    every id, _ in latest.conversations { id <= @last_id }
+  }
+  claim every method { @last_id >= old @last_id }
+
+  // A topic only leaves the board when it's withdrawn or settled, and only changes when it's
+  // revised or carried over. Those two methods claim the same of every topic but their own.
+  claim every method except [revise, withdraw] {
+    every id, topic in old @topics { accounts_for(self, id, topic) }
+  }
+
+  // Only ending its conversation settles a topic.
+  claim every method except [end_conversation, change_morning] {
+    every id: TopicId {
+      if @progress_of(id) is :settled { (old self).progress_of(id) is :settled }
     }
   }
 
@@ -33,6 +46,14 @@ pub fn calls_nobody_back(before: Board, after: Board) -> Bool {
   earlier = before.latest else return true
   later = after.latest else return false
   earlier.date < later.date or morning.keeps_finished(earlier, later)
+}
+
+// Whether the topic has been settled, or is still there and changed only by being carried over.
+pub fn accounts_for(board: Board, id: TopicId, topic: Topic) -> Bool {
+  if board.topics.get(id) == topic { return true }
+  latest = board.latest else return false
+  kept = board.topics.get(id) else return latest.is_settled(id)
+  latest.is_over() and is_carried(topic, kept, latest)
 }
 
 pub fn Board.new() -> Board { Board {} }
@@ -47,6 +68,12 @@ pub fn Board.submit(
   members: [Text],
   now: Moment,
 ) -> TopicId {
+  claim if succeeds {
+    not (old @topics).has(result)
+      and @topics.has(result)
+      and accounts_for(self, result, Topic { proposal: old proposal, author })
+  }
+
   check_people(proposal, members)
   @check_prerequisites(proposal.after)
   if @topics.size >= max_topics {
@@ -63,6 +90,13 @@ pub fn Board.topic(self, id: TopicId) -> Topic { error.found(@topics.get(id)) }
 
 // The topic keeps its author, and the standing that it has gained by being carried over.
 pub fn Board.revise(edit self, id: TopicId, take proposal: Proposal, members: [Text], now: Moment) {
+  claim every other, was in old @topics { other == id or accounts_for(self, other, was) }
+  claim if succeeds {
+    (old @topics).get(id) is some(was)
+      and @topics.has(id)
+      and accounts_for(self, id, Topic { ..was, proposal: old proposal })
+  }
+
   topic = @topic(id)
   @check_is_open(id)
   check_people(proposal, members)
@@ -78,6 +112,15 @@ pub fn Board.revise(edit self, id: TopicId, take proposal: Proposal, members: [T
 
 // A withdrawn topic is never settled, so those that wait on it have to be revised first.
 pub fn Board.withdraw(edit self, id: TopicId, now: Moment) {
+  claim succeeds
+    == ((old @topics).has(id)
+      and (old self).progress_of(id) is :open
+      and every _, topic in old @topics { not topic.proposal.after.has(id) })
+
+  // It removes that topic and no other.
+  claim if succeeds { not @topics.has(id) } else { identical(self, old self) }
+  claim every other, topic in old @topics { other == id or accounts_for(self, other, topic) }
+
   rank = @topic(id).rank()
   @check_is_open(id)
   if @is_waited_on(id) {
@@ -276,10 +319,7 @@ inline fn Board.change_morning(
   edit latest = @latest else panic("it's under way")
   latest.set_clock(now)
   cause = change(edit latest)
-  if latest.minute == latest.last_minute() {
-    for id in latest.running() { latest.end(id, :unsettled) }
-  }
-
+  if latest.minute == latest.last_minute() { latest.end_all_unsettled() }
   @redirect(cause)
 }
 
@@ -314,11 +354,10 @@ fn leftovers(all: Map<TopicId, Topic>, ended: Morning) -> Map<TopicId, Topic> {
 }
 
 // It has been carried once more, waits on just what wasn't settled, and is otherwise the same.
-spec fn is_carried(topic: Topic, kept: Topic, ended: Morning) -> Bool {
+fn is_carried(topic: Topic, kept: Topic, ended: Morning) -> Bool {
   kept.carried == topic.carried + 1
     and kept.author == topic.author
     and Proposal { ..kept.proposal, after: topic.proposal.after } == topic.proposal
-    and every id: TopicId {
-      kept.proposal.after.has(id) == (topic.proposal.after.has(id) and not ended.is_settled(id))
-    }
+    and (topic.proposal.after.all(id => kept.proposal.after.has(id) or ended.is_settled(id)))
+    and kept.proposal.after.all(id => topic.proposal.after.has(id) and not ended.is_settled(id))
 }

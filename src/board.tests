@@ -124,6 +124,13 @@ test "an unsettled topic is carried over, and so is one that waits on it" {
   expect board.topic(2).proposal.after == [1]
 }
 
+test "revising a topic keeps its author and its count of carries" {
+  var board = board_with([proposal(20, "ann")])
+  board.open(10)
+  board.revise(1, proposal(5, "bo"), everyone, at(2))
+  expect board.topic(1) == Topic { proposal: proposal(5, "bo"), author: "ann", carried: 1 }
+}
+
 test "a team has one morning a day" {
   var board = board_with([proposal(5, "ann")])
   board.open(30, day: 1)

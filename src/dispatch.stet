@@ -22,6 +22,13 @@ pub fn dispatch(
 ) -> List<Appointment> {
   claim keeps_finished(old morning, morning)
 
+  // It only starts pending topics, each with the people and the prerequisites that it names.
+  claim every id, held in morning.conversations {
+    (old morning).conversations.get(id) == held
+      or (held.outcome is none
+        and any wanted in pending { wanted.0 == id and wanted.1.proposal == held.proposal })
+  }
+
   var upcoming = List<Appointment>()
   roster = Roster { names: morning.people.keys() }
   standing = standing_count(morning, pending, cause)

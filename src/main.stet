@@ -10,10 +10,16 @@ import server/http
 import server/members
 import server/saved_state
 import ./accounts
+import ./board { Board }
 import ./morning_routes
 import ./state { database }
 import ./team_routes
 import ./topic_routes
+
+// The rule that no topic is lost lets a change revise or withdraw one. No other route or timer
+// does.
+claim never uses Board.revise except [topic_routes.revise]
+claim never uses Board.withdraw except [topic_routes.withdraw]
 
 fn add_routes(edit router: http.Router<Text>) {
   accounts.add_routes(edit router)

@@ -152,7 +152,11 @@ pub fn Morning.is_overrunning(self, id: TopicId) -> Bool {
   @is_running(id) and @minute > @conversations[id].end
 }
 
-pub fn Morning.is_settled(self, id: TopicId) -> Bool { @conversations.get(id)?.outcome == :settled }
+pub fn Morning.is_settled(self, id: TopicId) -> Bool {
+  claim result == (@conversations.get(id) is some(held) and held.outcome is some(:settled))
+
+  @conversations.get(id)?.outcome == :settled
+}
 
 // Starts a conversation now, if it can be, with those of the invited guests who are free.
 pub fn Morning.try_start(edit self, id: TopicId, proposal: Proposal, invited: [Text]) -> Bool {
@@ -161,6 +165,10 @@ pub fn Morning.try_start(edit self, id: TopicId, proposal: Proposal, invited: [T
     @conversations.get(id) is some(held) and held.outcome is none and held.proposal == proposal
   } else {
     identical(self, old self)
+  }
+
+  claim every other: TopicId {
+    other == id or @conversations.get(other) == (old @conversations).get(other)
   }
 
   if @conversations.has(id)
@@ -215,6 +223,9 @@ fn Morning.vacant_place(self) -> Text {
 pub fn Morning.end(edit self, id: TopicId, outcome: Outcome) {
   require @is_running(id)
   claim @conversations.get(id)?.outcome == outcome
+  claim every other: TopicId {
+    other == id or @conversations.get(other) == (old @conversations).get(other)
+  }
 
   for _, edit person in @people {
     if person.status == :talking(id) { person.status = :waiting }
@@ -222,6 +233,15 @@ pub fn Morning.end(edit self, id: TopicId, outcome: Outcome) {
 
   @conversations[id].outcome = outcome
   @conversations[id].end = @minute
+}
+
+pub fn Morning.end_all_unsettled(edit self) {
+  claim every id: TopicId {
+    @conversations.has(id) == (old @conversations).has(id)
+      and @is_settled(id) == (old self).is_settled(id)
+  }
+
+  for id in @running() { @end(id, :unsettled) }
 }
 
 // Expects a conversation to take this much longer. Returns false if that's past the last minute.

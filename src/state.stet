@@ -9,7 +9,7 @@ import server/http { SignedIn }
 import server/jobs
 import server/saved_state { Tx }
 import server/store
-import ./board { Board }
+import ./board { Board, accounts_for }
 import ./team { Member, Team, ZoneName }
 import ./topics { Label, Topic, TopicId }
 
@@ -50,6 +50,19 @@ fn may_change(tx: Tx, before: Team?, after: Team?) -> Bool {
   team.members == was.members and was.board.next_review() is some(due) and due <= tx.now
 }
 
+// Every topic is kept or settled, apart from one that its author or the lead may revise or
+// withdraw. The numbering can't go back, as it would on a fresh board. Only the last member takes a
+// team's topics with them.
+fn loses_no_topic(user_id: Str, was: Team, after: Team?) -> Bool {
+  team = after else return was.members.all(member => member.id == user_id)
+  team.board.last_id >= was.board.last_id and was.board.topics.all((id, topic) => {
+    if accounts_for(team.board, id, topic) { return true }
+    is_theirs = was.is_led_by(user_id) or was.member(user_id)?.name == topic.author
+    is_theirs
+      and was.board.topics.all((other, it) => other == id or accounts_for(team.board, other, it))
+  })
+}
+
 const max_teams_per_member = 100
 
 pub State is saved_state.Stored {
@@ -67,6 +80,13 @@ pub State is saved_state.Stored {
 
     kept_final = tx.keeps_rule("nobody who is finished is called back that day", final)
     proved require kept_final
+
+    none_lost = teams.all_changes(before.teams, (_, was, team) => {
+      loses_no_topic(tx.user_id, was else return true, team)
+    })
+
+    kept_topics = tx.keeps_rule("no topic is lost", none_lost)
+    proved require kept_topics
 
     team_count = teams.count_by(it => it.member, tx.user_id)
     tx.guard_rule(

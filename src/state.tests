@@ -2,6 +2,7 @@
 // would notice if a rule were weakened or removed.
 import ./board { Opening }
 import ./examples { proposal }
+import ./topics { Minutes }
 
 const opened: Moment = Moment.epoch()
 
@@ -18,11 +19,17 @@ fn team_in_morning(essential: Str = "ann", now: Moment = opened) -> Team {
 
 // Whether the rules let `user_id` make this change to a team in which Bo is finished.
 fn is_allowed(user_id: Str, now: Moment, change: fn(edit Team) fails error.Error) -> Bool {
-  var before = State {}, team = team_in_morning()
-  before.teams.put("core", team)
+  var team = team_in_morning()
   change(edit team)
+  may_save(user_id, team_in_morning(), team, now)
+}
+
+// Whether the rules let `user_id` save this in place of a team, or delete the team.
+fn may_save(user_id: Str, was: Team, changed: Team?, now: Moment = opened) -> Bool {
+  var before = State {}
+  before.teams.put("core", was)
   var after = copy before, tx = saved_state.fake_tx(user_id, now)
-  after.teams.put("core", team)
+  if changed is some(team) { after.teams.put("core", team) } else { after.teams.remove("core") }
   saved_state.run_rules(before, after, edit tx)
   tx.broken_rule is none
 }
@@ -51,4 +58,43 @@ test "nobody who is finished is called back that day" {
     opened,
     team => team.board = team_in_morning("ann bo", opened + 24h).board,
   )
+}
+
+// Ann leads it, it has had no morning, and its topics are Bo's.
+fn team_with_topics(count: Size, minutes: Minutes = 5) -> Team {
+  var team = Team("Core", "UTC", member("ann"), "code")
+  for name in ["bo", "cy"] { team.add_member(member(name)) }
+  for _ in 0..count {
+    _ = team.board.submit(proposal(minutes, "bo"), "bo", team.names(), opened)
+  }
+
+  team
+}
+
+test "a board can't be replaced, even before its first morning" {
+  expect may_save("ann", team_with_topics(1), team_with_topics(2))
+  expect not may_save("ann", team_with_topics(each(1, 2)), team_with_topics(0))
+  expect not may_save("ann", team_with_topics(2), team_with_topics(2, minutes: 6))
+}
+
+test "a change withdraws or revises one topic at most, for its author or the lead" {
+  var team = team_with_topics(2)
+  if each(false, true) {
+    team.board.withdraw(1, opened)
+  } else {
+    team.board.revise(1, proposal(6, "cy"), team.names(), opened)
+  }
+
+  expect ["ann", "bo", "cy"].map(name => may_save(name, team_with_topics(2), team))
+    == [true, true, false]
+  team.board.withdraw(2, opened)
+  expect not may_save("ann", team_with_topics(2), team)
+}
+
+test "only its last member deletes a team" {
+  var team = team_with_topics(1)
+  team.remove_member(member("bo"), "code", opened)
+  expect not may_save("ann", team, none)
+  team.remove_member(member("cy"), "code", opened)
+  expect may_save("ann", team, none) and not may_save("cy", team, none)
 }
