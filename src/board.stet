@@ -3,7 +3,7 @@ import error
 import json { Json }
 import time
 import server/store
-import ./dispatch { Appointment, Cause }
+import ./dispatch { Appointment, Cause, has_bookings_for_all_waiting }
 import ./morning { Minute, Morning, Outcome }
 import ./topics { Label, Minutes, Proposal, Topic, TopicId }
 
@@ -39,7 +39,32 @@ pub type Board {
     }
   }
 
+  // Whoever waits has a booking to wait for.
+  claim if @latest is some(latest) { has_bookings_for_all_waiting(latest, @plan) }
+
+  // Each booking is for one of the topics, which hasn't had its conversation yet.
+  claim every booked in @plan {
+    @topics.has(booked.topic)
+      and @latest is some(latest)
+      and not latest.conversations.has(booked.topic)
+  }
+
+  // A running conversation is of its topic as that stands, so the morning's claims about essential
+  // people and prerequisites are about the ones that the topic names.
+  claim if @latest is some(latest) { discusses(latest, @topics) }
+  claim each_needs_someone(@topics)
+
 pub Board is store.Row
+
+spec fn discusses(latest: Morning, all: Map<TopicId, Topic>) -> Bool {
+  every id, held in latest.conversations {
+    if held.outcome is none { all.get(id)?.proposal == held.proposal }
+  }
+}
+
+spec fn each_needs_someone(all: Map<TopicId, Topic>) -> Bool {
+  every _, topic in all { not topic.proposal.essential.is_empty() }
+}
 
 // Whoever was finished still is, unless it's a later day's morning.
 pub fn calls_nobody_back(before: Board, after: Board) -> Bool {
@@ -128,7 +153,14 @@ pub fn Board.withdraw(edit self, id: TopicId, now: Moment) {
   }
 
   @topics.retain((other, _) => other != id)
-  @advance(now, :topic_changed(rank))
+  @plan.retain(booked => booked.topic != id)
+
+  // This can't call `advance`, since someone may now be waiting for nothing.
+  if edit @latest is some(latest) and not latest.is_over() {
+    latest.set_clock(now)
+    redirect(edit latest, edit @topics, edit @plan, :topic_changed(rank))
+    @replans += 1
+  }
 }
 
 fn Board.is_waited_on(self, id: TopicId) -> Bool {
@@ -168,8 +200,10 @@ fn Board.with_prerequisites(self, ids: [TopicId]) -> Set<TopicId> {
 }
 
 // The topics, from the highest rank down, and the oldest first within a rank.
-pub fn Board.ranked_ids(self) -> List<TopicId> {
-  @topics.keys().sorted_by(id => (@topics[id].rank(), id))
+pub fn Board.ranked_ids(self) -> List<TopicId> { ranked(@topics) }
+
+fn ranked(all: Map<TopicId, Topic>) -> List<TopicId> {
+  all.keys().sorted_by(id => (all[id].rank(), id))
 }
 
 fn check_people(proposal: Proposal, members: [Text]) {
@@ -234,8 +268,10 @@ pub fn Board.open_morning(
     (name, min(opening.free_for.get(name) else opening.minutes, opening.minutes))
   })
 
-  @latest = Morning(today, now, opening.minutes, free_until, opening.places)
-  @redirect(:other)
+  var opened = Morning(today, now, opening.minutes, free_until, opening.places)
+  redirect(edit opened, edit @topics, edit @plan, :other)
+  @latest = opened
+  @replans += 1
 }
 
 pub fn Board.end_conversation(edit self, id: TopicId, outcome: Outcome, now: Moment) {
@@ -306,7 +342,7 @@ pub fn Board.next_review(self) -> Moment? { (try @latest).next_review() }
 
 pub fn Board.is_under_way(self) -> Bool { @latest is some(latest) and not latest.is_over() }
 
-// Every change to a morning goes through here, so that everyone is told what follows from it.
+// Makes a change to the morning, and then tells everyone what follows from it.
 inline fn Board.change_morning(
   edit self,
   now: Moment,
@@ -319,17 +355,57 @@ inline fn Board.change_morning(
   edit latest = @latest else panic("it's under way")
   latest.set_clock(now)
   cause = change(edit latest)
-  if latest.minute == latest.last_minute() { latest.end_all_unsettled() }
-  @redirect(cause)
+  redirect(edit latest, edit @topics, edit @plan, cause)
+  @replans += 1
 }
 
-fn Board.redirect(edit self, cause: Cause) {
-  ranked = @ranked_ids()
-  edit latest = @latest else panic("only a morning that has opened is redirected")
-  pending = ranked.filter(id => not latest.conversations.has(id)).map(id => (id, @topics[id]))
-  @plan = dispatch.dispatch(edit latest, pending, @plan, cause)
-  @replans += 1
-  if latest.is_over() { @topics = leftovers(@topics, latest) }
+// It takes the board's fields, since the board's claims don't hold again until it's done.
+fn redirect(
+  edit latest: Morning,
+  edit all: Map<TopicId, Topic>,
+  edit plan: List<Appointment>,
+  cause: Cause,
+) {
+  proved require each_needs_someone(all), discusses(latest, all)
+  claim each_needs_someone(all), discusses(latest, all)
+  claim morning.keeps_finished(old latest, latest)
+  claim every id, _ in latest.conversations {
+    (old latest).conversations.has(id) or (old all).has(id)
+  }
+
+  claim every id: TopicId { latest.is_settled(id) == (old latest).is_settled(id) }
+  claim if latest.is_over() {
+    identical(all, leftovers(old all, latest))
+  } else {
+    identical(all, old all)
+  }
+
+  claim every booked in plan {
+    all.has(booked.topic) and not latest.conversations.has(booked.topic)
+  }
+
+  claim has_bookings_for_all_waiting(latest, plan)
+
+  if latest.minute == latest.last_minute() { latest.end_all_unsettled() }
+  plan = dispatch.dispatch(edit latest, pending(all, latest), plan, cause)
+  prove discusses(latest, all)
+  if latest.is_over() {
+    // Nothing is running, since its first essential person would be in it.
+    prove every id, held in latest.conversations { held.outcome is not none } by {
+      prove if held.outcome is none {
+        held.proposal.essential.size > 0
+          and latest.status_of(held.proposal.essential[0]) == :talking(id)
+      }
+    }
+
+    all = leftovers(all, latest)
+  }
+}
+
+fn pending(all: Map<TopicId, Topic>, latest: Morning) -> List<(TopicId, Topic)> {
+  claim every wanted in result { all.get(wanted.0) == wanted.1 }
+
+  ranked(all).filter(id => not latest.conversations.has(id)).map(id => (id, all[id]))
 }
 
 // The topics that go on to the next morning.

@@ -73,12 +73,45 @@ pub fn overview(board: Board, time_zone: Zone) -> MorningView {
 }
 
 pub fn for_person(board: Board, time_zone: Zone, name: Str) -> Directions {
+  claim succeeds == (board.latest is not none)
   claim if succeeds {
     board.latest is some(morning)
       and (result.status is :finished) == (morning.status_of(name) is :finished)
   }
 
   claim if succeeds and result.status is :finished { result.now is none and result.next is none }
+
+  // They're told to go exactly when they're in a conversation, and that's the one that's named.
+  claim if succeeds and board.latest is some(morning) {
+    if morning.people.get(name)?.status is some(:talking(id)) {
+      result.status is :go
+        and result.now is some(now)
+        and morning.conversations.get(id) is some(held)
+        and board.topics.get(id) is some(topic)
+        and now.topic == id
+        and now.title == topic.proposal.title
+        and now.place == held.place
+        and now.stage is :running | :overrunning
+        and now.people.has(name)
+        and result.message == "Go to {now.place} for: {now.title}"
+    } else {
+      result.status is not :go and result.now is none
+    }
+  }
+
+  // Whoever waits has something next, which is the earliest of their own bookings.
+  claim if succeeds and result.status is :wait { result.next is not none }
+  claim if succeeds and result.next is some(next) {
+    board.latest is some(morning) and any booked in board.plan {
+      booked.includes(name)
+        and next.topic == booked.topic
+        and board.topics.get(booked.topic)?.proposal.title == next.title
+        and next.starts_at == morning.time_of(booked.start)
+        and every other in board.plan {
+          if other.includes(name) { booked.start <= other.start }
+        }
+    }
+  }
 
   latest = error.found(board.latest)
   next = board.plan
@@ -98,6 +131,7 @@ pub fn for_person(board: Board, time_zone: Zone, name: Str) -> Directions {
       }
     }
     :waiting => {
+      prove next is not none  // So this never panics.
       awaited = next else panic("someone with nothing to wait for is released")
       message =
         "Wait until about {time_zone.format("%H:%M", awaited.starts_at)} for: {awaited.title}"

@@ -121,7 +121,20 @@ fn World.check(edit self) {
   for held in going_on {
     expect @owed[held.topic].essential.all(name => held.people.has(name))
     expect @owed[held.topic].after.all(id => @settled.has(id))
+    expect held.people.all(
+      name => (@owed[held.topic].essential + @owed[held.topic].optional).has(name)
+    )
   }
+
+  for booked in view.upcoming {
+    wanted = @owed[booked.topic]
+    expect booked.essential == wanted.essential and booked.guests.all(it => wanted.optional.has(it))
+    expect booked.ends_at == booked.starts_at + 1m * wanted.minutes
+  }
+
+  // Each topic that's owed is shown in just one place.
+  shown = going_on.map(it => it.topic) + view.upcoming.map(it => it.topic) + view.for_tomorrow
+  expect shown.sorted() == @owed.keys().sorted()
 
   expect view.upcoming.all(it => it.ends_at <= view.free_until)
   for person in view.people {
@@ -129,6 +142,9 @@ fn World.check(edit self) {
     is_expected = view.upcoming.any(it => (it.essential + it.guests).has(person.name))
     expect groups == if person.status is :go { 1 } else { 0 }
     expect (person.status is :finished) == (groups == 0 and not is_expected)
+    expect person.now == going_on.first_where(it => it.people.has(person.name))
+    expect person.next
+      == view.upcoming.first_where(it => (it.essential + it.guests).has(person.name))
     if person.status is :finished {
       _ = @told_finished.add((view.date, person.name))
     } else {

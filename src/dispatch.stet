@@ -7,7 +7,11 @@ import ./topics { Rank, Topic, TopicId }
 // A conversation that's planned. Until it starts, it may be moved or dropped.
 pub data Appointment { topic: TopicId, start: Minute, essential: List<Text>, guests: List<Text> }
 
-pub fn Appointment.includes(self, name: Str) -> Bool { @essential.has(name) or @guests.has(name) }
+pub fn Appointment.includes(self, name: Str) -> Bool {
+  claim result == (@essential + @guests).has(name)
+
+  @essential.has(name) or @guests.has(name)
+}
 
 // What has happened since the last plan.
 pub type Cause = ended_on_time | topic_changed(Rank) | other
@@ -29,6 +33,18 @@ pub fn dispatch(
         and any wanted in pending { wanted.0 == id and wanted.1.proposal == held.proposal })
   }
 
+  claim every id, held in (old morning).conversations { morning.conversations.get(id) == held }
+
+  // Each appointment is for a pending topic that hasn't started, and has all of its essential
+  // people.
+  claim every booked in result {
+    not morning.conversations.has(booked.topic) and any wanted in pending {
+      wanted.0 == booked.topic and wanted.1.proposal.essential == booked.essential
+    }
+  }
+
+  claim has_bookings_for_all_waiting(morning, result)
+
   var upcoming = List<Appointment>()
   roster = Roster { names: morning.people.keys() }
   standing = standing_count(morning, pending, cause)
@@ -40,13 +56,45 @@ pub fn dispatch(
     upcoming.push(Appointment { topic: id, start, essential: topic.proposal.essential, guests })
   }
 
-  for name in roster.names {
+  // The planner books a topic only once, but nothing here rests on that.
+  upcoming.retain(booked => not morning.conversations.has(booked.topic))
+  release_unneeded(edit morning, upcoming)
+  upcoming
+}
+
+pub spec fn has_bookings_for_all_waiting(morning: Morning, plan: [Appointment]) -> Bool {
+  every name, person in morning.people {
+    if person.status is :waiting { is_booked(plan, name) }
+  }
+}
+
+spec fn is_booked(plan: [Appointment], name: Str) -> Bool {
+  any booked in plan { booked.includes(name) }
+}
+
+fn release_unneeded(edit morning: Morning, upcoming: [Appointment]) {
+  claim keeps_finished(old morning, morning)
+  claim identical(morning.conversations, (old morning).conversations)
+
+  // It releases exactly those who are waiting with nothing to wait for.
+  claim every name: Text {
+    was = (old morning).status_of(name)
+    morning.status_of(name)
+      == if was is :waiting and not is_booked(upcoming, name) { :finished } else { was }
+  }
+
+  names = morning.people.keys()
+  for done, name in names {
+    invariant every other: Text {
+      was = (old morning).status_of(other)
+      is_released = names[..done].has(other) and was is :waiting and not is_booked(upcoming, other)
+      morning.status_of(other) == if is_released { :finished } else { was }
+    }
+
     if morning.status_of(name) is :waiting and not upcoming.any(it => it.includes(name)) {
       morning.release(name)
     }
   }
-
-  upcoming
 }
 
 // How many of the pending topics keep what the last plan decided: those down to the last

@@ -101,7 +101,15 @@ pub fn Morning.next_review(self) -> Moment? {
 // ## People
 
 // Someone who joined the team after the morning opened has no part in it.
-pub fn Morning.status_of(self, name: Str) -> Status { @people.get(name)?.status else :finished }
+pub fn Morning.status_of(self, name: Str) -> Status {
+  claim if @people.get(name) is some(person) {
+    result == person.status
+  } else {
+    result is :finished
+  }
+
+  @people.get(name)?.status else :finished
+}
 
 pub fn Morning.is_over(self) -> Bool { @people.all((_, person) => person.status is :finished) }
 
@@ -119,6 +127,9 @@ fn Morning.is_free(self, name: Str, minutes: Minutes) -> Bool {
 pub fn Morning.release(edit self, name: Str) {
   require @status_of(name) is :waiting
   claim @status_of(name) is :finished
+  claim every other: Text {
+    other == name or @status_of(other) == (old self).status_of(other)
+  }
 
   @people[name].status = :finished
 }
@@ -145,6 +156,8 @@ pub fn Morning.is_running(self, id: TopicId) -> Bool {
 }
 
 pub fn Morning.running(self) -> List<TopicId> {
+  claim every id: TopicId { result.has(id) == @is_running(id) }
+
   @conversations.keys().filter(id => @is_running(id))
 }
 
@@ -236,12 +249,20 @@ pub fn Morning.end(edit self, id: TopicId, outcome: Outcome) {
 }
 
 pub fn Morning.end_all_unsettled(edit self) {
+  claim every _, held in @conversations { held.outcome is not none }
   claim every id: TopicId {
     @conversations.has(id) == (old @conversations).has(id)
       and @is_settled(id) == (old self).is_settled(id)
   }
 
-  for id in @running() { @end(id, :unsettled) }
+  running = @running()
+  for done, id in running {
+    invariant every other: TopicId {
+      if @is_running(other) { running[done..].has(other) }
+    }
+
+    @end(id, :unsettled)
+  }
 }
 
 // Expects a conversation to take this much longer. Returns false if that's past the last minute.
