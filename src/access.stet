@@ -9,6 +9,7 @@ pub check Viewer { pub readonly name: Text, is_lead: Bool }
 fn State.admit(self, user_id: Str, team_id: Str) -> (Viewer, Team) {
   claim succeeds == (@teams.row(team_id) is some(stored) and stored.has_member(user_id))
   claim if succeeds { result.1.has_member(user_id) }
+  claim if succeeds { result.0.is_lead == (result.1.members[0].id == user_id) }
 
   team = error.found(@teams.get(team_id))
   member = error.found(team.member(user_id))
@@ -18,6 +19,7 @@ fn State.admit(self, user_id: Str, team_id: Str) -> (Viewer, Team) {
 // ## Reading
 
 pub fn State.read_team(self, caller: SignedIn<Text>, team_id: Str) -> (Viewer, Team) {
+  claim succeeds == (@teams.row(team_id) is some(stored) and stored.has_member(caller.id))
   claim if succeeds { result.1.has_member(caller.id) }
 
   @admit(caller.id, team_id)
@@ -29,6 +31,32 @@ pub fn State.team_ids_of(self, caller: SignedIn<Text>) -> List<Text> {
 
 pub fn Viewer.join_code(self, team: Team) -> Text? {
   if @is_lead { team.join_code } else { none }
+}
+
+type Lookup = found((Viewer, Team)) | refused(error.Error)
+
+fn State.look_up(self, caller: SignedIn<Text>, team_id: Str) -> Lookup {
+  :found(@read_team(caller, team_id) catch refusal { return :refused(refusal) })
+}
+
+// Founding, changing or deleting a team that the caller isn't in makes no difference to what
+// `read_team` gives them, or to how it refuses. Nothing calls this, since it's only here to be
+// proved.
+pub fn State.hides_other_teams(
+  edit self,
+  caller: SignedIn<Text>,
+  asked_id: Str,
+  hidden_id: Str,
+  other: Team?,
+) -> ProofOnly<Bool> fails nothing {
+  claim result
+
+  if @teams.get(hidden_id) is some(team) and team.has_member(caller.id) { return proof_only(true) }
+  if other is some(team) and team.has_member(caller.id) { return proof_only(true) }
+  before = @look_up(caller, asked_id)
+  if other is some(team) { @teams.put(hidden_id, team) } else { @teams.remove(hidden_id) }
+  after = @look_up(caller, asked_id)
+  proof_only(identical(before, after))
 }
 
 // ## Changing

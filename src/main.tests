@@ -6,6 +6,7 @@ import server/request_search
 import server/scenarios {
   Reply, TestClient, anonymous, kill, start, becomes_true, day, stored_rows, wait,
 }
+import server/two_worlds
 import ./scenes { found_team, join, open_morning, settle, sign_up, statuses, submit, team_of_three }
 import ./examples { proposal }
 
@@ -284,6 +285,62 @@ test "whatever fails, someone who has been told that they're finished stays fini
     submit(cy, team, proposal(1, "ann", urgency: :high))
     after = statuses([ann, bo, cy], team)
     expect after == "finished go go" or (after == "go go wait" and not was_released)
+  })
+}
+
+// ## What's hidden
+
+test "neither a stranger nor a former member can tell what a team has done" {
+  set_time_limit(5m)
+  (route, body) =
+    each(("topics", json.encode(proposal(5, "bo"))), ("morning", copy `{"minutes":30}`))
+  two_worlds.run(with_server, worlds => {
+    (team, ann, _, cy) = team_of_three()
+    zed = sign_up("zed")
+    submit(zed, found_team(zed), proposal(5, "zed"))
+    submit(cy, team, proposal(5, "ann bo"))
+    expect ann.delete("{team}/members/cy").status() == 204
+    _ = worlds.secretly(
+      owner: ann,
+      outsiders: [zed, cy, anonymous()],
+      () => ann.post("{team}/{route}", body),
+    )
+    for outsider in [zed, cy] {
+      _ = outsider.post("{team}/members", `{"join_code":"a guess"}`)
+      _ = outsider.put("{team}/morning/people/bo", `{"free_for":0}`)
+      _ = outsider.post("{team}/morning/me/step-out", "")
+      _ = outsider.post("{team}/topics/1/extend", `{"minutes":1}`)
+      _ = settle(outsider, team, 1)
+    }
+  })
+}
+
+// Joining is only tried in the scene, since `two_worlds` would hand the stranger the right code.
+test "a stranger can't tell that a team exists, or learn its code" {
+  set_time_limit(5m)
+  two_worlds.run(
+    with_server,
+    worlds => {
+      (ann, zed) = (sign_up("ann"), sign_up("zed"))
+      founded = worlds.secretly(
+        owner: ann,
+        outsiders: [zed, anonymous()],
+        () => ann.post("/teams", `{"name":"Core","time_zone":"UTC"}`),
+      )
+      team = "/teams/{founded.text_at("id")}"
+      _ = zed.post("{team}/members", `{"join_code":"a guess"}`)
+      _ = zed.post("{team}/morning/me/step-out", "")
+    },
+    except: ["POST /teams/:team/members"],
+  )
+}
+
+test "someone who has been removed can't read an old reply by repeating its request" {
+  with_server(() => {
+    (team, ann, bo, _) = team_of_three()
+    for _ in 0..2 { expect submit_once(bo, team, 0).contains("A topic") }
+    expect ann.delete("{team}/members/bo").status() == 204
+    expect not submit_once(bo, team, 0).contains("A topic")
   })
 }
 

@@ -37,17 +37,19 @@ fn review_morning(edit state: State, edit tx: Tx, team_id: Str) {
   _ = state.teams.update(team_id, team => team.board.advance(tx.now))
 }
 
-// A member may change anything. A newcomer may only join, and the clock, which has no caller, may
-// only change a board that's due.
-fn may_change(tx: Tx, before: Team?, after: Team?) -> Bool {
-  was = before else return after is some(founded) and founded.has_member(tx.user_id)
-  if was.has_member(tx.user_id) { return true }
+// A member may change anything. A newcomer may only add themselves, and the clock, which has no
+// caller, may only change the board.
+fn may_change(user_id: Str, before: Team?, after: Team?) -> Bool {
+  was = before else return after is some(founded) and founded.has_member(user_id)
+  if was.has_member(user_id) { return true }
   team = after else return false
-  if tx.user_id != "" {
-    return team.has_member(tx.user_id) and team.board == was.board
+  if team.name != was.name or team.time_zone != was.time_zone or team.join_code != was.join_code {
+    return false
   }
 
-  team.members == was.members and was.board.next_review() is some(due) and due <= tx.now
+  if user_id == "" and team.members == was.members { return true }
+  newcomer = team.members.last() else return false
+  newcomer.id == user_id and team.members == was.members + [newcomer] and team.board == was.board
 }
 
 // Every topic is kept or settled, apart from one that its author or the lead may revise or
@@ -71,8 +73,15 @@ pub State is saved_state.Stored {
   fn rules(before: State, after: State, edit tx: Tx) {
     State { teams } = after  // A new table won't compile until it's listed here.
 
-    allowed = teams.all_changes(before.teams, (_, was, team) => may_change(tx, was, team))
-    tx.guard_rule("only its members and the clock change a team", allowed)
+    allowed = teams.all_changes(before.teams, (_, was, team) => may_change(tx.user_id, was, team))
+    kept_allowed = tx.keeps_rule("only its members and the clock change a team", allowed)
+    proved require kept_allowed
+
+    is_due = tx.user_id != "" or teams.all_old_rows(before.teams, was => {
+      was.board.next_review() is some(due) and due <= tx.now
+    })
+
+    tx.guard_rule("the clock only changes a board that's due", is_due)
 
     final = teams.all_changes(before.teams, (_, was, team) => {
       board.calls_nobody_back((was else return true).board, (team else return true).board)

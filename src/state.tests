@@ -44,6 +44,19 @@ test "an outsider can join a team, and do nothing else to it" {
   })
 }
 
+test "a newcomer can't push anyone out, take the lead or change the team's code" {
+  var was = Team("Core", "UTC", member("ann"), "code")
+  was.add_member(member("bo"))
+  (members, code) = each(
+    (["ann", "bo", "zed"], "mine"),
+    (["zed", "ann", "bo"], "code"),
+    (["ann", "zed", "zed"], "code"),
+  )
+  var team = Team("Core", "UTC", member(members[0]), code)
+  for name in members { team.add_member(member(name)) }
+  expect not may_save("zed", was, team)
+}
+
 test "the clock only changes a board, and only when it's due" {
   expect is_allowed("", opened + 6m, team => team.board.advance(opened + 6m))
   expect not is_allowed("", opened + 5m, team => team.board.advance(opened + 5m))
