@@ -232,6 +232,14 @@ test "someone who can't stay for their topic is released, and can't come back" {
   expect board.set_free_for("cy", 30, at(3)) fails error.Error { status: 409, .. }
 }
 
+test "withdrawing a booked topic releases whoever was waiting only for that" {
+  var board = board_with_cy_waiting(30)
+  replans = board.replans
+  board.withdraw(2, at(3))
+  expect board.plan.is_empty() and board.still_here() == names("ann bo")
+  expect board.today().minute == 3 and board.replans > replans
+}
+
 test "a conversation goes on without a guest who leaves the team, but not without someone essential" {
   var board = board_with([proposal(10, "ann bo", "cy")])
   board.open(30)

@@ -115,6 +115,38 @@ test "a carried-over topic that an early end makes room for takes its place from
   expect starts(board) == Map.of_pairs([(1, 0), (2, 4)])
 }
 
+test "when an urgent topic drops out, its time goes to the oldest carried-over one that fits" {
+  urgent = [proposal(5, "ann", urgency: :high), proposal(4, "ann", urgency: :high, after: [1])]
+  var board = second_morning(urgent + [proposal(11, "ann"), proposal(7, "ann")], [], 16)
+  expect starts(board).keys().sorted() == [1, 2, 4]
+  now = opening_time(1) + 5m
+  match each(0..3) {
+    0 => board.end_conversation(1, :unsettled, now)
+    1 => board.revise(2, proposal(4, "ann", urgency: :low), everyone, now)
+    else => board.withdraw(2, now)
+  }
+
+  expect starts(board).keys().sorted() == [1, 3]
+}
+
+test "when time runs short, the oldest carried-over topic keeps its place, even if it was to go last" {
+  leftovers = [
+    proposal(5, "ann", urgency: :high),
+    proposal(10, "ann bo"),
+    proposal(5, "ann cy dee"),
+  ]
+  var board = second_morning(leftovers, [proposal(5, "ann")], 20)
+  expect starts(board) == Map.of_pairs([(1, 0), (3, 5), (2, 10)])
+  if each(false, true) {
+    board.revise(4, proposal(5, "ann", urgency: :high), everyone, opening_time(1))
+  } else {
+    // This gets there before the timer has dealt with the overrun.
+    board.withdraw(4, opening_time(1) + 6m)
+  }
+
+  expect starts(board).has(2) and not starts(board).has(3)
+}
+
 // ## Generated teams
 
 // There's far too little time for the topics. A large team uses up the search's budget before or

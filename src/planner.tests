@@ -57,6 +57,18 @@ test "a new topic doesn't steer the search away from fitting all the carried-ove
   expect not starts(leftovers + [request(new, 2, bo | cy)], 15)[..5].has(-1)
 }
 
+test "a topic that's left out isn't tried again for one of lower rank that waits on it" {
+  requests = [
+    request(urgent, 5, cy, after: [2, 1]),
+    request(carried, 5, ann | bo),
+    request(new, 5, ann),
+    request(new, 5, dee, after: [0]),
+  ]
+  var timetable = Timetable(20)
+  timetable.mark_away(bo, 5)
+  expect plan(requests[..each(3, 4)], timetable).bookings.map(it => it.request) == [1, 2]
+}
+
 test "nobody is booked after they have to leave" {
   var timetable = Timetable(30)
   timetable.mark_away(bo, 10)
