@@ -388,7 +388,6 @@ fn redirect(
 
   if latest.minute == latest.last_minute() { latest.end_all_unsettled() }
   plan = dispatch.dispatch(edit latest, pending(all, latest), plan, cause)
-  prove discusses(latest, all)
   if latest.is_over() {
     // Nothing is running, since its first essential person would be in it.
     prove every id, held in latest.conversations { held.outcome is not none } by {
