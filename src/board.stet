@@ -403,6 +403,7 @@ fn redirect(
 
 fn pending(all: Map<TopicId, Topic>, latest: Morning) -> List<(TopicId, Topic)> {
   claim every wanted in result { all.get(wanted.0) == wanted.1 }
+  claim every id, topic in all { latest.conversations.has(id) or result.has((id, topic)) }
 
   ranked(all).filter(id => not latest.conversations.has(id)).map(id => (id, all[id]))
 }

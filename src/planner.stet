@@ -101,7 +101,7 @@ fn Search.decide(
   end: Size,
 ) {
   proved require is_by_rank(requests, @order)
-  claim is_by_rank(requests, @order)
+  claim is_by_rank(requests, @order), @decided == end
 
   so_far = copy @order
   @best.cost = Int.max_value()  // It doesn't count the requests that are being added.
