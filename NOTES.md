@@ -1,21 +1,24 @@
 # Notes
 
 ## Open questions
-- **Does "outranks" decide the order, or only what fits?** Here it decides both. A carried-over topic is booked first, and a new one of the same urgency only gets the time that's left around it, even where another order would mean less waiting.
+- **Does "outranks" decide the order, or only what fits?** Here it decides both. A carried-over topic is booked first, and a new one of the same urgency only gets the time that's left around it, even where another order would mean less waiting. Carried-over topics of one rank may trade places to suit a new one.
+- **Should a new topic that overruns give way to a carried-over one?** Here it doesn't. It may start in a gap that it fits, and then lasts until someone ends it, even if that costs the carried-over topic its booking.
 - **May a new topic go ahead of a carried-over one because something more urgent waits on it?** Here it may. A topic is booked together with those that must be settled first, at its own rank, but only if all of them fit.
 - **Is an optional guest in a conversation "free" for another that needs them?** Here they aren't, until it ends or they step out.
 
 ## Rules that must always hold
 1. A conversation starts only when all its essential people are free, and nobody is in two at once.
 2. Once I've been told that I'm finished, I'm not called back that morning.
-3. A topic carried over outranks new topics of the same urgency.
+3. A topic carried over outranks new topics of the same urgency. No plan leaves it out for a new one, unless something of higher rank waits on that.
 4. A topic isn't discussed until those that it waits on are settled.
-5. No topic is lost. One that isn't settled or withdrawn is there tomorrow.
+5. No topic is lost. One that isn't settled or withdrawn is there tomorrow, and withdrawing one removes no other.
 6. Nobody outside my team can see or change its topics or its mornings.
+7. If I'm told to go, it's to the conversation that I'm in. If I'm told to wait, I have a booking to wait for.
 
 ## Other rules
 Ranking and packing
 - Topics rank by urgency, and then by how many mornings they've been carried. Equals may go in whichever order means least waiting, but when time is short, the older one keeps its place.
+- Outside an overrun, the search for which carried-over topics to book isn't run again when a conversation is settled on time, or a topic of lower rank that nothing waits on is submitted, revised or withdrawn.
 - A topic is booked only if all of it fits in the free time of the morning and of each essential person. That time is one stretch from the opening, so there's no arriving late or leaving and returning.
 - Optional people never delay a booking. They get a seat if they're free for all of it, and wait at most five minutes, by the current plan, if they have nothing else to stay for.
 - Any number of groups can meet at once. Each gets the first of the `places` that's vacant, or else "Huddle 1", "Huddle 2" and so on.

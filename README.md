@@ -56,17 +56,26 @@ NOTES.md has the finer rules and the limits.
 ## What's proved, and what's tested
 
 Proved, for every input:
-- A conversation starts only if all its essential people are waiting and have time for it, and what it waits on is settled. It keeps those people until it ends, and nobody is in two at once.
-- No route or timer calls back someone who is finished, until a later day's morning. Their directions say `finished` exactly when that's recorded.
-- A carried-over topic ranks above a new one of the same urgency, and every order that the planner tries gives topics their turns by rank. The search for a slot returns the earliest one that's free in the timetable.
-- A topic leaves the list only by being withdrawn or settled. When a morning's leftovers are carried over, each counts as carried once more, and loses nothing but its settled prerequisites.
-- The lookup by which routes read a team, its topics and its mornings succeeds only for its members.
+- A conversation starts only if all its essential people are waiting and have time for it, and what it waits on is settled. It keeps those people until it ends, its topic can't change meanwhile, and nobody is in two at once.
+- No route or timer calls back someone who is finished, until a later day's morning.
+- Directions say `finished` exactly when that's recorded. They say `go` exactly when the person is in a conversation, and name its topic and place. Whoever is told to `wait` has a booking for a topic that hasn't begun, and `next` is the earliest of theirs. That the routes send the caller's own directions, and the wording of the message to wait, are only tested.
+- A carried-over topic ranks above a new one of the same urgency, and every order that the planner tries gives topics their turns by rank. Once the search has decided which topics of a rank are booked, it doesn't change that for the ranks below. The search for a slot returns the earliest one that's free in the timetable.
+- No route or timer loses a topic. Each is kept as it was, carried over or settled, apart from the one that its author or the lead is revising or withdrawing. Only ending its conversation settles a topic, its number is never used again, and only a team's last member can delete the team with its topics.
+- Withdrawing removes just the one topic, and succeeds if that's open and nothing waits on it. When a morning's leftovers are carried over, each counts as carried once more, and loses nothing but its settled prerequisites.
+- No route lets someone who is signed in change a team that they aren't in, except by adding themselves to it. That this takes the join code is only tested.
+- The lookup by which routes read a team, its topics and its mornings succeeds exactly for its members. Neither its answer nor its refusal depends on a team that the caller isn't in.
 
-Checked on every change: only a team's members and its timer change it, apart from someone joining.
+The proofs about routes take the store's word for what it saves.
+
+Checked on every change: a change with no caller, such as the timer's, only touches a board that's due, and nobody is in more than 100 teams.
 
 Only tested:
-- The rest of the planner, and so that new topics never push back a carried-over one or take its time, unless a topic of higher rank waits on them. Its order comes from a bounded search, and may not be the best possible. On generated mornings of a dozen topics, it has about half the waiting of first come, first served.
-- That people are released as soon as no booking needs them, that a morning never stalls, that its leftovers are carried just once, and what happens in an overrun.
-- Guests, places, roles, join codes, time zones, the event stream, and surviving crashes and power failures.
+- That a new topic doesn't cost a carried-over one of the same urgency its booking, unless a topic of higher rank waits on it. Carried-over topics may trade places to suit a new one, so one of them can start later than it would have. But each plan books the same ones with or without the new topics, and they keep their bookings as new topics are submitted, revised or withdrawn, and as conversations end on time. The tests include prerequisites, short free time, replans, and teams that use up the search. Two things can still take a booking away:
+  - The morning doesn't go to plan, as when a conversation ends early or overruns. The time that's left is then shared out again by rank, but a conversation that has begun keeps its people, even if its topic is new.
+  - A topic of higher rank that has several prerequisites turns out to fit after all, since the planner doesn't try those in every order.
+- The rest of the planner, including that a booking can be kept. Its order comes from a bounded search, and may not be the best possible. On generated mornings of a dozen topics, it has about half the waiting of first come, first served.
+- That a morning never stalls, that its leftovers are carried just once, and what happens in an overrun.
+- That no reply to a stranger or a former member depends on a team's topics or mornings. How long a reply takes isn't compared.
+- Guests, places, the other roles, join codes, time zones, the event stream, and surviving crashes and power failures.
 
-At the largest size, of 64 people and 200 topics, a replan takes about a tenth of a second.
+At the largest size, of 64 people and 200 topics, a replan takes up to about a tenth of a second.
