@@ -61,7 +61,7 @@ Proved, for every input:
 - Directions say `finished` exactly when that's recorded. They say `go` exactly when the person is in a conversation, and name its topic and place. Whoever is told to `wait` has a booking for a topic that hasn't begun, and `next` is the earliest of theirs. That the routes send the caller's own directions, and the wording of the message to wait, are only tested.
 - A carried-over topic ranks above a new one of the same urgency, and every order that the planner tries gives topics their turns by rank. Once the search has decided which topics of a rank are booked, it doesn't change that for the ranks below. The search for a slot returns the earliest one that's free in the timetable.
 - No route or timer loses a topic. Each is kept as it was, carried over or settled, apart from the one that its author or the lead is revising or withdrawing. Only ending its conversation settles a topic, its number is never used again, and only a team's last member can delete the team with its topics.
-- Withdrawing removes just the one topic, and succeeds if that's open and nothing waits on it. When a morning's leftovers are carried over, each counts as carried once more, and loses nothing but its settled prerequisites.
+- Withdrawing removes just the one topic, and the board allows it exactly when that's open and nothing waits on it. When a morning's leftovers are carried over, each counts as carried once more, and loses nothing but its settled prerequisites.
 - No route lets someone who is signed in change a team that they aren't in, except by adding themselves to it. That this takes the join code is only tested.
 - The lookup by which routes read a team, its topics and its mornings succeeds exactly for its members. Neither its answer nor its refusal depends on a team that the caller isn't in.
 
