@@ -255,6 +255,39 @@ test "a day is the team's own, and someone who's away is finished from the start
   })
 }
 
+test "nobody is told that they're finished before the day's morning has opened" {
+  with_server(() => {
+    (team, ann, bo, _) = team_of_three()
+    submit(ann, team, proposal(5, "ann bo"))
+    expect open_morning(ann, team, 30).status() == 201 and settle(ann, team, 1).status() == 200
+    wait(14h)
+    expect statuses([bo], team) == "finished"
+
+    wait(10h)
+    submit(ann, team, proposal(5, "ann bo"))
+    expect bo.get("{team}/morning/me").status() == 404
+    expect bo.get("{team}/morning").json_at("people") == "[]"
+    expect open_morning(ann, team, 30).status() == 201 and statuses([bo], team) == "go"
+  })
+}
+
+test "midnight is no way to call back someone who has just been released" {
+  with_server(() => {
+    (team, ann, bo, _) = team_of_three("Pacific/Honolulu")  // where it's 23:00
+    wait(55m)
+    submit(ann, team, proposal(10, "ann bo"))
+    expect open_morning(ann, team, 30).status() == 201
+    wait(10m)
+    expect settle(ann, team, 1).status() == 200 and statuses([bo], team) == "finished"
+    submit(ann, team, proposal(5, "ann bo"))
+    expect open_morning(ann, team, 30).status() == 409
+
+    // The next standup is on the date that this one ended on.
+    wait(day - 10m)
+    expect open_morning(ann, team, 30).status() == 201
+  })
+}
+
 test "when several people act at once, a morning opens once and a conversation ends once" {
   with_server(() => {
     (team, ann, bo, cy) = team_of_three()
