@@ -29,7 +29,7 @@ type Event =
   | pass(Seconds)
   | open_again
 
-data Day { wishes: List<Wish>, length: Short, events: List<Event> }
+data Day { is_near_midnight: Bool, wishes: List<Wish>, length: Short, events: List<Event> }
 
 fn pick(ids: [TopicId], number: u8) -> TopicId {
   if ids.is_empty() { 0 } else { ids[Int(number) % ids.size] }
@@ -108,6 +108,15 @@ fn World.open(edit self, minutes: Int) {
   @board.open_morning(Opening { minutes }, everyone, time.date(@now), @now)
 }
 
+// Whether someone could get this person into a conversation right now, even by opening a morning.
+fn World.could_call(self, name: Str) -> Bool {
+  var world = copy self
+  wanted = Proposal { title: "Come back", minutes: 1, urgency: :high, essential: [name] }
+  _ = world.board.submit(wanted, "ann", everyone, @now) catch _ { return false }
+  world.open(30) catch _ {}
+  world.board.latest is some(latest) and latest.status_of(name) is not :finished
+}
+
 fn World.check(edit self) {
   expect @board.topics.keys().filter(id => not @settled.has(id)).sorted() == @owed.keys().sorted()
   if @board.latest is none { return }
@@ -147,6 +156,7 @@ fn World.check(edit self) {
       == view.upcoming.first_where(it => (it.essential + it.guests).has(person.name))
     if person.status is :finished {
       _ = @told_finished.add((view.date, person.name))
+      expect not @could_call(person.name)
     } else {
       expect not @told_finished.has((view.date, person.name))
     }
@@ -158,7 +168,7 @@ test "whatever happens, nobody is double-booked, called back or kept for nothing
 ) {
   var world = World {}
   for number, day in days {
-    world.now = Moment.epoch() + 24h * number + 9h
+    world.now = Moment.epoch() + 48h * number + if day.is_near_midnight { 23h + 55m } else { 9h }
     world.play(:pass(0))
     for wish in day.wishes.first_items(12) { world.play(:submit(wish)) }
     if world.board.topics.is_empty() { continue }
