@@ -25,6 +25,7 @@ Ranking and packing
 
 During a morning
 - Any member can open it, once in each of the team's calendar days, if there's a topic. It's over when everyone is finished.
+- Its directions lapse at midnight, or an hour after its free time if that's later. The next morning can't open before then.
 - Time counts in whole minutes from the opening, so ending less than a minute late costs the next topic nothing.
 - Conversations start by themselves, but last until someone ends them. One that overruns is expected to go on for as long again, unless that guess would cost a topic its place. An hour after the free time, it's ended as unsettled.
 - Someone is finished as soon as they're in no conversation and no booking has them. A topic that needs them then waits for the next morning, even if it's urgent or time turns up.

@@ -43,8 +43,8 @@ Bodies are JSON. A failure is `{"error", "message"}`, with `field` if one is at 
 | `GET …/topics`, `GET …/topics/:id` | | Shows topics by rank, with how often each was `carried` |
 | `PUT …/topics/:id`, `DELETE …/topics/:id` | As for submitting | Revises or withdraws one, for its author or the lead |
 | `POST …/morning` | `minutes`, `free_for?`, `places?` | Opens the morning now. `"free_for": {"bo": 20, "cy": 0}` says that Bo has 20 minutes and Cy is away |
-| `GET …/morning` | | Shows the latest morning: `conversations`, `upcoming`, `for_tomorrow` and `people` |
-| `GET …/morning/me` | | Your directions: a `status` of `go`, `wait` or `finished`, a `message`, `now` and `next` |
+| `GET …/morning` | | Shows the latest morning: `conversations`, `upcoming`, `for_tomorrow`, and the directions of its `people` until those lapse |
+| `GET …/morning/me` | | Your directions: a `status` of `go`, `wait` or `finished`, a `message`, `now` and `next`. It's 404 until the day's morning has opened |
 | `GET …/morning/events` | | Sends a server-sent event named `changed` whenever those two should be read again |
 | `POST …/topics/:id/end` | `settled` | Ends a conversation, for those in it or the lead |
 | `POST …/topics/:id/extend` | `minutes` | Asks for more time, likewise |
@@ -57,7 +57,7 @@ NOTES.md has the finer rules and the limits.
 
 Proved, for every input:
 - A conversation starts only if all its essential people are waiting and have time for it, and what it waits on is settled. It keeps those people until it ends, its topic can't change meanwhile, and nobody is in two at once.
-- No route or timer calls back someone who is finished, until a later day's morning.
+- No route or timer calls back someone who is finished, until that morning is past: it's a later date, and an hour after its free time. Directions are given exactly until then. That the routes pass in the right time and time zone is only tested.
 - Directions say `finished` exactly when that's recorded. They say `go` exactly when the person is in a conversation, and name its topic and place. Whoever is told to `wait` has a booking for a topic that hasn't begun, and `next` is the earliest of theirs. That the routes send the caller's own directions, and the wording of the message to wait, are only tested.
 - A carried-over topic ranks above a new one of the same urgency, and every order that the planner tries gives topics their turns by rank. Once the search has decided which topics of a rank are booked, it doesn't change that for the ranks below. The search for a slot returns the earliest one that's free in the timetable.
 - No route or timer loses a topic. Each is kept as it was, carried over or settled, apart from the one that its author or the lead is revising or withdrawing. Only ending its conversation settles a topic, its number is never used again, and only a team's last member can delete the team with its topics.

@@ -66,11 +66,11 @@ spec fn each_needs_someone(all: Map<TopicId, Topic>) -> Bool {
   every _, topic in all { not topic.proposal.essential.is_empty() }
 }
 
-// Whoever was finished still is, unless it's a later day's morning.
+// Whoever was finished still is, unless their morning was past when a new one opened.
 pub fn calls_nobody_back(before: Board, after: Board) -> Bool {
   earlier = before.latest else return true
   later = after.latest else return false
-  earlier.date < later.date or morning.keeps_finished(earlier, later)
+  earlier.is_past(later.date, later.opened_at) or morning.keeps_finished(earlier, later)
 }
 
 // Whether the topic has been settled, or is still there and changed only by being carried over.
@@ -255,8 +255,8 @@ pub fn Board.open_morning(
       fail error.conflict("A morning is under way.", code: "under_way")
     }
 
-    if today <= latest.date {
-      fail error.conflict("Today's morning is over.", code: "already_held")
+    if not latest.is_past(today, now) {
+      fail error.conflict("This morning is over.", code: "already_held")
     }
   }
 

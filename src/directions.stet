@@ -56,8 +56,15 @@ pub data MorningView {
 
 pub MorningView is Json { writes_null = true }
 
-pub fn overview(board: Board, time_zone: Zone) -> MorningView {
+// Once a morning is past, nobody has directions. "You're finished" would be taken for the one
+// that's about to open.
+pub fn has_directions(board: Board, time_zone: Zone, now: Moment) -> Bool {
+  board.latest is some(latest) and not latest.is_past(time_zone.to_local(now).date, now)
+}
+
+pub fn overview(board: Board, time_zone: Zone, now: Moment) -> MorningView {
   latest = error.found(board.latest)
+  names = if has_directions(board, time_zone, now) { latest.people.keys() } else { [] }
   MorningView {
     date: latest.date,
     opened_at: latest.opened_at,
@@ -68,12 +75,14 @@ pub fn overview(board: Board, time_zone: Zone) -> MorningView {
     for_tomorrow: board.ranked_ids().filter(id => {
       board.progress_of(id) is :open and not board.plan.any(it => it.topic == id)
     }),
-    people: latest.people.keys().map(name => for_person(board, time_zone, name)),
+    people: names.map(name => for_person(board, time_zone, name, now)),
   }
 }
 
-pub fn for_person(board: Board, time_zone: Zone, name: Str) -> Directions {
-  claim succeeds == (board.latest is not none)
+pub fn for_person(board: Board, time_zone: Zone, name: Str, asked_at: Moment) -> Directions {
+  claim succeeds
+    == (board.latest is some(morning)
+      and not morning.is_past(time_zone.to_local(asked_at).date, asked_at))
   claim if succeeds {
     board.latest is some(morning)
       and (result.status is :finished) == (morning.status_of(name) is :finished)
@@ -113,7 +122,8 @@ pub fn for_person(board: Board, time_zone: Zone, name: Str) -> Directions {
     }
   }
 
-  latest = error.found(board.latest)
+  if not has_directions(board, time_zone, asked_at) { fail error.not_found() }
+  latest = board.latest else panic("there are directions")
   next = board.plan
     .filter(it => it.includes(name))
     .min_by(it => it.start)

@@ -120,7 +120,7 @@ fn World.could_call(self, name: Str) -> Bool {
 fn World.check(edit self) {
   expect @board.topics.keys().filter(id => not @settled.has(id)).sorted() == @owed.keys().sorted()
   if @board.latest is none { return }
-  view = overview(@board, Zone.new_utc())
+  view = overview(@board, Zone.new_utc(), @now)
   going_on = view.conversations.filter(it => it.stage is :running | :overrunning)
 
   // A morning never stalls with people waiting for nothing.
@@ -146,6 +146,7 @@ fn World.check(edit self) {
   expect shown.sorted() == @owed.keys().sorted()
 
   expect view.upcoming.all(it => it.ends_at <= view.free_until)
+  expect view.people.size == everyone.size or (view.is_over and time.date(@now) > view.date)
   for person in view.people {
     groups = going_on.count(it => it.people.has(person.name))
     is_expected = view.upcoming.any(it => (it.essential + it.guests).has(person.name))

@@ -242,6 +242,19 @@ test "a stream tells someone when their directions change, until they leave the 
   })
 }
 
+test "a stream tells someone when yesterday's directions lapse" {
+  with_server(() => {
+    (team, ann, bo, _) = team_of_three("Pacific/Honolulu")  // where it's 23:00
+    submit(ann, team, proposal(5, "ann"))
+    expect open_morning(ann, team, 5).status() == 201 and settle(ann, team, 1).status() == 200
+    wait(64m)
+    events = bo.stream("{team}/morning/events")
+    expect events.next(5s).contains("changed") and statuses([bo], team) == "finished"
+    wait(1m)
+    expect events.next(5s).contains("changed") and bo.get("{team}/morning/me").status() == 404
+  })
+}
+
 test "a day is the team's own, and someone who's away is finished from the start" {
   with_server(() => {
     (team, ann, bo, cy) = team_of_three("Pacific/Honolulu")  // where it's 23:00

@@ -83,6 +83,12 @@ pub fn Morning.time_of(self, minute: Int) -> Moment { @opened_at + 1m * minute }
 
 pub fn Morning.last_minute(self) -> Minute { @length + overtime }
 
+// Whether it has stopped being "this morning", so that its directions lapse and another may open.
+// That takes both a later date and its last minute, since a morning may run over midnight.
+pub fn Morning.is_past(self, today: time.Date, now: Moment) -> Bool {
+  today > @date and now >= @time_of(@last_minute())
+}
+
 // The morning's clock never goes back, even if the machine's does, and stops at its last minute.
 pub fn Morning.set_clock(edit self, now: Moment) {
   claim @minute >= old @minute

@@ -22,32 +22,37 @@ pub fn add_routes(edit router: http.Router<Text>) {
   router.background(() => review_mornings_when_due())
 }
 
-fn overview(team: Team) -> MorningView { directions.overview(team.board, team.zone()) }
+fn overview(team: Team, now: Moment) -> MorningView {
+  directions.overview(team.board, team.zone(), now)
+}
 
 fn open(caller: SignedIn<Text>, request: Request, team: Str, opening: Opening) -> Response {
   database.write(request, caller, (state, tx) => {
     state.change_team(tx, team, (_, edit found) => {
       found.open_morning(opening, tx.now)
-      Created(overview(found)).respond()
+      Created(overview(found, tx.now)).respond()
     })
   })
 }
 
 fn show(caller: SignedIn<Text>, request: Request, team: Str) -> MorningView {
-  database.read(request, state => overview(state.read_team(caller, team).1))
+  now = Clock.now()
+  database.read(request, state => overview(state.read_team(caller, team).1, now))
 }
 
 fn show_own(caller: SignedIn<Text>, request: Request, team: Str) -> Directions {
+  now = Clock.now()
   database.read(request, state => {
     (viewer, found) = state.read_team(caller, team)
-    directions.for_person(found.board, found.zone(), viewer.name)
+    directions.for_person(found.board, found.zone(), viewer.name, now)
   })
 }
 
 // Tells the caller when to read the morning, or their directions, again.
 fn follow(caller: SignedIn<Text>, edit out: http.Stream, request: Request, team: Str) {
   updates.notify_on_change(request, caller.id, edit out, () => {
-    database.state().read_team(caller, team).1.board.replans
+    (_, found) = database.state().read_team(caller, team)
+    (found.board.replans, directions.has_directions(found.board, found.zone(), Clock.now()))
   })
 }
 
@@ -55,7 +60,7 @@ fn step_out(caller: SignedIn<Text>, request: Request, team: Str) -> Response {
   database.write(request, caller, (state, tx) => {
     state.change_team(tx, team, (viewer, edit found) => {
       found.board.step_out(viewer.name, tx.now)
-      http.json_of(200, overview(found))
+      http.json_of(200, overview(found, tx.now))
     })
   })
 }
@@ -74,7 +79,7 @@ fn set_free_time(
       _ = error.found(found.member_named(name))
       viewer.permit_acting_for(name)
       found.board.set_free_for(name, wanted.free_for, tx.now)
-      http.json_of(200, overview(found))
+      http.json_of(200, overview(found, tx.now))
     })
   })
 }
@@ -92,7 +97,7 @@ fn end(
     state.change_team(tx, team, (viewer, edit found) => {
       viewer.permit_steering(found.board, id)
       found.board.end_conversation(id, if ending.settled { :settled } else { :unsettled }, tx.now)
-      http.json_of(200, overview(found))
+      http.json_of(200, overview(found, tx.now))
     })
   })
 }
@@ -110,7 +115,7 @@ fn extend(
     state.change_team(tx, team, (viewer, edit found) => {
       viewer.permit_steering(found.board, id)
       found.board.extend_conversation(id, extension.minutes, tx.now)
-      http.json_of(200, overview(found))
+      http.json_of(200, overview(found, tx.now))
     })
   })
 }
