@@ -58,10 +58,13 @@ pub type Morning {
 
 pub Morning is store.Row
 
+// Nobody is added either, since anyone who isn't in a morning is told that they're finished.
 pub fn keeps_finished(before: Morning, after: Morning) -> Bool {
-  before.date == after.date and every name, person in before.people {
-    person.status is not :finished or after.people.get(name)?.status == :finished
-  }
+  before.date == after.date
+    and (every name, _ in after.people { before.people.has(name) })
+    and every name, person in before.people {
+      person.status is not :finished or after.people.get(name)?.status == :finished
+    }
 }
 
 // `free_until` has everyone in the team.

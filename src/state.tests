@@ -73,6 +73,16 @@ test "nobody who is finished is called back that day" {
   )
 }
 
+test "nor is someone who joined during the morning, and so is finished without being in it" {
+  var was = team_in_morning(), team = Team("Core", "UTC", member("ann"), "code")
+  was.add_member(member("cy"))
+  for name in ["bo", "cy"] { team.add_member(member(name)) }
+  _ = team.board.submit(proposal(5, "ann"), "ann", team.names(), opened)
+  _ = team.board.submit(proposal(5, "cy"), "ann", team.names(), opened)
+  team.open_morning(Opening { minutes: 30 }, opened)
+  expect not may_save("ann", was, team)
+}
+
 // Ann leads it, it has had no morning, and its topics are Bo's.
 fn team_with_topics(count: Size, minutes: Minutes = 5) -> Team {
   var team = Team("Core", "UTC", member("ann"), "code")
