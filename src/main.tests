@@ -242,6 +242,19 @@ test "a stream tells someone when their directions change, until they leave the 
   })
 }
 
+test "a stream tells someone when tomorrow's topics change after the morning is over" {
+  with_server(() => {
+    (team, ann, bo, _) = team_of_three()
+    submit(ann, team, proposal(10, "ann"))
+    expect open_morning(ann, team, 5).json_at("is_over") == "true"
+    events = bo.stream("{team}/morning/events")
+    expect events.next(5s).contains("changed")
+    submit(ann, team, proposal(5, "bo"))
+    expect bo.get("{team}/morning").json_at("for_tomorrow") == "[1,2]"
+    expect events.next(5s).contains("changed")
+  })
+}
+
 test "a stream tells someone when yesterday's directions lapse" {
   with_server(() => {
     (team, ann, bo, _) = team_of_three("Pacific/Honolulu")  // where it's 23:00
