@@ -19,6 +19,9 @@ pub type Board {
 }
   claim every method { calls_nobody_back(old self, self) }
 
+  // Whoever follows the board hears of every change. One that fails isn't saved.
+  claim every method { fails or identical(self, old self) or @replans > old @replans }
+
   // A number is never used again, so a new topic can't overwrite another or pass for a settled one.
   claim every id, _ in @topics { id <= @last_id }
   claim if @latest is some(latest) {
