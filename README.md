@@ -62,6 +62,7 @@ Proved, for every input:
 - A carried-over topic ranks above a new one of the same urgency, and every order that the planner tries gives topics their turns by rank. Once the search has decided which topics of a rank are booked, it doesn't change that for the ranks below. The search for a slot returns the earliest one that's free in the timetable.
 - No route or timer loses a topic. Each is kept as it was, carried over or settled, apart from the one that its author or the lead is revising or withdrawing. Only ending its conversation settles a topic, its number is never used again, and only a team's last member can delete the team with its topics.
 - Withdrawing removes just the one topic, and the board allows it exactly when that's open and nothing waits on it. When a morning's leftovers are carried over, each counts as carried once more, and loses nothing but its settled prerequisites.
+- Every change to a board's topics or morning raises the count that the event stream follows.
 - No route lets someone who is signed in change a team that they aren't in, except by adding themselves to it. That this takes the join code is only tested.
 - The lookup by which routes read a team, its topics and its mornings succeeds exactly for its members. Neither its answer nor its refusal depends on a team that the caller isn't in.
 

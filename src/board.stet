@@ -14,13 +14,15 @@ pub type Board {
   pub readonly topics: Map<TopicId, Topic> = Map(),
   pub readonly latest: Morning? = none,
   pub readonly plan: List<Appointment> = [],
-  pub readonly replans: Int = 0,  // This goes up whenever anyone's directions may have changed.
+  pub readonly changes: Int = 0,
   pub readonly last_id: TopicId = 0,
 }
   claim every method { calls_nobody_back(old self, self) }
 
   // Whoever follows the board hears of every change. One that fails isn't saved.
-  claim every method { fails or identical(self, old self) or @replans > old @replans }
+  claim every method {
+    fails or identical(self, old self) or @changes > old @changes
+  }
 
   // A number is never used again, so a new topic can't overwrite another or pass for a settled one.
   claim every id, _ in @topics { id <= @last_id }
@@ -57,7 +59,7 @@ pub type Board {
   claim if @latest is some(latest) { discusses(latest, @topics) }
   claim each_needs_someone(@topics)
 
-pub Board is store.Row
+pub Board is store.Row { changes as "replans" }
 
 spec fn discusses(latest: Morning, all: Map<TopicId, Topic>) -> Bool {
   every id, held in latest.conversations {
@@ -110,6 +112,7 @@ pub fn Board.submit(
 
   @last_id += 1
   @topics[@last_id] = Topic { proposal, author }
+  @changes += 1
   @advance(now, :topic_changed(@topics[@last_id].rank()))
   @last_id
 }
@@ -134,6 +137,7 @@ pub fn Board.revise(edit self, id: TopicId, take proposal: Proposal, members: [T
   }
 
   @topics[id] = Topic { ..topic, proposal }
+  @changes += 1
   rank = min(topic.rank(), @topics[id].rank())
   @advance(now, if @is_waited_on(id) { :other } else { :topic_changed(rank) })
 }
@@ -157,12 +161,12 @@ pub fn Board.withdraw(edit self, id: TopicId, now: Moment) {
 
   @topics.retain((other, _) => other != id)
   @plan.retain(booked => booked.topic != id)
+  @changes += 1
 
   // This can't call `advance`, since someone may now be waiting for nothing.
   if edit @latest is some(latest) and not latest.is_over() {
     latest.set_clock(now)
     redirect(edit latest, edit @topics, edit @plan, :topic_changed(rank))
-    @replans += 1
   }
 }
 
@@ -274,7 +278,7 @@ pub fn Board.open_morning(
   var opened = Morning(today, now, opening.minutes, free_until, opening.places)
   redirect(edit opened, edit @topics, edit @plan, :other)
   @latest = opened
-  @replans += 1
+  @changes += 1
 }
 
 pub fn Board.end_conversation(edit self, id: TopicId, outcome: Outcome, now: Moment) {
@@ -359,7 +363,7 @@ inline fn Board.change_morning(
   latest.set_clock(now)
   cause = change(edit latest)
   redirect(edit latest, edit @topics, edit @plan, cause)
-  @replans += 1
+  @changes += 1
 }
 
 // It takes the board's fields, since the board's claims don't hold again until it's done.

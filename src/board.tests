@@ -234,10 +234,10 @@ test "someone who can't stay for their topic is released, and can't come back" {
 
 test "withdrawing a booked topic releases whoever was waiting only for that" {
   var board = board_with_cy_waiting(30)
-  replans = board.replans
+  changes = board.changes
   board.withdraw(2, at(3))
   expect board.plan.is_empty() and board.still_here() == names("ann bo")
-  expect board.today().minute == 3 and board.replans > replans
+  expect board.today().minute == 3 and board.changes > changes
 }
 
 test "a conversation goes on without a guest who leaves the team, but not without someone essential" {

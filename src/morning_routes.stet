@@ -52,7 +52,7 @@ fn show_own(caller: SignedIn<Text>, request: Request, team: Str) -> Directions {
 fn follow(caller: SignedIn<Text>, edit out: http.Stream, request: Request, team: Str) {
   updates.notify_on_change(request, caller.id, edit out, () => {
     (_, found) = database.state().read_team(caller, team)
-    (found.board.replans, directions.has_directions(found.board, found.zone(), Clock.now()))
+    (found.board.changes, directions.has_directions(found.board, found.zone(), Clock.now()))
   })
 }
 
