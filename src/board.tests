@@ -149,6 +149,24 @@ test "a topic can't be changed once it's being discussed or is settled" {
   expect board.revise(id, proposal(5, "cy"), everyone, at(2)) fails error.Error { status: 409, .. }
 }
 
+test "a topic that's withdrawn after its conversation counts toward the 200 until the morning is over" {
+  var board = board_with([proposal(5, "ann")])
+  board.open(30)
+  for id in 1..200 {
+    _ = board.submit(proposal(5, "ann"), "ann", everyone, at(0))
+    board.end_conversation(id, :unsettled, at(0))
+    board.withdraw(id, at(0))
+  }
+
+  expect board.submit(proposal(5, "ann"), "ann", everyone, at(0)) fails error.Error {
+    status: 409,
+    ..,
+  }
+
+  board.end_conversation(200, :settled, at(1))
+  for _ in 0..200 { _ = board.submit(proposal(5, "ann"), "ann", everyone, at(2)) }
+}
+
 // ## Overruns
 
 // Ann and Bo are talking until minute 10, and Cy is waiting to talk to Bo for 10 more.
