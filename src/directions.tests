@@ -1,4 +1,5 @@
 // Plays any sequence of events over several days, and watches only what people are told.
+import random
 import ./board { Opening }
 import ./examples { everyone }
 import ./morning { Outcome }
@@ -177,6 +178,31 @@ test "whatever happens, nobody is double-booked, called back or kept for nothing
     world.check()
     for event in day.events.first_items(40) { world.play(event) }
   }
+}
+
+// Ann always has something more to discuss, for as long as the board accepts it.
+test "however busy a morning is, it's about 200 topics at most, and has room for that many" {
+  var rng = random.new(each(0..4)), world = World {}, most = 0
+  wish = Wish { minutes: 1, urgency: :normal, people: (0, 0), guest: 1, after: none }
+  world.play(:submit(wish))
+  world.open(240)
+  while world.board.is_under_way() {
+    number = u8(rng.below(256))
+    world.play(match if world.board.plan.size < 2 and most < 200 { 0 } else { rng.below(9) } {
+      0 => :submit(wish)
+      1 => :revise(number, wish)
+      2 => :end(number, if number < 64 { :settled } else { :unsettled })
+      3 => :step_out(1)
+      else => :withdraw(number)
+    })
+
+    view = overview(world.board, Zone.new_utc(), world.now)
+    shown = view.conversations.map(it => it.topic) + view.upcoming.map(it => it.topic)
+    most = max(most, Set.of(shown + view.for_tomorrow).size)
+    expect most <= 200
+  }
+
+  expect most == 200
 }
 
 // The topics wait on nothing, since one that does may bring a new topic forward with it.
