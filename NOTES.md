@@ -35,6 +35,7 @@ During a morning
 
 Topics
 - A topic can't be revised or withdrawn while it's being discussed or once it's settled, nor withdrawn while another waits on it. Revising it keeps its count of carries.
+- A topic that has had its conversation counts toward the team's 200 until the morning is over, even if it's withdrawn.
 - Only the latest morning is kept. Settled topics leave the list when it's over, and can't be named in `after` from then on.
 
 Teams

@@ -106,7 +106,7 @@ pub fn Board.submit(
 
   check_people(proposal, members)
   @check_prerequisites(proposal.after)
-  if @topics.size >= max_topics {
+  if @topics.size + @withdrawn_on_record() >= max_topics {
     fail error.conflict("The team has too many topics.", code: "too_many_topics")
   }
 
@@ -115,6 +115,13 @@ pub fn Board.submit(
   @changes += 1
   @advance(now, :topic_changed(@topics[@last_id].rank()))
   @last_id
+}
+
+// How many withdrawn topics have had a conversation in the morning that's under way. It keeps
+// those, so they count toward the limit.
+fn Board.withdrawn_on_record(self) -> Size {
+  latest = @latest else return 0
+  if latest.is_over() { 0 } else { latest.conversations.count((id, _) => not @topics.has(id)) }
 }
 
 pub fn Board.topic(self, id: TopicId) -> Topic { error.found(@topics.get(id)) }

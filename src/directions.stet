@@ -63,7 +63,7 @@ pub fn has_directions(board: Board, time_zone: Zone, now: Moment) -> Bool {
 }
 
 pub fn overview(board: Board, time_zone: Zone, now: Moment) -> MorningView {
-  latest = error.found(board.latest)
+  latest = board.latest else fail error.not_found()
   names = if has_directions(board, time_zone, now) { latest.people.keys() } else { [] }
   MorningView {
     date: latest.date,
