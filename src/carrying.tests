@@ -69,6 +69,22 @@ test "a new topic that overruns keeps its people, even from a carried-over one" 
   expect not starts(board).has(2)
 }
 
+test "a carried-over topic keeps its time from a new one, however its prerequisites are listed" {
+  earlier: List<Proposal> = [
+    proposal(5, "ann", urgency: :low),
+    proposal(5, "ann bo", urgency: :low),
+  ]
+  var board = Board()
+  for wanted in earlier + [proposal(5, "ann", after: each([1, 2], [2, 1]))] {
+    _ = board.submit(wanted, "ann", everyone, opening_time(0))
+  }
+
+  carry_over(edit board, everyone, 0)
+  _ = board.submit(proposal(15, "ann"), "ann", everyone, opening_time(1))
+  open(edit board, Opening { minutes: 15, free_for: Map.of_pairs([("bo", 5)]) }, everyone, 1)
+  expect starts(board) == Map.of_pairs([(2, 0), (1, 5), (3, 10)])
+}
+
 // Prerequisites are packed in the order that they're listed, and here Bo can't stay for the second.
 test "a topic with several prerequisites may fit only once one has begun, and then takes its place by rank" {
   var board = Board()
