@@ -213,6 +213,62 @@ test "no topic is delayed or left out for one of lower rank" (
   }
 }
 
+// These requests and all that they wait on, with each after its prerequisites.
+fn with_prerequisites(requests: [Request], wanted: [Size]) -> List<Size> {
+  Set.of(wanted.flat_map(i => with_prerequisites(requests, requests[i].after) + [i])).keys()
+}
+
+// Tries every start for each of the requests in `rest`. `leaves_at` is for Ann, Bo and Cy.
+fn could_add(requests: [Request], booked: [Booking], rest: [Size], leaves_at: [Size]) -> Bool {
+  next = rest.first() else return true
+  if booked.any(it => it.request == next) {
+    return could_add(requests, booked, rest[1..], leaves_at)
+  }
+
+  wanted = requests[next]
+  for start in 0..12 {
+    if (every bit in 0..3 {
+      ((wanted.essential >> bit) & 1) == 0 or start + wanted.minutes <= leaves_at[bit]
+    })
+        and booked.all(it => not clashes(requests, it, wanted.essential, start, wanted.minutes))
+        and booked.all(
+          it => not wanted.after.has(it.request) or it.start + requests[it.request].minutes <= start
+        )
+        and could_add(requests, booked + [Booking { request: next, start }], rest[1..], leaves_at) {
+      return true
+    }
+  }
+
+  false
+}
+
+test "a topic with up to four prerequisites is left out only if no times would fit them all" {
+  for seed in 0..3000 {
+    var rng = random.new(seed), requests = List<Request>(), timetable = Timetable(12)
+    for i, rank in [urgent, urgent, carried, carried, new, new] {
+      var later = List<Size>()
+      for other in i + 1..6 {
+        if rng.below(3) == 0 { later.push(other) }
+      }
+
+      requests.push(request(rank, 1 + rng.below(4), u64(1 + rng.below(7)), later))
+    }
+
+    leaves_at: List<Size> = [12, 6 + rng.below(7), 2 + rng.below(11)]
+    for bit, minute in leaves_at { timetable.mark_away(u64(1) << bit, minute) }
+    bookings = plan(requests, timetable).bookings
+    for i, wanted in requests {
+      needed = with_prerequisites(requests, [i])
+      if needed.size > 5 or bookings.any(it => it.request == i) { continue }
+
+      // It only has to give way to its equals and betters, and to what those wait on.
+      rivals = bookings.map(it => it.request).filter(it => requests[it].rank <= wanted.rank)
+      ahead = bookings.filter(it => with_prerequisites(requests, rivals).has(it.request))
+      expect not could_add(requests, ahead, needed, leaves_at)
+    }
+  }
+}
+
 test "which topics are booked doesn't depend on lower ranks that they don't wait on" (
   drawn: List<Drawn>,
   horizon: Horizon,
