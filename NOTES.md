@@ -20,6 +20,7 @@ Ranking and packing
 - Topics rank by urgency, and then by how many mornings they've been carried. Equals may go in whichever order means least waiting, but when time is short, the older one keeps its place.
 - Outside an overrun, the search for which carried-over topics to book isn't run again when a conversation is settled on time, or a topic of lower rank that nothing waits on is submitted, revised or withdrawn.
 - A topic is booked only if all of it fits in the free time of the morning and of each essential person. That time is one stretch from the opening, so there's no arriving late or leaving and returning.
+- A topic's prerequisites are tried in every order if up to four are still to be booked. More than that go in the order that `after` lists them.
 - Optional people never delay a booking. They get a seat if they're free for all of it, and wait at most five minutes, by the current plan, if they have nothing else to stay for.
 - Any number of groups can meet at once. Each gets the first of the `places` that's vacant, or else "Huddle 1", "Huddle 2" and so on.
 

@@ -85,22 +85,50 @@ test "a carried-over topic keeps its time from a new one, however its prerequisi
   expect starts(board) == Map.of_pairs([(2, 0), (1, 5), (3, 10)])
 }
 
-// Prerequisites are packed in the order that they're listed, and here Bo can't stay for the second.
-test "a topic with several prerequisites may fit only once one has begun, and then takes its place by rank" {
+// Once 5 has begun, 3 and 4 would also fit as they're listed, but 4 would then have Bo in 7's time.
+test "prerequisites that were reordered keep their times while the morning goes to plan" {
   var board = Board()
-  for wanted in [
-    proposal(5, "ann"),
-    proposal(5, "ann bo"),
-    proposal(5, "ann"),
-    proposal(5, "ann", urgency: :high, after: [1, 2]),
-  ] {
+  for wanted in [proposal(3, "bo", urgency: :high), proposal(5, "dee", urgency: :high)] {
     _ = board.submit(wanted, "ann", everyone, opening_time(0))
   }
 
   carry_over(edit board, everyone, 0)
+  for wanted in [
+    proposal(4, "ann", urgency: :low),
+    proposal(2, "ann bo", urgency: :low),
+    proposal(3, "ann cy", urgency: :low),
+    proposal(1, "ann", urgency: :high, after: [3, 4, 5]),
+    proposal(4, "bo dee"),
+  ] {
+    _ = board.submit(wanted, "ann", everyone, opening_time(1))
+  }
+
+  carry_over(edit board, everyone, 1)
+  open(edit board, Opening { minutes: 10, free_for: Map.of_pairs([("cy", 3)]) }, everyone, 2)
+  expect starts(board).get(7) == 5 and starts(run_to_time(board)) == starts(board)
+}
+
+// Five prerequisites are packed in the order that they're listed, and Bo can't stay for the second.
+test "a topic with many prerequisites may fit only once one has begun, and then takes its place by rank" {
+  has_many = each(false, true)
+  var board = Board()
+  for wanted in [proposal(5, "ann"), proposal(5, "ann bo"), proposal(5, "ann")] {
+    _ = board.submit(wanted, "ann", everyone, opening_time(0))
+  }
+
+  for name in ["cy", "dee", "eli"] {
+    _ = board.submit(proposal(5, name), "ann", everyone, opening_time(0))
+  }
+
+  urgent =
+    proposal(5, "ann", urgency: :high, after: [1, 2, 4, 5, 6][..if has_many { 5 } else { 4 }])
+  _ = board.submit(urgent, "ann", everyone, opening_time(0))
+  carry_over(edit board, everyone, 0)
   open(edit board, Opening { minutes: 15, free_for: Map.of_pairs([("bo", 5)]) }, everyone, 1)
-  expect starts(board) == Map.of_pairs([(2, 0), (1, 5), (3, 10)])
-  expect starts(run_to_time(board)) == Map.of_pairs([(2, 0), (1, 5), (4, 10)])
+  of_ann = [1, 2, 3, 7]
+  expect of_ann.map(id => starts(board).get(id) else -1)
+    == if has_many { [5, 0, 10, -1] } else { [5, 0, -1, 10] }
+  expect of_ann.map(id => starts(run_to_time(board)).get(id) else -1) == [5, 0, -1, 10]
 }
 
 test "a carried-over topic that's shortened, or whose prerequisite is, takes its place from a younger one" {
@@ -313,18 +341,16 @@ fn run_to_time(take board: Board) -> Board {
 }
 
 // Whether the same carried-over topics among `ahead` are booked. That may only change from the rank
-// at which a topic with several prerequisites gains a booking, as in the example above.
+// at which a topic with over four prerequisites gains a booking, as in the example above.
 fn books_the_same(ahead: [TopicId], before: Board, after: Board) -> Bool {
   (was, now) = (booked_among(ahead, before), booked_among(ahead, after))
   changed = before.ranked_ids().filter(id => was.has(id) != now.has(id))
   first = changed.find_where(id => before.topics[id].carried > 0) else return true
-  changed[..=first].any(id => now.has(id) and waits_on_several(before, id))
+  changed[..=first].any(id => now.has(id) and prerequisites_of(before, id).size > 4)
 }
 
-fn waits_on_several(board: Board, id: TopicId) -> Bool {
-  var after = board.topics[id].proposal.after
-  while after.size == 1 { after = board.topics[after[0]].proposal.after }
-  after.size > 1
+fn prerequisites_of(board: Board, id: TopicId) -> List<TopicId> {
+  Set.of(board.topics[id].proposal.after.flat_map(it => prerequisites_of(board, it) + [it])).keys()
 }
 
 test "a morning that runs to time holds the same carried-over topics, with or without new ones" {

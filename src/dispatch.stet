@@ -143,7 +143,12 @@ fn plan_rest(
   standing: Size,
 ) -> Plan {
   positions = Map<TopicId, Size>.of_pairs(List.filled_by(pending.size, i => (pending[i].0, i)))
-  requests = pending.map(((_, topic)) => request_for(topic, morning, forecast, roster, positions))
+  last_starts = Map<TopicId, Int>.of(previous, it => (it.topic, it.start))
+  requests = pending.map(((id, topic)) => Request {
+    ..request_for(topic, morning, forecast, roster, positions),
+    last_start: last_starts.get(id),
+  })
+
   previous_order = previous.filter_map(it => positions.get(it.topic))
   planner.plan(requests, timetable_of(morning, forecast, roster), previous_order, standing)
 }

@@ -10,6 +10,7 @@ pub data Request {
   optional: Group = 0,
   after: List<Size> = [],
   not_before: Size = 0,
+  last_start: Int? = none,  // in the last plan, counted from any one minute
 }
 
 pub data Booking { request: Size, start: Size, guests: Group = 0 }
@@ -24,6 +25,10 @@ const guest_patience = 5
 
 // A guest who misses a conversation counts as this many minutes of waiting.
 const missed_guest_cost = 10
+
+// A request's prerequisites are tried in every order if no more than this many are still to be
+// booked. Otherwise they go in the order that they're listed.
+const max_reordered = 4
 
 // The search stops after about this many steps, since other teams' changes wait for it. An everyday
 // morning needs a small part of it.
@@ -188,7 +193,8 @@ fn pack(requests: [Request], order: [Size], timetable: Timetable) -> (Plan, Int)
     kept = draft.bookings.size
 
     // What it waits on only jumps the queue if that gets this request booked.
-    if not draft.book(requests, wanted) { draft.cancel_from(requests, kept) }
+    reorderable = draft.reorderable_prerequisites(requests, wanted)
+    if not draft.book_after(requests, reorderable, wanted) { draft.cancel_from(requests, kept) }
     draft.turns[wanted] = turn
   }
 
@@ -199,6 +205,44 @@ fn pack(requests: [Request], order: [Size], timetable: Timetable) -> (Plan, Int)
   // A prerequisite may have been booked out of turn, and only the turns give this plan again.
   bookings = draft.bookings.sorted_by(it => draft.turns[it.request] else order.size)
   (Plan { bookings, is_left_out, cost }, draft.steps)
+}
+
+// All that a request waits on and that isn't booked, or nothing if that's too many to reorder.
+// They're in the last plan's order, which gives them the same times again if nothing has changed.
+fn Draft.reorderable_prerequisites(edit self, requests: [Request], wanted: Size) -> List<Size> {
+  var found = List<Size>(), visiting = wanted, visited = 0
+  loop {
+    @steps += requests[visiting].after.size
+    for earlier in requests[visiting].after {
+      if @starts[earlier] is none { _ = found.push_unique(earlier) }
+      if found.size > max_reordered { return [] }
+    }
+
+    visiting = found.get(visited) else break
+    visited += 1
+  }
+
+  found.sort_by(i => requests[i].last_start else Int.max_value())
+  found
+}
+
+// Books `first`, in whichever order leaves room for the request, and then the request.
+fn Draft.book_after(edit self, requests: [Request], first: [Size], wanted: Size) -> Bool {
+  if first.is_empty() { return @book(requests, wanted) }
+  for next in first {
+    @steps += requests[next].after.size
+    if requests[next].after.any(earlier => first.has(earlier)) { continue }
+    kept = @bookings.size
+
+    // If it doesn't fit now, it won't once the others are in.
+    if not @book(requests, next) { return false }
+
+    // allow(may-not-terminate): Each call has one fewer to book first, out of four at most.
+    if @book_after(requests, first.filter(other => other != next), wanted) { return true }
+    @cancel_from(requests, kept)
+  }
+
+  false
 }
 
 // Books what a request waits on, and then the request. Returns false if any of them doesn't fit.

@@ -59,14 +59,17 @@ test "a new topic doesn't steer the search away from fitting all the carried-ove
 
 test "a topic that's left out isn't tried again for one of lower rank that waits on it" {
   requests = [
-    request(urgent, 5, cy, after: [2, 1]),
+    request(urgent, 5, cy, after: [2, 1, 3, 4, 5]),
     request(carried, 5, ann | bo),
     request(new, 5, ann),
+    request(new, 1, dee),
+    request(new, 1, dee),
+    request(new, 1, dee),
     request(new, 5, dee, after: [0]),
   ]
   var timetable = Timetable(20)
   timetable.mark_away(bo, 5)
-  expect plan(requests[..each(3, 4)], timetable).bookings.map(it => it.request) == [1, 2]
+  expect plan(requests[..each(6, 7)], timetable).bookings.map(it => it.request) == [1, 2, 3, 4, 5]
 }
 
 test "nobody is booked after they have to leave" {
