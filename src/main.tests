@@ -411,7 +411,7 @@ fn set_up_customer(name: Str) -> Customer {
   team = found_team(lead, name)
   for person in [member, spare] { _ = join(person, team, lead) }
   submit(member, team, proposal(10, "{name} {name}3", "{name}2"))
-  submit(lead, team, proposal(5, "{name} {name}3", after: [1]))
+  submit(lead, team, proposal(5, "{name} {name}3", "{name}2", after: [1]))
   submit(lead, team, proposal(5, name, "{name}2 {name}3", after: [1, 2]))
   places: List<Text> = ["{name}'s desk", "Hall"]
   opening = json.object().put("minutes", 60).put("places", places)
