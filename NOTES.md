@@ -3,8 +3,10 @@
 ## Open questions
 - **Does "outranks" decide the order, or only what fits?** Here it decides both. A carried-over topic is booked first, and a new one of the same urgency only gets the time that's left around it, even where another order would mean less waiting. Carried-over topics of one rank may trade places to suit a new one.
 - **Should a new topic that overruns give way to a carried-over one?** Here it doesn't. It may start in a gap that it fits, and then lasts until someone ends it, even if that costs the carried-over topic its booking.
+- **Should an early end ever cost a topic its booking?** Here it can. A topic of higher rank moves forward as soon as it's able, and may take the only slot of a lower one, whose people are then released. The alternative is to move it only if all that's booked still fits.
 - **May a new topic go ahead of a carried-over one because something more urgent waits on it?** Here it may. A topic is booked together with those that must be settled first, at its own rank, but only if all of them fit.
 - **Is an optional guest in a conversation "free" for another that needs them?** Here they aren't, until it ends or they step out.
+- **Will strangers be able to reach the service?** Here anyone may sign up, and nothing limits how often a member makes changes, which all teams take turns at. So one account can slow everyone down, as README.md measures. The alternative is sign-up by invitation, or a rate limit.
 
 ## Rules that must always hold
 1. A conversation starts only when all its essential people are free, and nobody is in two at once.

@@ -74,10 +74,10 @@ Only tested:
 - That a new topic doesn't cost a carried-over one of the same urgency its booking, unless a topic of higher rank waits on it. Carried-over topics may trade places to suit a new one, so one of them can start later than it would have. But each plan books the same ones with or without the new topics, and they keep their bookings as new topics are submitted, revised or withdrawn, and as conversations end on time. The tests include prerequisites, short free time, replans, and teams that use up the search. Two things can still take a booking away:
   - The morning doesn't go to plan, as when a conversation ends early or overruns. The time that's left is then shared out again by rank, but a conversation that has begun keeps its people, even if its topic is new.
   - A topic of higher rank that waits on more than four others, directly or not, turns out to fit after all, since the planner doesn't try that many in every order.
-- That a topic that waits on up to four others is left out only if no times would fit them all, around the bookings of its own rank and above.
+- That a topic that waits on up to four others is left out only if no times would fit them all, around the conversations that have begun and what's booked for topics of its own rank and above.
 - The rest of the planner, including that a booking can be kept. Its order comes from a bounded search, and may not be the best possible. On generated mornings of a dozen topics, it has about half the waiting of first come, first served.
 - That a morning never stalls, that its leftovers are carried just once, and what happens in an overrun.
 - That no reply to a stranger or a former member depends on a team's topics or mornings. How long a reply takes isn't compared.
 - Guests, places, the other roles, join codes, time zones, the event stream, and surviving crashes and power failures.
 
-At the largest size, of 64 people and 200 topics, a replan takes up to about a tenth of a second.
+At the largest size, of 64 people and 200 topics, a replan takes up to about a tenth of a second, and other teams' changes wait for it. One account that replanned 40 such mornings at once held them up for 0.8 s. Deleting an account replans all of its teams in one change, which took 2.8 s with 100 such mornings under way.

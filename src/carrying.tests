@@ -159,6 +159,15 @@ test "a carried-over topic that an early end makes room for takes its place from
   expect starts(board) == Map.of_pairs([(1, 0), (2, 4)])
 }
 
+test "an early end brings an urgent topic forward, even if that costs a carried-over one its booking" {
+  urgent = [proposal(10, "ann", urgency: :high), proposal(5, "ann bo", urgency: :high, after: [1])]
+  leftovers = [proposal(5, "cy"), proposal(5, "bo cy", after: [3]), proposal(5, "cy", after: [4])]
+  var board = second_morning(urgent[..] + leftovers, [], 15)
+  expect starts(board).get(2) == 10 and starts(board).get(5) == 10
+  board.end_conversation(1, :settled, opening_time(1) + 3m)
+  expect starts(board).get(2) == 3 and not starts(board).has(5)
+}
+
 test "when an urgent topic drops out, its time goes to the oldest carried-over one that fits" {
   urgent = [proposal(5, "ann", urgency: :high), proposal(4, "ann", urgency: :high, after: [1])]
   var board = second_morning(urgent + [proposal(11, "ann"), proposal(7, "ann")], [], 16)
