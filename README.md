@@ -4,6 +4,8 @@ An HTTP service that books the follow-up conversations raised in a daily team me
 
 ## Running it
 
+The service is for a trusted network. Anyone who can reach it may sign up, and one account can slow every team down, as the end of this page measures.
+
     stet build && tmp/main
 
 It listens on 127.0.0.1:8080 and keeps its data in data/. Set `HOST`, `PORT` and `DATA` to change those, and `HOSTS` to the names that it's reached by. This session uses curl and Python:
