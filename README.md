@@ -44,10 +44,12 @@ Bodies are JSON. A failure is `{"error", "message"}`, with `field` if one is at 
 | `POST …/topics` | `title`, `minutes`, `essential`, `optional?`, `after?`, `urgency?` | Submits a topic. `after` lists the topics to settle first, and `urgency` is `low`, `normal` or `high` |
 | `GET …/topics`, `GET …/topics/:id` | | Shows topics by rank, with how often each was `carried` |
 | `PUT …/topics/:id`, `DELETE …/topics/:id` | As for submitting | Revises or withdraws one, for its author or the lead |
+| `POST …/busy` | `from`, `until`, `date` or `days`, `name?` | Records when you're busy elsewhere, as from `"09:45"` until `"24:00"` on the team's clock, on `"2027-01-11"` or every `["mon", "thu"]`. The lead may name anyone |
+| `GET …/busy`, `DELETE …/busy/:id` | | Shows everyone's busy times by `id`, or removes one, for that person or the lead |
 | `POST …/morning` | `minutes`, `free_for?`, `places?` | Opens the morning now. `"free_for": {"bo": 20, "cy": 0}` says that Bo has 20 minutes and Cy is away |
 | `GET …/morning` | | Shows the latest morning: `conversations`, `upcoming`, `for_tomorrow`, and the directions of its `people` until those lapse |
 | `GET …/morning/me` | | Your directions: a `status` of `go`, `wait` or `finished`, a `message`, `now` and `next`. It's 404 until the day's morning has opened |
-| `GET …/morning/events` | | Sends a server-sent event named `changed` whenever those two should be read again |
+| `GET …/morning/events` | | Sends a server-sent event named `changed` whenever those two, or the busy times, should be read again |
 | `POST …/topics/:id/end` | `settled` | Ends a conversation, for those in it or the lead |
 | `POST …/topics/:id/extend` | `minutes` | Asks for more time, likewise |
 | `POST …/morning/me/step-out` | | Leaves a conversation in which you're optional |

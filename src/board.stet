@@ -1,11 +1,14 @@
-// A team's topics and its latest morning, and how leftovers pass from one morning to the next.
+// A team's topics, busy times and latest morning, and how leftovers pass from one morning to the
+// next.
 import error
 import json { Json }
 import time
+import zone { Zone }
 import server/store
+import ./busy { BusyId, BusyTime, Diary }
 import ./dispatch { Appointment, Cause, has_bookings_for_all_waiting }
 import ./morning { Minute, Morning, Outcome }
-import ./topics { Label, Minutes, Proposal, Topic, TopicId }
+import ./topics { Label, Minutes, Proposal, Topic, TopicId, invalid }
 
 pub const max_topics = 200
 
@@ -16,6 +19,7 @@ pub type Board {
   pub readonly plan: List<Appointment> = [],
   pub readonly changes: Int = 0,
   pub readonly last_id: TopicId = 0,
+  pub readonly diary: Diary = Diary(),
 }
   claim every method { calls_nobody_back(old self, self) }
 
@@ -236,8 +240,26 @@ fn Board.check_prerequisites(self, after: [TopicId]) {
   if not after.all(id => @topics.has(id)) { fail invalid("after", "There's no such open topic.") }
 }
 
-fn invalid(field: Str, take reason: error.Sentence) -> error.Error {
-  error.with_field(error.bad_request(reason), field)
+// ## Busy times
+
+pub fn Board.add_busy_time(
+  edit self,
+  take wanted: BusyTime,
+  members: [Text],
+  time_zone: Zone,
+  now: Moment,
+) -> BusyId {
+  today = time_zone.to_local(now).date
+  @diary.remove_past(today)
+  id = @diary.add(wanted, members, today)
+  @changes += 1
+  id
+}
+
+pub fn Board.remove_busy_time(edit self, id: BusyId, time_zone: Zone, now: Moment) {
+  _ = @diary.get(id, time_zone.to_local(now).date)
+  @diary.remove(id)
+  @changes += 1
 }
 
 // ## Mornings
@@ -282,6 +304,7 @@ pub fn Board.open_morning(
     (name, min(opening.free_for.get(name) else opening.minutes, opening.minutes))
   })
 
+  @diary.remove_past(today)
   var opened = Morning(today, now, opening.minutes, free_until, opening.places)
   redirect(edit opened, edit @topics, edit @plan, :other)
   @latest = opened
@@ -335,8 +358,14 @@ pub fn Board.step_out(edit self, name: Str, now: Moment) {
   })
 }
 
-// For someone who has left the team. A conversation that needed them ends unsettled.
+// For someone who has left the team. Their busy times go, and a conversation that needed them ends
+// unsettled.
 pub fn Board.dismiss(edit self, name: Str, now: Moment) {
+  if @diary.has_any_of(name) {
+    @diary.remove_all_of(name)
+    @changes += 1
+  }
+
   if not @is_under_way() { return }
   @change_morning(now, (edit latest) => {
     _ = latest.try_step_out(name)

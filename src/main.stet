@@ -11,6 +11,7 @@ import server/members
 import server/saved_state
 import ./accounts
 import ./board { Board }
+import ./busy_routes
 import ./morning_routes
 import ./state { database }
 import ./team_routes
@@ -25,6 +26,7 @@ fn add_routes(edit router: http.Router<Text>) {
   accounts.add_routes(edit router)
   team_routes.add_routes(edit router)
   topic_routes.add_routes(edit router)
+  busy_routes.add_routes(edit router)
   morning_routes.add_routes(edit router)
   router.health("/healthz", () => true)
 }

@@ -349,10 +349,15 @@ test "whatever fails, someone who has been told that they're finished stays fini
 
 // ## What's hidden
 
+const weekly_call = `{"from":"09:20","until":"09:30","days":["mon","tue"]}`
+
 test "neither a stranger nor a former member can tell what a team has done" {
   set_time_limit(5m)
-  (route, body) =
-    each(("topics", json.encode(proposal(5, "bo"))), ("morning", copy `{"minutes":30}`))
+  (route, body) = each(
+    ("topics", json.encode(proposal(5, "bo"))),
+    ("morning", copy `{"minutes":30}`),
+    ("busy", copy weekly_call),
+  )
   two_worlds.run(with_server, worlds => {
     (team, ann, _, cy) = team_of_three()
     zed = sign_up("zed")
@@ -370,6 +375,7 @@ test "neither a stranger nor a former member can tell what a team has done" {
       _ = outsider.post("{team}/morning/me/step-out", "")
       _ = outsider.post("{team}/topics/1/extend", `{"minutes":1}`)
       _ = settle(outsider, team, 1)
+      _ = outsider.post("{team}/busy", weekly_call)
     }
   })
 }
@@ -389,6 +395,7 @@ test "a stranger can't tell that a team exists, or learn its code" {
       team = "/teams/{founded.text_at("id")}"
       _ = zed.post("{team}/members", `{"join_code":"a guess"}`)
       _ = zed.post("{team}/morning/me/step-out", "")
+      _ = zed.post("{team}/busy", weekly_call)
     },
     except: ["POST /teams/:team/members"],
   )
@@ -413,6 +420,9 @@ fn set_up_customer(name: Str) -> Customer {
   submit(member, team, proposal(10, "{name} {name}3", "{name}2"))
   submit(lead, team, proposal(5, "{name} {name}3", "{name}2", after: [1]))
   submit(lead, team, proposal(5, name, "{name}2 {name}3", after: [1, 2]))
+  dated = `{"from":"09:20","until":"09:30","date":"2027-03-01"}`
+  expect lead.post("{team}/busy", dated).status() == 201
+  expect member.post("{team}/busy", weekly_call).status() == 201
   places: List<Text> = ["{name}'s desk", "Hall"]
   opening = json.object().put("minutes", 60).put("places", places)
   expect lead.post("{team}/morning", opening.finish()).status() == 201

@@ -48,11 +48,17 @@ fn show_own(caller: SignedIn<Text>, request: Request, team: Str) -> Directions {
   })
 }
 
-// Tells the caller when to read the morning, or their directions, again.
+// Tells the caller when to read the morning, their directions or the busy times again. All but the
+// count of changes can move with the clock alone.
 fn follow(caller: SignedIn<Text>, edit out: http.Stream, request: Request, team: Str) {
   updates.notify_on_change(request, caller.id, edit out, () => {
     (_, found) = database.state().read_team(caller, team)
-    (found.board.changes, directions.has_directions(found.board, found.zone(), Clock.now()))
+    (board, time_zone, now) = (found.board, found.zone(), Clock.now())
+    (
+      board.changes,
+      directions.has_directions(board, time_zone, now),
+      board.diary.ids(time_zone.to_local(now).date).size,
+    )
   })
 }
 

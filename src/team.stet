@@ -1,5 +1,6 @@
 // A team and its members.
 import error
+import time
 import tzdata
 import zone { Zone }
 import server/store
@@ -62,6 +63,8 @@ pub fn Team.zone(self) -> Zone {
   tzdata.load(@time_zone) else panic("the name was checked when the team was founded")
 }
 
+pub fn Team.date_at(self, now: Moment) -> time.Date { @zone().to_local(now).date }
+
 pub fn Team.open_morning(edit self, opening: Opening, now: Moment) {
-  @board.open_morning(opening, @names(), @zone().to_local(now).date, now)
+  @board.open_morning(opening, @names(), @date_at(now), now)
 }
