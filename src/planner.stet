@@ -20,9 +20,6 @@ pub data Booking { request: Size, start: Size, guests: Group = 0 }
 // ahead of them.
 pub data Plan { bookings: List<Booking>, is_left_out: List<Bool>, cost: Int }
 
-// How long a guest who has nothing else to stay for is asked to wait.
-const guest_patience = 5
-
 // A guest who misses a conversation counts as this many minutes of waiting.
 const missed_guest_cost = 10
 
@@ -282,8 +279,8 @@ fn Draft.seat_guests(edit self, requests: [Request]) -> Int {
   for i in List.filled_by(@bookings.size, at => at).sorted_by(at => @bookings[at].start) {
     start = @bookings[i].start
     request = requests[@bookings[i].request]
-    var guests = request.optional & @timetable.free_during(start, request.minutes)
-    if start > guest_patience { guests &= @timetable.booked_from(start - guest_patience - 1) }
+    free = request.optional & @timetable.free_during(start, request.minutes)
+    guests = @timetable.willing_to_wait(free, start)
     @timetable.book(guests, start, request.minutes)
     @bookings[i].guests = guests
     missed += (request.optional & ~guests).count_ones()

@@ -79,6 +79,34 @@ test "nobody is booked after they have to leave" {
   expect plan(requests, timetable).bookings.map(booking => booking.request) == [1]
 }
 
+// ## Busy minutes
+
+fn with_bo_busy(minutes: Size, from: Size, until: Size) -> Timetable {
+  var timetable = Timetable(minutes)
+  for minute in from..until { timetable.mark_busy(bo, minute) }
+  timetable
+}
+
+test "a topic goes before or after a busy time, and a lower one may use the gap" {
+  requests = [request(carried, 6, ann | bo), request(new, 5, bo), request(new, 11, ann)]
+  expect plan(requests, with_bo_busy(20, 5, 10)).bookings
+    == [Booking { request: 0, start: 10 }, Booking { request: 1, start: 0 }]
+}
+
+test "a guest isn't seated over a busy minute" {
+  requests = [Request { ..request(new, 5, ann), optional: bo }]
+  expect [4, 5].map(from => plan(requests, with_bo_busy(20, from, 10)).bookings[0].guests)
+    == [0, bo]
+}
+
+// If Bo's goes first, Cy and Dee wait 3 minutes each. If theirs does, Bo waits 10, but he's busy
+// for 7.
+test "busy minutes don't count as waiting when an order is chosen" {
+  requests = [request(new, 3, ann | bo), request(new, 10, ann | cy | dee)]
+  expect plan(requests, Timetable(20)).bookings.map(it => it.request) == [0, 1]
+  expect plan(requests, with_bo_busy(20, 3, 10)).bookings.map(it => it.request) == [1, 0]
+}
+
 // ## Waiting
 
 test "a short topic goes first, so that its people can leave" {
@@ -177,12 +205,30 @@ fn clashes(requests: [Request], booking: Booking, people: Group, start: Int, min
     and start < booking.start + other.minutes
 }
 
-test "a plan can be kept" (drawn: List<Drawn>, horizon: Horizon) {
+// Some people, and a minute in which they're busy.
+type BusyMinute = (FourPeople, Horizon)
+
+fn timetable_with(horizon: Horizon, busy: [BusyMinute]) -> Timetable {
+  var timetable = Timetable(horizon)
+  for (people, minute) in busy {
+    if minute < horizon { timetable.mark_busy(people, minute) }
+  }
+
+  timetable
+}
+
+fn is_any_busy(busy: [BusyMinute], people: Group, start: Int, minutes: Int) -> Bool {
+  busy.any(it => (it.0 & people) != 0 and start <= it.1 < start + minutes)
+}
+
+test "a plan can be kept" (drawn: List<Drawn>, horizon: Horizon, busy: List<BusyMinute>) {
   requests = requests_from(drawn)
-  bookings = plan(requests, Timetable(horizon)).bookings
+  taken = busy.first_items(each(0, 4, 40))
+  bookings = plan(requests, timetable_with(horizon, taken)).bookings
   for booking in bookings {
     wanted = requests[booking.request]
     expect booking.start + wanted.minutes <= horizon and (booking.guests & ~wanted.optional) == 0
+    expect not is_any_busy(taken, wanted.essential | booking.guests, booking.start, wanted.minutes)
     for earlier in wanted.after {
       expect bookings.any(it => {
         it.request == earlier and it.start + requests[earlier].minutes <= booking.start
@@ -204,13 +250,16 @@ test "a plan can be kept" (drawn: List<Drawn>, horizon: Horizon) {
 test "no topic is delayed or left out for one of lower rank" (
   drawn: List<Drawn>,
   horizon: Horizon,
+  busy: List<BusyMinute>,
 ) {
   requests = requests_from(drawn).map(it => Request { ..it, after: [] })
-  bookings = plan(requests, Timetable(horizon)).bookings
+  taken = busy.first_items(each(0, 4, 40))
+  bookings = plan(requests, timetable_with(horizon, taken)).bookings
   for i, wanted in requests {
     rivals = bookings.filter(it => it.request != i and requests[it.request].rank <= wanted.rank)
     given = bookings.first_where(it => it.request == i)?.start else horizon - wanted.minutes + 1
     for sooner in 0..given {
+      if is_any_busy(taken, wanted.essential, sooner, wanted.minutes) { continue }
       expect rivals.any(rival => clashes(requests, rival, wanted.essential, sooner, wanted.minutes))
     }
   }
@@ -222,10 +271,16 @@ fn with_prerequisites(requests: [Request], wanted: [Size]) -> List<Size> {
 }
 
 // Tries every start for each of the requests in `rest`. `leaves_at` is for Ann, Bo and Cy.
-fn could_add(requests: [Request], booked: [Booking], rest: [Size], leaves_at: [Size]) -> Bool {
+fn could_add(
+  requests: [Request],
+  booked: [Booking],
+  rest: [Size],
+  leaves_at: [Size],
+  busy: [BusyMinute],
+) -> Bool {
   next = rest.first() else return true
   if booked.any(it => it.request == next) {
-    return could_add(requests, booked, rest[1..], leaves_at)
+    return could_add(requests, booked, rest[1..], leaves_at, busy)
   }
 
   wanted = requests[next]
@@ -233,11 +288,18 @@ fn could_add(requests: [Request], booked: [Booking], rest: [Size], leaves_at: [S
     if (every bit in 0..3 {
       ((wanted.essential >> bit) & 1) == 0 or start + wanted.minutes <= leaves_at[bit]
     })
+        and not is_any_busy(busy, wanted.essential, start, wanted.minutes)
         and booked.all(it => not clashes(requests, it, wanted.essential, start, wanted.minutes))
         and booked.all(
           it => not wanted.after.has(it.request) or it.start + requests[it.request].minutes <= start
         )
-        and could_add(requests, booked + [Booking { request: next, start }], rest[1..], leaves_at) {
+        and could_add(
+          requests,
+          booked + [Booking { request: next, start }],
+          rest[1..],
+          leaves_at,
+          busy,
+        ) {
       return true
     }
   }
@@ -246,8 +308,9 @@ fn could_add(requests: [Request], booked: [Booking], rest: [Size], leaves_at: [S
 }
 
 test "a topic with up to four prerequisites is left out only if no times would fit them all" {
+  busy_count = each(0, 3)
   for seed in 0..3000 {
-    var rng = random.new(seed), requests = List<Request>(), timetable = Timetable(12)
+    var rng = random.new(seed), requests = List<Request>(), busy = List<BusyMinute>()
     for i, rank in [urgent, urgent, carried, carried, new, new] {
       var later = List<Size>()
       for other in i + 1..6 {
@@ -258,6 +321,8 @@ test "a topic with up to four prerequisites is left out only if no times would f
     }
 
     leaves_at: List<Size> = [12, 6 + rng.below(7), 2 + rng.below(11)]
+    for _ in 0..busy_count { busy.push((u64(1) << rng.below(3), rng.below(12))) }
+    var timetable = timetable_with(12, busy)
     for bit, minute in leaves_at { timetable.mark_away(u64(1) << bit, minute) }
     bookings = plan(requests, timetable).bookings
     for i, wanted in requests {
@@ -267,7 +332,7 @@ test "a topic with up to four prerequisites is left out only if no times would f
       // It only has to give way to its equals and betters, and to what those wait on.
       rivals = bookings.map(it => it.request).filter(it => requests[it].rank <= wanted.rank)
       ahead = bookings.filter(it => with_prerequisites(requests, rivals).has(it.request))
-      expect not could_add(requests, ahead, needed, leaves_at)
+      expect not could_add(requests, ahead, needed, leaves_at, busy)
     }
   }
 }

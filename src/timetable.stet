@@ -3,7 +3,11 @@
 // A set of people, with one bit for each. That's why a team has at most 64 members.
 pub type Group = u64
 
-data Row { busy: Group = 0, away: Group = 0 }
+// Those who are `busy` have something on elsewhere, and those who are `away` have left for good.
+data Row { booked: Group = 0, busy: Group = 0, away: Group = 0 }
+
+// How long a guest who has nothing else to stay for is asked to wait.
+const guest_patience = 5
 
 pub type Timetable { rows: List<Row> }
 
@@ -17,12 +21,14 @@ pub fn Timetable.mark_away(edit self, group: Group, from: Size) {
   for minute in from..@rows.size { @rows[minute].away |= group }
 }
 
+pub fn Timetable.mark_busy(edit self, group: Group, minute: Size) { @rows[minute].busy |= group }
+
 pub fn Timetable.book(edit self, group: Group, start: Size, minutes: Size) {
-  for minute in start..start + minutes { @rows[minute].busy |= group }
+  for minute in start..start + minutes { @rows[minute].booked |= group }
 }
 
 pub fn Timetable.cancel(edit self, group: Group, start: Size, minutes: Size) {
-  for minute in start..start + minutes { @rows[minute].busy &= ~group }
+  for minute in start..start + minutes { @rows[minute].booked &= ~group }
 }
 
 // The first minute, from `not_before` on, at which the whole group is free for long enough.
@@ -40,7 +46,7 @@ pub fn Timetable.earliest(self, group: Group, minutes: Size, not_before: Size) -
     // The group has been free since `start`.
     invariant every free in start..minute { is_free(@rows[free], group) }
 
-    if ((@rows[minute].busy | @rows[minute].away) & group) != 0 {
+    if (@rows[minute].taken() & group) != 0 {
       start = minute + 1
     } else if minute + 1 - start == minutes {
       return start
@@ -50,7 +56,11 @@ pub fn Timetable.earliest(self, group: Group, minutes: Size, not_before: Size) -
   none
 }
 
-spec fn is_free(row: Row, group: Group) -> Bool { ((row.busy | row.away) & group) == 0 }
+spec fn is_free(row: Row, group: Group) -> Bool {
+  ((row.booked | row.busy | row.away) & group) == 0
+}
+
+fn Row.taken(self) -> Group { @booked | @busy | @away }
 
 spec fn fits(timetable: Timetable, group: Group, start: Int, minutes: Int) -> Bool {
   0 <= start
@@ -61,23 +71,37 @@ spec fn fits(timetable: Timetable, group: Group, start: Int, minutes: Int) -> Bo
 // Who has nothing on, and isn't away, for all of these minutes.
 pub fn Timetable.free_during(self, start: Size, minutes: Size) -> Group {
   var taken: Group = 0
-  for row in @rows[start..start + minutes] { taken |= row.busy | row.away }
+  for row in @rows[start..start + minutes] { taken |= row.taken() }
   ~taken
 }
 
-// Who has something on in this minute or a later one.
-pub fn Timetable.booked_from(self, minute: Size) -> Group {
-  var booked: Group = 0
-  for row in @rows[minute..] { booked |= row.busy }
-  booked
+// Which of these guests can be asked to stay until `start`: those who are booked later anyway, and
+// those with little enough to wait, from now or from their last conversation.
+pub fn Timetable.willing_to_wait(self, guests: Group, start: Size) -> Group {
+  if start <= guest_patience { return guests }
+  var waiting = guests
+  for row in @rows[start..] { waiting &= ~row.booked }
+
+  // Item n is those who have been found to wait for more than n minutes.
+  var over: [Group; guest_patience + 1] = [0; guest_patience + 1]
+  for row in reverse @rows[..start] {
+    waiting &= ~row.booked & ~over[guest_patience]
+    if waiting == 0 { break }
+    idle = waiting & ~row.busy
+    for n in reverse 0..guest_patience { over[n + 1] |= over[n] & idle }
+    over[0] |= idle
+  }
+
+  guests & ~over[guest_patience]
 }
 
-// The minutes that people spend idle before their last conversation, added up.
+// The minutes that people spend idle before their last conversation, added up. Someone who's busy
+// elsewhere isn't idle.
 pub fn Timetable.waiting(self) -> Int {
   var needed_later: Group = 0, total = 0
   for row in reverse @rows {
-    total += (needed_later & ~row.busy).count_ones()
-    needed_later |= row.busy
+    total += (needed_later & ~row.booked & ~row.busy).count_ones()
+    needed_later |= row.booked
   }
 
   total
