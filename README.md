@@ -1,6 +1,6 @@
 # Huddles After the Standup
 
-An HTTP service that books the follow-up conversations raised in a daily team meeting. Members submit topics, and when the meeting ends, someone opens the *morning*. The service starts separate groups at once, replans whenever a conversation ends or overruns, tells each person to go, wait or leave, and carries leftovers into the next morning.
+An HTTP service that books the follow-up conversations raised in a daily team meeting. Members submit topics, and when the meeting ends, someone opens the *morning*. The service books around people's other meetings, starts separate groups at once, replans whenever a conversation ends or overruns, tells each person to go, wait or leave, and carries leftovers into the next morning.
 
 ## Running it
 

@@ -250,9 +250,12 @@ pub fn Board.add_busy_time(
   now: Moment,
 ) -> BusyId {
   today = time_zone.to_local(now).date
-  @diary.remove_past(today)
+
+  // A morning that has run over midnight may be in a minute that began yesterday.
+  if not @is_under_way() { @diary.remove_past(today) }
   id = @diary.add(wanted, members, today)
   @changes += 1
+  @replan_around_busy_times(time_zone, now)
   id
 }
 
@@ -260,6 +263,16 @@ pub fn Board.remove_busy_time(edit self, id: BusyId, time_zone: Zone, now: Momen
   _ = @diary.get(id, time_zone.to_local(now).date)
   @diary.remove(id)
   @changes += 1
+  @replan_around_busy_times(time_zone, now)
+}
+
+fn Board.replan_around_busy_times(edit self, time_zone: Zone, now: Moment) {
+  if not @is_under_way() { return }
+  diary = copy @diary
+  @change_morning(now, (edit latest) => {
+    latest.set_busy_times(diary, time_zone)
+    :other
+  })
 }
 
 // ## Mornings
@@ -279,9 +292,10 @@ pub fn Board.open_morning(
   edit self,
   opening: Opening,
   members: [Text],
-  today: time.Date,
+  time_zone: Zone,
   now: Moment,
 ) {
+  today = time_zone.to_local(now).date
   if not opening.free_for.all((name, _) => members.has(name)) {
     fail invalid("free_for", "Someone named isn't in the team.")
   }
@@ -306,6 +320,7 @@ pub fn Board.open_morning(
 
   @diary.remove_past(today)
   var opened = Morning(today, now, opening.minutes, free_until, opening.places)
+  opened.set_busy_times(@diary, time_zone)
   redirect(edit opened, edit @topics, edit @plan, :other)
   @latest = opened
   @changes += 1
@@ -376,12 +391,21 @@ pub fn Board.dismiss(edit self, name: Str, now: Moment) {
 }
 
 // Brings a morning that's under way up to date with the time and the topics.
-pub fn Board.advance(edit self, now: Moment, cause: Cause = :other) {
+pub fn Board.advance(edit self, now: Moment, cause: Cause = :time_passed) {
   if @is_under_way() { @change_morning(now, (edit _latest) => cause) }
 }
 
 // When `advance` should next be called, if nothing else happens first.
-pub fn Board.next_review(self) -> Moment? { (try @latest).next_review() }
+pub fn Board.next_review(self) -> Moment? {
+  latest = try @latest
+  latest.next_review(@plan.filter(it => not @awaits_an_ending(latest, it)).map(it => it.start))
+}
+
+// Whether a booking can't start until someone ends a conversation, or steps out of one.
+fn Board.awaits_an_ending(self, latest: Morning, booked: Appointment) -> Bool {
+  booked.essential.any(name => latest.status_of(name) is :talking(_))
+    or @topics[booked.topic].proposal.after.any(id => latest.is_running(id))
+}
 
 pub fn Board.is_under_way(self) -> Bool { @latest is some(latest) and not latest.is_over() }
 

@@ -1,4 +1,5 @@
-import ./examples { everyone, names, proposal }
+import time
+import ./examples { busy_time, everyone, names, proposal }
 import ./topics { Urgency }
 
 fn board_with(proposals: [Proposal]) -> Board {
@@ -59,7 +60,7 @@ test "a topic can't be withdrawn while another waits on it, and its number isn't
 fn at(minute: Int, day: Int = 0) -> Moment { Moment.epoch() + 24h * day + 9h + 1m * minute }
 
 fn Board.open(edit self, minutes: Minutes, day: Int = 0) {
-  @open_morning(Opening { minutes }, everyone, time.date(at(0, day)), at(0, day))
+  @open_morning(Opening { minutes }, everyone, Zone.new_utc(), at(0, day))
 }
 
 fn Board.today(self) -> Morning { @latest else panic("no morning has opened") }
@@ -265,4 +266,62 @@ test "a conversation goes on without a guest who leaves the team, but not withou
   expect board.today().people_in(1) == names("ann bo")
   board.dismiss("bo", at(2))
   expect not board.is_under_way() and board.topic(1).carried == 1
+}
+
+// ## Busy times
+
+// The minutes count from the opening.
+fn Board.keep_busy(edit self, name: Str, from: Int, until: Int, now: Moment = at(0)) {
+  _ = @add_busy_time(busy_time(name, 540 + from, 540 + until), everyone, Zone.new_utc(), now)
+}
+
+fn Board.bookings(self) -> List<(TopicId, Minute)> {
+  @plan.map(it => (it.topic, it.start)).sorted()
+}
+
+test "a booking that awaits someone's return starts on time, whatever else is running" {
+  var board = board_with([proposal(5, "ann bo"), proposal(each(9, 10, 20), "cy")])
+  board.keep_busy("bo", 0, 10)
+  board.open(30)
+  expect board.next_review() == at(10)
+  board.advance(at(10))
+  expect board.today().running() == [2, 1]
+}
+
+test "the clock isn't consulted about a booking that awaits a conversation's end" {
+  var board =
+    board_with([proposal(10, "ann"), proposal(5, "ann bo"), proposal(5, "cy", after: [1])])
+  board.keep_busy("bo", 0, 10)
+  board.open(30)
+  expect board.bookings() == [(2, 10), (3, 10)] and board.next_review() == at(11)
+}
+
+test "if a return is missed, the time that's left is shared out again" {
+  var board = board_with([proposal(10, "ann bo"), proposal(5, "ann bo cy dee")])
+  board.keep_busy("bo", 0, 15)
+  board.open(30)
+  expect board.bookings() == [(1, 20), (2, 15)] and board.today().running().is_empty()
+  var much_later = copy board
+  board.advance(at(17))
+  expect board.today().running() == [1] and board.plan.is_empty()
+  much_later.advance(at(0, day: 3))
+  expect not much_later.is_under_way() and much_later.topics.values().all(it => it.carried == 1)
+}
+
+test "a busy time doesn't stop a conversation, nor keep it from overrunning or being extended" {
+  var board = board_with([proposal(10, "ann bo", "cy")])
+  board.open(30)
+  for name in ["bo", "cy"] { board.keep_busy(name, 0, 30, at(1)) }
+  board.extend_conversation(1, 5, at(2))
+  board.advance(at(16))
+  expect board.today().people_in(1) == names("ann bo cy")
+}
+
+test "a busy time that's past leaves the store when a morning opens" {
+  var board = board_with([proposal(5, "ann")])
+  first_day = time.date(at(0))
+  dated = BusyTime { ..busy_time("bo", 0, 1), days: none, date: first_day }
+  _ = board.add_busy_time(dated, everyone, Zone.new_utc(), at(0))
+  board.open(30, day: 1)
+  expect board.diary.ids(first_day).is_empty()
 }

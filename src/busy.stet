@@ -2,6 +2,7 @@
 import error
 import json { Json }
 import time
+import zone { LocalTime }
 import server/store
 import ./topics { invalid }
 
@@ -43,6 +44,12 @@ pub BusyTime is Json
 
 fn BusyTime.is_past(self, today: time.Date) -> Bool { @date is some(date) and date < today }
 
+fn BusyTime.covers(self, clock: LocalTime) -> Bool {
+  is_that_day = @date == clock.date
+    or (@days is some(days) and days.any(day => Int(day) + 1 == clock.date.weekday()))
+  is_that_day and @from.minute <= clock.time.hour * 60 + clock.time.minute < @until.minute
+}
+
 // `members` is the names of everyone in the team.
 fn BusyTime.check(self, members: [Text], today: time.Date) {
   if not members.has(@name) { fail invalid("name", "Someone named isn't in the team.") }
@@ -74,6 +81,18 @@ pub fn Diary.ids(self, today: time.Date) -> List<BusyId> {
 pub fn Diary.get(self, id: BusyId, today: time.Date) -> BusyTime {
   found = error.found(@times.get(id))
   if found.is_past(today) { fail error.not_found() }
+  found
+}
+
+// For each person, the positions of the readings of the team's clock at which they're busy.
+pub fn Diary.busy_at(self, clock: [LocalTime]) -> Map<Text, Set<Int>> {
+  var found = Map<Text, Set<Int>>()
+  for _, busy in @times {
+    for at, reading in clock {
+      if busy.covers(reading) { _ = found.get_or_insert(busy.name, Set()).add(at) }
+    }
+  }
+
   found
 }
 

@@ -1,7 +1,7 @@
 // Compares mornings with and without their new topics, to see what those cost the carried-over
 // ones.
 import random { Rng }
-import time
+import zone { Zone }
 import ./board { Board, FreeMinutes, Opening }
 import ./dispatch
 import ./examples { everyone, proposal }
@@ -11,7 +11,7 @@ import ./topics { Minutes, Proposal, TopicId, Urgency }
 fn opening_time(day: Int) -> Moment { Moment.epoch() + 24h * day + 9h }
 
 fn open(edit board: Board, opening: Opening, members: [Text], day: Int) {
-  board.open_morning(opening, members, time.date(opening_time(day)), opening_time(day))
+  board.open_morning(opening, members, Zone.new_utc(), opening_time(day))
 }
 
 // Holds a morning that nobody comes to.

@@ -106,7 +106,7 @@ fn World.apply(edit self, event: Event) {
 }
 
 fn World.open(edit self, minutes: Int) {
-  @board.open_morning(Opening { minutes }, everyone, time.date(@now), @now)
+  @board.open_morning(Opening { minutes }, everyone, Zone.new_utc(), @now)
 }
 
 // Whether someone could get this person into a conversation right now, even by opening a morning.
@@ -218,7 +218,7 @@ test "new topics never make a carried-over one of the same urgency miss its turn
 
   if world.board.topics.is_empty() { return }
   all_away = Opening { minutes: 1, free_for: Map.of(everyone, name => (name, 0)) }
-  world.board.open_morning(all_away, everyone, time.date(world.now), world.now)
+  world.board.open_morning(all_away, everyone, Zone.new_utc(), world.now)
   world.now += 24h
   carried = world.board.topics.keys()
   for wish in new.first_items(6) {

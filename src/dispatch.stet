@@ -14,7 +14,7 @@ pub fn Appointment.includes(self, name: Str) -> Bool {
 }
 
 // What has happened since the last plan.
-pub type Cause = ended_on_time | topic_changed(Rank) | other
+pub type Cause = time_passed | ended_on_time | topic_changed(Rank) | other
 
 // `pending` is the topics that haven't had a conversation this morning, in order of rank. Returns
 // the appointments that are still to come.
@@ -47,7 +47,7 @@ pub fn dispatch(
 
   var upcoming = List<Appointment>()
   roster = Roster { names: morning.people.keys() }
-  standing = standing_count(morning, pending, cause)
+  standing = standing_count(morning, pending, previous, cause)
   for booking in best_plan(morning, roster, pending, previous, standing).bookings {
     (id, topic) = pending[booking.request]
     guests = roster.names_in(booking.guests)
@@ -100,15 +100,23 @@ fn release_unneeded(edit morning: Morning, upcoming: [Appointment]) {
 // How many of the pending topics keep what the last plan decided: those down to the last
 // carried-over one that the cause doesn't touch. Searching again could swap one of them for
 // another, for no better reason than that a new topic had set off a replan.
-fn standing_count(morning: Morning, pending: [(TopicId, Topic)], cause: Cause) -> Size {
-  if has_overrun(morning) { return 0 }
+fn standing_count(
+  morning: Morning,
+  pending: [(TopicId, Topic)],
+  previous: [Appointment],
+  cause: Cause,
+) -> Size {
+  if has_overrun(morning) or previous.any(it => it.start < morning.minute) { return 0 }
+
+  // The whole plan stands, so that whoever comes back finds what they were told to come back for.
+  if cause is :time_passed { return pending.size }
   last = pending.find_last_where(((_, topic)) => topic.carried > 0 and not cause.touches(topic))
   (last else return 0) + 1
 }
 
 fn Cause.touches(self, topic: Topic) -> Bool {
   match self {
-    :ended_on_time => false
+    :time_passed | :ended_on_time => false
     :topic_changed(rank) => rank <= topic.rank()
     :other => true
   }
@@ -163,6 +171,15 @@ fn timetable_of(morning: Morning, forecast: Forecast, roster: Roster) -> Timetab
     }
 
     timetable.mark_away(roster.group_of([name]), leaves_in)
+  }
+
+  for name, minutes in morning.busy {
+    person = roster.group_of([name])
+    for minute in minutes {
+      if morning.minute <= minute < morning.length {
+        timetable.mark_busy(person, minute - morning.minute)
+      }
+    }
   }
 
   for id in morning.running() {

@@ -1,4 +1,5 @@
 // Values that the tests of several modules share.
+import ./busy { BusyTime, ClockTime, Weekday }
 import ./topics { Minutes, Proposal, Topic, TopicId, Urgency }
 
 pub const everyone: List<Text> = ["ann", "bo", "cy", "dee", "eli", "fay"]
@@ -22,3 +23,13 @@ pub fn proposal(
 }
 
 pub fn names(listed: Str) -> List<Text> { listed.words().map(name => copy name) }
+
+// It's for every day, and the times are minutes since midnight.
+pub fn busy_time(name: Str, from: Int, until: Int) -> BusyTime {
+  BusyTime {
+    name,
+    from: ClockTime { minute: from },
+    until: ClockTime { minute: until },
+    days: Weekday.all,
+  }
+}

@@ -1,7 +1,9 @@
 // One morning's record of who is where, and what has been discussed. The planner only proposes.
 // Nothing happens unless a method here allows it, so the claims below hold whatever it proposes.
 import time
+import zone { Zone }
 import server/store
+import ./busy { Diary }
 import ./topics { Label, Minutes, Proposal, TopicId }
 
 // A conversation that nobody has ended is ended this long after the free time.
@@ -33,6 +35,9 @@ pub type Morning {
   pub readonly conversations: Map<TopicId, Conversation> = Map(),
   pub readonly minute: Minute = 0,
   places: List<Label>,
+
+  // The minutes in which each person is busy elsewhere, worked out from the team's diary.
+  pub readonly busy: Map<Text, Set<Int>> = Map(),
 }
   // A running conversation has all of its essential people. Each person has one status, so nobody
   // is in two.
@@ -100,11 +105,23 @@ pub fn Morning.set_clock(edit self, now: Moment) {
   if elapsed > @minute { @minute = elapsed }
 }
 
-// When the clock alone next changes anything: as a conversation begins to overrun, and then each
-// minute.
-pub fn Morning.next_review(self) -> Moment? {
-  first_end = try @running().map(id => @conversations[id].end).min()
-  @time_of(min(max(first_end, @minute) + 1, @last_minute()))
+// When the clock alone next changes anything: at the first of `starts`, or as a conversation begins
+// to overrun, and then each minute.
+pub fn Morning.next_review(self, starts: [Int]) -> Moment? {
+  first = try (@running().map(id => @conversations[id].end + 1) + starts).min()
+  @time_of(min(max(first, @minute + 1), @last_minute()))
+}
+
+// ## Busy minutes
+
+// A minute is busy if the team's clock is within a busy time as it begins.
+pub fn Morning.set_busy_times(edit self, diary: Diary, time_zone: Zone) {
+  clock = List.filled_by(@last_minute() + 1, minute => time_zone.to_local(@time_of(minute)))
+  @busy = diary.busy_at(clock)
+}
+
+pub fn Morning.is_busy_during(self, name: Str, start: Int, minutes: Minutes) -> Bool {
+  @busy.get(name) is some(busy) and any minute in start..start + minutes { busy.has(minute) }
 }
 
 // ## People
@@ -130,6 +147,7 @@ fn Morning.is_free(self, name: Str, minutes: Minutes) -> Bool {
   @people.get(name) is some(person)
     and person.status is :waiting
     and @minute + minutes <= person.free_until
+    and not @is_busy_during(name, @minute, minutes)
 }
 
 // Tells someone who is waiting that they're finished.
@@ -218,7 +236,7 @@ pub fn Morning.try_start(edit self, id: TopicId, proposal: Proposal, invited: [T
 }
 
 // A topic gets one conversation in a morning. It needs what it waits on to be settled, and each
-// essential person to be waiting, with time for all of it.
+// essential person to be waiting, with time for all of it and no busy minute in it.
 spec fn may_start(morning: Morning, id: TopicId, proposal: Proposal) -> Bool {
   end = morning.minute + proposal.minutes
   not morning.conversations.has(id)
@@ -230,6 +248,7 @@ spec fn may_start(morning: Morning, id: TopicId, proposal: Proposal) -> Bool {
       morning.people.get(name) is some(person)
         and person.status is :waiting
         and end <= person.free_until
+        and not morning.is_busy_during(name, morning.minute, proposal.minutes)
     }
 }
 

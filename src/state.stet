@@ -28,7 +28,8 @@ pub State is store.Tables
 
 pub const database = saved_state.Database<State>.new()
 
-// Keeps each morning moving while a conversation overruns, even if nobody sends a request.
+// Keeps each morning moving while a conversation overruns or someone is awaited, even if nobody
+// sends a request.
 pub fn review_mornings_when_due() {
   jobs.when_due(database, state => state.teams.times(it => it.review), review_morning)
 }

@@ -66,5 +66,5 @@ pub fn Team.zone(self) -> Zone {
 pub fn Team.date_at(self, now: Moment) -> time.Date { @zone().to_local(now).date }
 
 pub fn Team.open_morning(edit self, opening: Opening, now: Moment) {
-  @board.open_morning(opening, @names(), @date_at(now), now)
+  @board.open_morning(opening, @names(), @zone(), now)
 }
