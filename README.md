@@ -48,7 +48,7 @@ Bodies are JSON. A failure is `{"error", "message"}`, with `field` if one is at 
 | `GET …/busy`, `DELETE …/busy/:id` | | Shows everyone's busy times by `id`, or removes one, for that person or the lead |
 | `POST …/morning` | `minutes`, `free_for?`, `places?` | Opens the morning now. `"free_for": {"bo": 20, "cy": 0}` says that Bo has 20 minutes and Cy is away |
 | `GET …/morning` | | Shows the latest morning: `conversations`, `upcoming`, `for_tomorrow`, and the directions of its `people` until those lapse |
-| `GET …/morning/me` | | Your directions: a `status` of `go`, `wait` or `finished`, a `message`, `now` and `next`. It's 404 until the day's morning has opened |
+| `GET …/morning/me` | | Your directions: a `status` of `go`, `wait`, `busy` or `finished`, a `message`, `now` and `next`. `busy` is `wait` while you're busy elsewhere. It's 404 until the day's morning has opened |
 | `GET …/morning/events` | | Sends a server-sent event named `changed` whenever those two, or the busy times, should be read again |
 | `POST …/topics/:id/end` | `settled` | Ends a conversation, for those in it or the lead |
 | `POST …/topics/:id/extend` | `minutes` | Asks for more time, likewise |

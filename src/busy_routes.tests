@@ -1,8 +1,15 @@
 // Scenes about busy times, on the real server. Each has a team in Berlin, on Monday 2027-01-11.
+import json
 import tasks
-import server/scenarios { TestClient, becomes_true, checkpoint, day, kill, move_clock, start, wait }
+import tzdata
+import server/scenarios {
+  TestClient, becomes_true, checkpoint, day, kill, move_clock, power_loss, start, wait,
+}
+import ./directions { MorningView }
+import ./examples { proposal }
 import ./main
-import ./scenes { join, sign_up, team_of_three }
+import ./scenes { join, open_morning, settle, sign_up, statuses, submit, team_of_three }
+import ./topics { Proposal }
 
 with scenarios
 
@@ -151,5 +158,187 @@ test "the stream announces each busy time that's added or removed, even between 
     for path in ["busy/1", "members/bo"] {
       expect bo.delete("{team}/{path}").status() == 204 and events.next(5s).contains("changed")
     }
+  })
+}
+
+// ## Mornings
+
+fn wait_until(clock: Str) { wait(time_until(clock)) }
+
+fn open_at(clock: Str, lead: TestClient, team: Str) {
+  wait_until(clock)
+  expect open_morning(lead, team, 30).status() == 201
+}
+
+// What's running, what's booked and what's left, as in "2 at 09:30:00 | 1 at 09:50:00 | [3]".
+fn outline(member: TestClient, team: Str) -> Text {
+  berlin = tzdata.load("Europe/Berlin") else panic("it's a zone")
+  view = json.decode<MorningView>(member.get("{team}/morning").body)
+  running =
+    view.conversations.filter(it => it.stage is :running).map(it => (it.topic, it.starts_at))
+  lists = [running, view.upcoming.map(it => (it.topic, it.starts_at))].map(listed => {
+    listed.map(((id, starts_at)) => "{id} at {berlin.format("%T", starts_at)}").join(", ")
+  })
+
+  "{lists.join(" | ")} | {view.for_tomorrow}"
+}
+
+test "a morning waits for a late arrival, and goes on by itself after a restart" {
+  on_monday((team, ann, bo, cy) => {
+    expect add_busy(bo, team, "09:00", "09:40").status() == 201
+    submit(ann, team, Proposal { ..proposal(5, "ann bo"), title: "Release date" })
+    open_at("09:30:00", ann, team)
+    expect outline(ann, team) == " | 1 at 09:40:00 | []"
+    expect ann.get("{team}/morning").json_at("is_over") == "false"
+    expect statuses([ann, bo, cy], team) == "wait busy finished"
+    (to_ann, to_bo) = (ann.get("{team}/morning/me"), bo.get("{team}/morning/me"))
+    expect to_ann.text_at("message") == "Wait until about 09:40 for: Release date"
+    expect to_bo.text_at("message") == "Come back at about 09:40 for: Release date"
+    expect to_bo.json_at("next") == to_ann.json_at("next") and to_bo.json_at("now") == "null"
+
+    wait_until("09:35:00")
+    if each(false, true) { power_loss() } else { kill() }
+    start([])
+    events = cy.stream("{team}/morning/events")
+    expect events.next(5s).contains("changed")
+    expect not events.read_for(time_until("09:39:59")).any(it => it.contains("changed"))
+    expect events.read_for(2s).any(it => it.contains("changed"))
+    expect outline(ann, team) == "1 at 09:40:00 |  | []"
+    expect statuses([ann, bo, cy], team) == "go go finished"
+  })
+}
+
+test "whatever fails as someone comes back, their conversation starts" {
+  on_monday((team, ann, bo, cy) => {
+    expect add_busy(bo, team, "09:00", "09:31").status() == 201
+    submit(ann, team, proposal(5, "ann bo"))
+    open_at("09:30:00", ann, team)
+    wait_until("09:30:59")
+    simulate(() => wait(2s))
+    expect becomes_true(2m, () => statuses([ann, bo, cy], team) == "go go finished")
+  })
+}
+
+test "a weekly call is planned around on its day, and no other" {
+  on_monday((team, ann, bo, _) => {
+    expect add_busy(bo, team, "09:35", "09:50", `"days":["mon"]`).status() == 201
+    for wanted in [
+      proposal(10, "ann bo", urgency: :high),
+      proposal(5, "bo cy"),
+      proposal(6, "bo"),
+    ] {
+      submit(ann, team, wanted)
+    }
+
+    wait_until("09:30:00")
+    (later, expected) = each(
+      (0s, "2 at 09:30:00 | 1 at 09:50:00 | [3]"),
+      (day, "1 at 09:30:00 | 2 at 09:40:00, 3 at 09:45:00 | []"),
+    )
+    move_clock(later)
+    expect open_morning(ann, team, 30).status() == 201 and outline(ann, team) == expected
+  })
+}
+
+test "busy minutes count from the second that the morning opened" {
+  on_monday((team, ann, bo, _) => {
+    expect add_busy(bo, team, "09:35", "09:50").status() == 201
+    minutes = each(5, 6)
+    submit(ann, team, proposal(minutes, "bo"))
+    open_at("09:30:40", ann, team)
+    if minutes == 5 {
+      expect outline(ann, team) == "1 at 09:30:40 |  | []"
+      return
+    }
+
+    expect outline(ann, team) == " | 1 at 09:50:40 | []"
+    wait_until("09:35:30")
+    events = bo.stream("{team}/morning/events")
+    expect events.next(5s).contains("changed") and statuses([bo], team) == "wait"
+    expect not events.read_for(time_until("09:35:39")).any(it => it.contains("changed"))
+    expect statuses([bo], team) == "wait"
+    expect events.next(3s).contains("changed") and statuses([bo], team) == "busy"
+    for (clock, status) in [("09:50:39", "busy"), ("09:50:41", "go")] {
+      wait_until(clock)
+      expect statuses([bo], team) == status
+    }
+  })
+}
+
+test "the stream announces that someone is no longer busy, even if nothing starts" {
+  on_monday((team, ann, bo, _) => {
+    expect add_busy(bo, team, "09:00", "09:32").status() == 201
+    for people in ["ann", "ann bo"] { submit(ann, team, proposal(4, people)) }
+    open_at("09:30:00", ann, team)
+    wait_until("09:31:58")
+    events = ann.stream("{team}/morning/events")
+    expect events.next(1s).contains("changed") and statuses([bo], team) == "busy"
+    expect events.next(4s).contains("changed") and statuses([bo], team) == "wait"
+  })
+}
+
+test "a carried-over topic that awaits a return outranks new ones, which only get the gap" {
+  on_monday((team, ann, bo, _) => {
+    submit(ann, team, proposal(10, "ann bo"))
+    expect open_morning(ann, team, 1).json_at("is_over") == "true"
+    move_clock(day)
+    expect add_busy(bo, team, "09:30", "09:45", `"date":"2027-01-12"`).status() == 201
+    for minutes in [25, 10] { submit(ann, team, proposal(minutes, "ann")) }
+    wait(time_until("09:30:00") + day)
+    expect open_morning(ann, team, 30).status() == 201
+    expect outline(ann, team) == "3 at 09:30:00 | 1 at 09:45:00 | [2]"
+  })
+}
+
+test "coming back early starts a conversation at once, but calls back nobody who is finished" {
+  on_monday((team, ann, bo, cy) => {
+    (until, before, after, expected) = each(
+      ("09:40", "wait busy go", "go go go", "2 at 09:30:00, 1 at 09:33:00 |  | []"),
+      ("10:00", "finished finished go", "finished finished go", "2 at 09:30:00 |  | [1]"),
+    )
+    expect add_busy(bo, team, "09:00", until).status() == 201
+    for wanted in [proposal(5, "ann bo"), proposal(20, "cy")] { submit(ann, team, wanted) }
+    open_at("09:30:00", ann, team)
+    expect statuses([ann, bo, cy], team) == before
+    wait_until("09:33:01")
+    expect bo.delete("{team}/busy/1").status() == 204
+    expect statuses([ann, bo, cy], team) == after and outline(ann, team) == expected
+  })
+}
+
+test "someone who is called away stays in their conversation, and their next one moves" {
+  on_monday((team, ann, bo, cy) => {
+    for wanted in [proposal(10, "ann bo", urgency: :high), proposal(5, "bo cy")] {
+      submit(ann, team, wanted)
+    }
+
+    open_at("09:30:00", ann, team)
+    expect outline(ann, team) == "1 at 09:30:00 | 2 at 09:40:00 | []"
+    wait_until("09:32:01")
+    expect add_busy(bo, team, "09:35", "09:45").status() == 201
+    expect outline(ann, team) == "1 at 09:30:00 | 2 at 09:45:00 | []"
+    wait_until("09:36:01")
+    expect statuses([bo], team) == "go"
+    wait_until("09:40:01")
+    expect settle(ann, team, 1).status() == 200
+    expect statuses([ann, bo, cy], team) == "finished busy wait"
+    wait_until("09:45:01")
+    expect outline(ann, team) == "2 at 09:45:00 |  | []"
+  })
+}
+
+test "a guest's busy minutes don't count as waiting, and delay nobody" {
+  on_monday((team, ann, bo, cy) => {
+    (until, guests, expected) =
+      each(("09:40", `["bo"]`, "go busy finished"), ("09:43", "[]", "go finished finished"))
+    expect add_busy(bo, team, "09:30", until).status() == 201
+    for wanted in [proposal(12, "ann"), proposal(5, "ann", "bo cy", after: [1])] {
+      submit(ann, team, wanted)
+    }
+
+    open_at("09:30:00", ann, team)
+    expect outline(ann, team) == "1 at 09:30:00 | 2 at 09:42:00 | []"
+    expect ann.get("{team}/morning").json_at("upcoming.0.guests") == guests
+    expect statuses([ann, bo, cy], team) == expected
   })
 }

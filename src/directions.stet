@@ -30,7 +30,7 @@ pub data AppointmentView {
   ends_at: Moment,
 }
 
-pub type Instruction = go | wait | finished
+pub type Instruction = go | wait | busy | finished
 
 pub data Directions {
   name: Text,
@@ -60,6 +60,12 @@ pub MorningView is Json { writes_null = true }
 // that's about to open.
 pub fn has_directions(board: Board, time_zone: Zone, now: Moment) -> Bool {
   board.latest is some(latest) and not latest.is_past(time_zone.to_local(now).date, now)
+}
+
+// Those whose status is `busy`, which the clock alone can change.
+pub fn busy_people(board: Board, now: Moment) -> List<Text> {
+  latest = board.latest else return []
+  latest.busy.keys().filter(name => latest.is_elsewhere(name, now))
 }
 
 pub fn overview(board: Board, time_zone: Zone, now: Moment) -> MorningView {
@@ -108,8 +114,16 @@ pub fn for_person(board: Board, time_zone: Zone, name: Str, asked_at: Moment) ->
     }
   }
 
-  // Whoever waits has something next, which is the earliest of their own bookings.
-  claim if succeeds and result.status is :wait { result.next is not none }
+  // They're busy exactly when they'd otherwise wait, in a busy minute of theirs.
+  claim if succeeds and board.latest is some(morning) {
+    (result.status is :busy)
+      == (morning.status_of(name) is :waiting
+        and morning.busy.get(name) is some(minutes)
+        and minutes.has(morning.minute_at(asked_at)))
+  }
+
+  // Whoever waits or is busy has something next, which is the earliest of their own bookings.
+  claim if succeeds and result.status is :wait | :busy { result.next is not none }
   claim if succeeds and result.next is some(next) {
     board.latest is some(morning) and any booked in board.plan {
       booked.includes(name)
@@ -143,9 +157,15 @@ pub fn for_person(board: Board, time_zone: Zone, name: Str, asked_at: Moment) ->
     :waiting => {
       prove next is not none  // So this never panics.
       awaited = next else panic("someone with nothing to wait for is released")
+      (status, lead_in) = if latest.is_elsewhere(name, asked_at) {
+        (Instruction.busy, "Come back at")
+      } else {
+        (Instruction.wait, "Wait until")
+      }
+
       message =
-        "Wait until about {time_zone.format("%H:%M", awaited.starts_at)} for: {awaited.title}"
-      Directions { name, date: latest.date, status: :wait, message, now: none, next }
+        "{lead_in} about {time_zone.format("%H:%M", awaited.starts_at)} for: {awaited.title}"
+      Directions { name, date: latest.date, status, message, now: none, next }
     }
     :finished => {
       message = "You're finished for this morning."

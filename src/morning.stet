@@ -98,11 +98,14 @@ pub fn Morning.is_past(self, today: time.Date, now: Moment) -> Bool {
 }
 
 // The morning's clock never goes back, even if the machine's does, and stops at its last minute.
+pub fn Morning.minute_at(self, now: Moment) -> Minute {
+  max(min((now - @opened_at).seconds() / 60, @last_minute()), @minute)
+}
+
 pub fn Morning.set_clock(edit self, now: Moment) {
   claim @minute >= old @minute
 
-  elapsed = min((now - @opened_at).seconds() / 60, @last_minute())
-  if elapsed > @minute { @minute = elapsed }
+  @minute = @minute_at(now)
 }
 
 // When the clock alone next changes anything: at the first of `starts`, or as a conversation begins
@@ -122,6 +125,11 @@ pub fn Morning.set_busy_times(edit self, diary: Diary, time_zone: Zone) {
 
 pub fn Morning.is_busy_during(self, name: Str, start: Int, minutes: Minutes) -> Bool {
   @busy.get(name) is some(busy) and any minute in start..start + minutes { busy.has(minute) }
+}
+
+// Whether someone has a booking to come back for, and is busy elsewhere just now.
+pub fn Morning.is_elsewhere(self, name: Str, now: Moment) -> Bool {
+  @status_of(name) is :waiting and @is_busy_during(name, @minute_at(now), 1)
 }
 
 // ## People

@@ -57,6 +57,7 @@ fn follow(caller: SignedIn<Text>, edit out: http.Stream, request: Request, team:
     (
       board.changes,
       directions.has_directions(board, time_zone, now),
+      directions.busy_people(board, now),
       board.diary.ids(time_zone.to_local(now).date).size,
     )
   })
