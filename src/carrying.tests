@@ -4,7 +4,7 @@ import random { Rng }
 import zone { Zone }
 import ./board { Board, FreeMinutes, Opening }
 import ./dispatch
-import ./examples { everyone, proposal }
+import ./examples { busy_time, everyone, proposal }
 import ./morning { Morning }
 import ./topics { Minutes, Proposal, TopicId, Urgency }
 
@@ -204,10 +204,12 @@ test "when time runs short, the oldest carried-over topic keeps its place, even 
 
 // There's far too little time for the topics. A large team uses up the search's budget before or
 // during its new topics, and the largest does so on its carried-over ones.
-table Scale | people: Int | leftovers: Int | new: Int | minutes: Minutes | samples: Int {
-  everyday  | 6           | 8              | 4        | 20               | 1000
-  large     | 16          | 40             | 40       | 30               | 6
-  largest   | 64          | 100            | 90       | 30               | 2
+table Scale | people: Int | leftovers: Int | new: Int | minutes: Minutes | busy: Int
+    | samples: Int {
+  everyday    | 6  | 8   | 4  | 20 | 0 | 1000
+  interrupted | 6  | 8   | 4  | 25 | 6 | 1000
+  large       | 16 | 40  | 40 | 30 | 0 | 6
+  largest     | 64 | 100 | 90 | 30 | 0 | 2
 }
 
 // A team whose morning is about to open.
@@ -245,6 +247,16 @@ fn Sample.new(scale: Scale, seed: Int) -> Sample {
     if sample.rng.below(4) == 0 {
       sample.opening.free_for[name] = sample.rng.below(scale.minutes)
     }
+  }
+
+  for _ in 0..scale.busy {
+    from = 9 * 60 - 5 + sample.rng.below(scale.minutes)
+    busy = busy_time(
+      sample.members[sample.rng.below(scale.people)],
+      from,
+      from + 1 + sample.rng.below(15),
+    )
+    _ = sample.board.add_busy_time(busy, sample.members, Zone.new_utc(), opening_time(today))
   }
 
   sample
@@ -337,11 +349,13 @@ test "after an early end, an overrun or a change of free time, a replan books th
   }
 }
 
-// Ends the next conversation that's due, exactly on time.
+// Ends the next conversation that's due, exactly on time, unless the timer is due first.
 fn end_on_time(edit board: Board) {
   latest = copy morning_of(board)
-  id = latest.running().min_by(it => latest.conversations[it].end) else return
-  board.end_conversation(id, :settled, latest.time_of(latest.conversations[id].end))
+  review = board.next_review() else return
+  id = latest.running().min_by(it => latest.conversations[it].end) else return board.advance(review)
+  end = latest.time_of(latest.conversations[id].end)
+  if review <= end { board.advance(review) } else { board.end_conversation(id, :settled, end) }
 }
 
 fn run_to_time(take board: Board) -> Board {
@@ -374,6 +388,25 @@ test "a morning that runs to time holds the same carried-over topics, with or wi
       expect books_the_same(ahead, before, run_to_time(sample.opened(board)))
     }
   }
+}
+
+test "when someone comes back on time, nothing moves, and no booking is ever left to run late" {
+  var returns = 0
+  for seed in 0..Scale.interrupted.samples {
+    var sample = Sample(:interrupted, seed), board = sample.opened(sample.board)
+    while board.is_under_way() {
+      before = copy board
+      end_on_time(edit board)
+      expect before.plan.all(it => it.start >= morning_of(board).minute)
+      if morning_of(before).running().all(id => morning_of(board).is_running(id)) {
+        returns += 1
+        expect starts(board) == starts(before)
+        expect morning_of(board).running().size > morning_of(before).running().size
+      }
+    }
+  }
+
+  expect returns >= 500
 }
 
 test "submitting, revising or withdrawing a new topic during a morning leaves the carried-over ones booked" {

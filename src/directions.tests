@@ -1,7 +1,8 @@
 // Plays any sequence of events over several days, and watches only what people are told.
 import random
 import ./board { Opening }
-import ./examples { everyone }
+import ./busy { BusyId, BusyTime }
+import ./examples { busy_time, everyone }
 import ./morning { Outcome }
 import ./topics { Proposal, Urgency }
 
@@ -18,6 +19,9 @@ data Wish {
   after: u8?,
 }
 
+// It's for today, and begins about now.
+data Errand { who: Someone, delay: Short, minutes: Short }
+
 type Event =
   | submit(Wish)
   | revise(u8, Wish)
@@ -27,10 +31,18 @@ type Event =
   | step_out(Someone)
   | run_short(Someone, Short)
   | dismiss(Someone)
+  | add_busy(Errand)
+  | remove_busy(u8)
   | pass(Seconds)
   | open_again
 
-data Day { is_near_midnight: Bool, wishes: List<Wish>, length: Short, events: List<Event> }
+data Day {
+  is_near_midnight: Bool,
+  wishes: List<Wish>,
+  errands: List<Errand>,
+  length: Short,
+  events: List<Event>,
+}
 
 fn pick(ids: [TopicId], number: u8) -> TopicId {
   if ids.is_empty() { 0 } else { ids[Int(number) % ids.size] }
@@ -53,6 +65,8 @@ type World {
   owed: Map<TopicId, Proposal> = Map(),  // submitted, and neither settled nor withdrawn
   settled: Set<TopicId> = Set(),
   told_finished: Set<(time.Date, Text)> = Set(),
+  busy: Map<BusyId, (Text, Moment, Moment)> = Map(),  // who, from and until
+  begun: Set<(time.Date, TopicId)> = Set(),
 }
 
 fn World.running(self) -> List<TopicId> { @board.latest.map(latest => latest.running()) else [] }
@@ -96,7 +110,24 @@ fn World.apply(edit self, event: Event) {
     :extend(number, minutes) => @board.extend_conversation(pick(@running(), number), minutes, @now)
     :step_out(who) => @board.step_out(everyone[who], @now)
     :run_short(who, minutes) => @board.set_free_for(everyone[who], minutes, @now)
-    :dismiss(who) => @board.dismiss(everyone[who], @now)
+    :dismiss(who) => {
+      @board.dismiss(everyone[who], @now)
+      @busy.retain((_, it) => it.0 != everyone[who])
+    }
+    :add_busy(errand) => {
+      (name, date) = (everyone[errand.who], time.date(@now))
+      midnight = date.start_of_day()
+      from = ((@now - midnight).seconds() / 60 + errand.delay - 3).clamp(0, 1440)
+      until = min(from + errand.minutes, 1440)
+      wanted = BusyTime { ..busy_time(name, from, until), days: none, date }
+      id = @board.add_busy_time(wanted, everyone, Zone.new_utc(), @now)
+      @busy[id] = (name, midnight + 1m * from, midnight + 1m * until)
+    }
+    :remove_busy(number) => {
+      id = pick(@board.diary.ids(time.date(@now)), number)
+      @board.remove_busy_time(id, Zone.new_utc(), @now)
+      _ = @busy.swap_remove(id)
+    }
     :pass(seconds) => {
       @now += 1s * seconds
       if @board.next_review() is some(due) and due <= @now { @board.advance(@now) }
@@ -118,17 +149,35 @@ fn World.could_call(self, name: Str) -> Bool {
   world.board.latest is some(latest) and latest.status_of(name) is not :finished
 }
 
+// Whether any of these people is busy as one of the minutes from `from` to `until` begins.
+fn World.is_any_busy(self, people: [Text], from: Moment, until: Moment) -> Bool {
+  any minute in 0..(until - from).seconds() / 60 {
+    @busy.any((_, it) => people.has(it.0) and it.1 <= from + 1m * minute < it.2)
+  }
+}
+
 fn World.check(edit self) {
   expect @board.topics.keys().filter(id => not @settled.has(id)).sorted() == @owed.keys().sorted()
-  if @board.latest is none { return }
+  latest = copy (@board.latest else return)
   view = overview(@board, Zone.new_utc(), @now)
   going_on = view.conversations.filter(it => it.stage is :running | :overrunning)
 
-  // A morning never stalls with people waiting for nothing.
-  expect going_on.is_empty() == view.is_over
+  // A morning never stalls. If nothing is running, someone is busy, and it goes on when they're
+  // back.
+  if going_on.is_empty() and view.upcoming.first() is some(first) {
+    expect @is_any_busy(first.essential, first.starts_at - 1m, first.starts_at)
+    expect @board.next_review() == first.starts_at and not view.is_over
+  } else {
+    expect going_on.is_empty() == view.is_over
+  }
+
   expect view.is_over or @board.next_review() is some(due) and due > @now
   expect Set.of(going_on.map(it => it.place)).size == going_on.size
   for held in going_on {
+    if @begun.add((view.date, held.topic)) {
+      expect not @is_any_busy(held.people, held.starts_at, held.ends_at)
+    }
+
     expect @owed[held.topic].essential.all(name => held.people.has(name))
     expect @owed[held.topic].after.all(id => @settled.has(id))
     expect held.people.all(
@@ -140,6 +189,7 @@ fn World.check(edit self) {
     wanted = @owed[booked.topic]
     expect booked.essential == wanted.essential and booked.guests.all(it => wanted.optional.has(it))
     expect booked.ends_at == booked.starts_at + 1m * wanted.minutes
+    expect not @is_any_busy(booked.essential + booked.guests, booked.starts_at, booked.ends_at)
   }
 
   // Each topic that's owed is shown in just one place.
@@ -148,11 +198,18 @@ fn World.check(edit self) {
 
   expect view.upcoming.all(it => it.ends_at <= view.free_until)
   expect view.people.size == everyone.size or (view.is_over and time.date(@now) > view.date)
+  this_minute = latest.time_of(max((@now - view.opened_at).seconds() / 60, latest.minute))
+  expect busy_people(@board, @now).sorted()
+    == view.people.filter(it => it.status is :busy).map(it => it.name)
   for person in view.people {
     groups = going_on.count(it => it.people.has(person.name))
     is_expected = view.upcoming.any(it => (it.essential + it.guests).has(person.name))
     expect groups == if person.status is :go { 1 } else { 0 }
     expect (person.status is :finished) == (groups == 0 and not is_expected)
+    expect (person.status is :busy)
+      == (groups == 0
+        and is_expected
+        and @is_any_busy([person.name], this_minute, this_minute + 1m))
     expect person.now == going_on.first_where(it => it.people.has(person.name))
     expect person.next
       == view.upcoming.first_where(it => (it.essential + it.guests).has(person.name))
@@ -169,14 +226,20 @@ test "whatever happens, nobody is double-booked, called back or kept for nothing
   days: [Day; 3],
 ) {
   var world = World {}
+  has_busy_times = each(false, true)
   for number, day in days {
     world.now = Moment.epoch() + 48h * number + if day.is_near_midnight { 23h + 55m } else { 9h }
     world.play(:pass(0))
     for wish in day.wishes.first_items(12) { world.play(:submit(wish)) }
     if world.board.topics.is_empty() { continue }
+    for errand in day.errands.first_items(if has_busy_times { 12 } else { 0 }) {
+      world.play(:add_busy(errand))
+    }
+
     world.open(day.length * 5)
     world.check()
-    for event in day.events.first_items(40) { world.play(event) }
+    events = day.events.filter(it => has_busy_times or it is not :add_busy(_) | :remove_busy(_))
+    for event in events.first_items(40) { world.play(event) }
   }
 }
 
