@@ -126,6 +126,11 @@ pub fn State.remove_from_team(edit self, edit tx: Tx, team_id: Str, name: Str) {
 
 // The library calls this for a member whose account has been deleted, as that member.
 pub fn State.leave_all_teams(edit self, edit tx: Tx, _member_id: Str) {
+  claim every id: Text {
+    identical(@teams.row(id), (old @teams).row(id))
+      or ((old @teams).row(id) is some(was) and was.has_member(tx.user_id))
+  }
+
   original = copy @teams
   for team_id in @teams.all_with_key(it => it.member, tx.user_id).keys() {
     team = @teams.get(team_id) else panic("the index has just found it")

@@ -58,6 +58,11 @@ pub type Board {
       and not latest.conversations.has(booked.topic)
   }
 
+  // Nobody is booked over a busy minute of theirs.
+  claim if @latest is some(latest) {
+    latest.is_over() or avoids_busy_minutes(latest, @topics, @plan)
+  }
+
   // A running conversation is of its topic as that stands, so the morning's claims about essential
   // people and prerequisites are about the ones that the topic names.
   claim if @latest is some(latest) { discusses(latest, @topics) }
@@ -68,6 +73,16 @@ pub Board is store.Row { changes as "replans" }
 spec fn discusses(latest: Morning, all: Map<TopicId, Topic>) -> Bool {
   every id, held in latest.conversations {
     if held.outcome is none { all.get(id)?.proposal == held.proposal }
+  }
+}
+
+spec fn avoids_busy_minutes(
+  latest: Morning,
+  all: Map<TopicId, Topic>,
+  plan: [Appointment],
+) -> Bool {
+  every booked in plan {
+    all.get(booked.topic) is some(topic) and booked.avoids(latest.busy, topic.proposal.minutes)
   }
 }
 
@@ -147,10 +162,21 @@ pub fn Board.revise(edit self, id: TopicId, take proposal: Proposal, members: [T
     fail invalid("after", "The topic would wait on itself.")
   }
 
+  is_waited_on = @is_waited_on(id)
   @topics[id] = Topic { ..topic, proposal }
   @changes += 1
   rank = min(topic.rank(), @topics[id].rank())
-  @advance(now, if @is_waited_on(id) { :other } else { :topic_changed(rank) })
+
+  // This can't call `advance`, since the topic's booking may now run into a busy minute.
+  if edit @latest is some(latest) and not latest.is_over() {
+    latest.set_clock(now)
+    redirect(
+      edit latest,
+      edit @topics,
+      edit @plan,
+      if is_waited_on { :other } else { :topic_changed(rank) },
+    )
+  }
 }
 
 // A withdrawn topic is never settled, so those that wait on it have to be revised first.
@@ -249,6 +275,8 @@ pub fn Board.add_busy_time(
   time_zone: Zone,
   now: Moment,
 ) -> BusyId {
+  claim if succeeds { @follows_diary(time_zone) }
+
   today = time_zone.to_local(now).date
 
   // A morning that has run over midnight may be in a minute that began yesterday.
@@ -260,13 +288,22 @@ pub fn Board.add_busy_time(
 }
 
 pub fn Board.remove_busy_time(edit self, id: BusyId, time_zone: Zone, now: Moment) {
+  claim if succeeds { @follows_diary(time_zone) }
+
   _ = @diary.get(id, time_zone.to_local(now).date)
   @diary.remove(id)
   @changes += 1
   @replan_around_busy_times(time_zone, now)
 }
 
+// Whether a morning that's under way has just the busy minutes that the diary gives.
+spec fn Board.follows_diary(self, time_zone: Zone) -> Bool {
+  if @latest is some(latest) { latest.is_over() or latest.follows(@diary, time_zone) }
+}
+
 fn Board.replan_around_busy_times(edit self, time_zone: Zone, now: Moment) {
+  claim if succeeds { @follows_diary(time_zone) }
+
   if not @is_under_way() { return }
   diary = copy @diary
   @change_morning(now, (edit latest) => {
@@ -295,6 +332,8 @@ pub fn Board.open_morning(
   time_zone: Zone,
   now: Moment,
 ) {
+  claim if succeeds { @follows_diary(time_zone) }
+
   today = time_zone.to_local(now).date
   if not opening.free_for.all((name, _) => members.has(name)) {
     fail invalid("free_for", "Someone named isn't in the team.")
@@ -397,6 +436,16 @@ pub fn Board.advance(edit self, now: Moment, cause: Cause = :time_passed) {
 
 // When `advance` should next be called, if nothing else happens first.
 pub fn Board.next_review(self) -> Moment? {
+  // A morning that's under way is never left to itself.
+  claim if @is_under_way() { result is not none }
+
+  // If nothing is running, it's reviewed in time for every booking that's still ahead.
+  claim if @latest is some(latest) and latest.running().is_empty() {
+    every booked in @plan {
+      result is some(due) and due <= latest.time_of(max(booked.start, latest.minute + 1))
+    }
+  }
+
   latest = try @latest
   latest.next_review(@plan.filter(it => not @awaits_an_ending(latest, it)).map(it => it.start))
 }
@@ -452,6 +501,8 @@ fn redirect(
   }
 
   claim has_bookings_for_all_waiting(latest, plan)
+  claim latest.is_over() or avoids_busy_minutes(latest, all, plan)
+  claim morning.keeps_busy_minutes(old latest, latest)
 
   if latest.minute == latest.last_minute() { latest.end_all_unsettled() }
   plan = dispatch.dispatch(edit latest, pending(all, latest), plan, cause)

@@ -84,13 +84,39 @@ pub fn Diary.get(self, id: BusyId, today: time.Date) -> BusyTime {
   found
 }
 
+pub spec fn Diary.has_busy(self, name: Str, clock: LocalTime) -> Bool {
+  any _, busy in @times { busy.name == name and busy.covers(clock) }
+}
+
 // For each person, the positions of the readings of the team's clock at which they're busy.
 pub fn Diary.busy_at(self, clock: [LocalTime]) -> Map<Text, Set<Int>> {
+  claim every name: Text {
+    every at in 0..clock.size {
+      (result.get(name) is some(positions) and positions.has(at)) == @has_busy(name, clock[at])
+    }
+  }
+
   var found = Map<Text, Set<Int>>()
   for _, busy in @times {
-    for at, reading in clock {
-      if busy.covers(reading) { _ = found.get_or_insert(busy.name, Set()).add(at) }
+    invariant every name, positions in found {
+      every at in 0..clock.size { positions.has(at) == @has_busy(name, clock[at]) }
     }
+
+    invariant every id, other in @times { _rest.has(id) or found.has(other.name) }
+
+    if not found.has(busy.name) { found[busy.name] = @positions_for(busy.name, clock) }
+  }
+
+  found
+}
+
+fn Diary.positions_for(self, name: Str, clock: [LocalTime]) -> Set<Int> {
+  claim every at in 0..clock.size { result.has(at) == @has_busy(name, clock[at]) }
+
+  own = @times.values().filter(it => it.name == name)
+  var found = Set<Int>()
+  for at, reading in clock {
+    if own.any(it => it.covers(reading)) { _ = found.add(at) }
   }
 
   found

@@ -118,8 +118,7 @@ pub fn for_person(board: Board, time_zone: Zone, name: Str, asked_at: Moment) ->
   claim if succeeds and board.latest is some(morning) {
     (result.status is :busy)
       == (morning.status_of(name) is :waiting
-        and morning.busy.get(name) is some(minutes)
-        and minutes.has(morning.minute_at(asked_at)))
+        and morning.is_busy(name, morning.minute_at(asked_at)))
   }
 
   // Whoever waits or is busy has something next, which is the earliest of their own bookings.

@@ -1,8 +1,8 @@
 // Plans the rest of a morning, starts what's due, and releases whoever isn't needed any more.
-import ./morning { Minute, Morning, keeps_finished }
+import ./morning { Minute, Morning, keeps_busy_minutes, keeps_finished }
 import ./planner { Plan, Request }
 import ./timetable { Group, Timetable }
-import ./topics { Rank, Topic, TopicId }
+import ./topics { Minutes, Rank, Topic, TopicId }
 
 // A conversation that's planned. Until it starts, it may be moved or dropped.
 pub data Appointment { topic: TopicId, start: Minute, essential: List<Text>, guests: List<Text> }
@@ -11,6 +11,22 @@ pub fn Appointment.includes(self, name: Str) -> Bool {
   claim result == (@essential + @guests).has(name)
 
   @essential.has(name) or @guests.has(name)
+}
+
+// Whether none of its people is busy in any of its minutes.
+pub spec fn Appointment.avoids(self, busy: Map<Text, Set<Int>>, minutes: Int) -> Bool {
+  every name, taken in busy {
+    if @includes(name) {
+      every minute in @start..@start + minutes { not taken.has(minute) }
+    }
+  }
+}
+
+fn Appointment.suits_everyone(self, morning: Morning, minutes: Minutes) -> Bool {
+  claim result == @avoids(morning.busy, minutes)
+
+  @essential.all(name => not morning.is_busy_during(name, @start, minutes))
+    and @guests.all(name => not morning.is_busy_during(name, @start, minutes))
 }
 
 // What has happened since the last plan.
@@ -24,7 +40,7 @@ pub fn dispatch(
   previous: [Appointment],
   cause: Cause = :other,
 ) -> List<Appointment> {
-  claim keeps_finished(old morning, morning)
+  claim keeps_finished(old morning, morning), keeps_busy_minutes(old morning, morning)
 
   // It only starts pending topics, each with the people and the prerequisites that it names.
   claim every id, held in morning.conversations {
@@ -36,11 +52,9 @@ pub fn dispatch(
   claim every id, held in (old morning).conversations { morning.conversations.get(id) == held }
 
   // Each appointment is for a pending topic that hasn't started, and has all of its essential
-  // people.
+  // people. Nobody is busy during it.
   claim every booked in result {
-    not morning.conversations.has(booked.topic) and any wanted in pending {
-      wanted.0 == booked.topic and wanted.1.proposal.essential == booked.essential
-    }
+    not morning.conversations.has(booked.topic) and is_for_one_of(pending, booked, morning.busy)
   }
 
   claim has_bookings_for_all_waiting(morning, result)
@@ -49,17 +63,35 @@ pub fn dispatch(
   roster = Roster { names: morning.people.keys() }
   standing = standing_count(morning, pending, previous, cause)
   for booking in best_plan(morning, roster, pending, previous, standing).bookings {
+    invariant keeps_busy_minutes(old morning, morning)
+    invariant every booked in upcoming { is_for_one_of(pending, booked, (old morning).busy) }
+
     (id, topic) = pending[booking.request]
     guests = roster.names_in(booking.guests)
     if booking.start == 0 and morning.try_start(id, topic.proposal, guests) { continue }
     start = morning.minute + booking.start
-    upcoming.push(Appointment { topic: id, start, essential: topic.proposal.essential, guests })
+    booked = Appointment { topic: id, start, essential: topic.proposal.essential, guests }
+
+    // The planner books around busy minutes, but nothing here rests on that.
+    if booked.suits_everyone(morning, topic.proposal.minutes) { upcoming.push(booked) }
   }
 
-  // The planner books a topic only once, but nothing here rests on that.
+  // Nor does anything rest on its booking a topic only once.
   upcoming.retain(booked => not morning.conversations.has(booked.topic))
   release_unneeded(edit morning, upcoming)
   upcoming
+}
+
+spec fn is_for_one_of(
+  pending: [(TopicId, Topic)],
+  booked: Appointment,
+  busy: Map<Text, Set<Int>>,
+) -> Bool {
+  any wanted in pending {
+    wanted.0 == booked.topic
+      and wanted.1.proposal.essential == booked.essential
+      and booked.avoids(busy, wanted.1.proposal.minutes)
+  }
 }
 
 pub spec fn has_bookings_for_all_waiting(morning: Morning, plan: [Appointment]) -> Bool {
@@ -73,7 +105,7 @@ spec fn is_booked(plan: [Appointment], name: Str) -> Bool {
 }
 
 fn release_unneeded(edit morning: Morning, upcoming: [Appointment]) {
-  claim keeps_finished(old morning, morning)
+  claim keeps_finished(old morning, morning), keeps_busy_minutes(old morning, morning)
   claim identical(morning.conversations, (old morning).conversations)
 
   // It releases exactly those who are waiting with nothing to wait for.

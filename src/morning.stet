@@ -58,6 +58,16 @@ pub type Morning {
     every earlier in held.proposal.after { @conversations.get(earlier)?.outcome == :settled }
   }
 
+  // Nobody is called into a conversation whose planned minutes include a busy one of theirs.
+  claim every method {
+    every name, person in @people {
+      if person.status is :talking(id) and (old self).status_of(name) != :talking(id) {
+        @conversations.get(id) is some(held)
+          and every minute in held.start..held.end { not @is_busy(name, minute) }
+      }
+    }
+  }
+
   // Nobody who is finished is called back.
   claim every method { keeps_finished(old self, self) }
 
@@ -119,11 +129,34 @@ pub fn Morning.next_review(self, starts: [Int]) -> Moment? {
 
 // A minute is busy if the team's clock is within a busy time as it begins.
 pub fn Morning.set_busy_times(edit self, diary: Diary, time_zone: Zone) {
+  claim @follows(diary, time_zone)
+
   clock = List.filled_by(@last_minute() + 1, minute => time_zone.to_local(@time_of(minute)))
   @busy = diary.busy_at(clock)
 }
 
-pub fn Morning.is_busy_during(self, name: Str, start: Int, minutes: Minutes) -> Bool {
+pub spec fn Morning.is_busy(self, name: Str, minute: Int) -> Bool {
+  @busy.get(name) is some(minutes) and minutes.has(minute)
+}
+
+pub spec fn keeps_busy_minutes(before: Morning, after: Morning) -> Bool {
+  identical(before.busy, after.busy)
+    and before.opened_at == after.opened_at
+    and before.length == after.length
+}
+
+// Whether its busy minutes are exactly those that the diary gives.
+pub spec fn Morning.follows(self, diary: Diary, time_zone: Zone) -> Bool {
+  every name: Text {
+    every minute in 0..=@last_minute() {
+      @is_busy(name, minute) == diary.has_busy(name, time_zone.to_local(@time_of(minute)))
+    }
+  }
+}
+
+pub fn Morning.is_busy_during(self, name: Str, start: Minute, minutes: Minutes) -> Bool {
+  claim result == any minute in start..start + minutes { @is_busy(name, minute) }
+
   @busy.get(name) is some(busy) and any minute in start..start + minutes { busy.has(minute) }
 }
 
@@ -256,7 +289,7 @@ spec fn may_start(morning: Morning, id: TopicId, proposal: Proposal) -> Bool {
       morning.people.get(name) is some(person)
         and person.status is :waiting
         and end <= person.free_until
-        and not morning.is_busy_during(name, morning.minute, proposal.minutes)
+        and every minute in morning.minute..end { not morning.is_busy(name, minute) }
     }
 }
 
