@@ -1,8 +1,9 @@
 #!/usr/bin/env python3
-"""Runs the largest team through the built server: 64 people and 200 topics.
+"""Runs the largest team through the built server: 64 people, 200 topics and 20 busy times each.
 
 The first replans of a morning are its largest, so this stops after ten unless it's given --to-the-end.
 """
+import datetime
 import json
 import os
 import random
@@ -28,7 +29,7 @@ def call(token, method, route, body=None, **parts):
     return json.loads(reply) if reply else None
 
 
-def run_morning(tokens, topic_for):
+def run_morning(tokens, topic_for, busy_for=None):
     names = list(tokens)
     lead = tokens[names[0]]
     team = call(lead, "POST", "/teams", {"name": "Largest", "time_zone": "UTC"})
@@ -42,6 +43,10 @@ def run_morning(tokens, topic_for):
     for topic in topics.values():
         send("POST", "/topics", topic)
 
+    for name in names if busy_for else []:
+        for _ in range(20):
+            last_busy = send("POST", "/busy", {"name": name, **busy_for(name)})
+
     places = [f"{number:0200}" for number in range(64)]
     morning = send("POST", "/morning", {"minutes": 240, "places": places})
     assert len(send("GET", "/topics")["topics"]) == 200
@@ -50,15 +55,24 @@ def run_morning(tokens, topic_for):
     spare = morning["upcoming"][-1]["topic"]
     send("PUT", "/topics/{id}", topics[spare], id=spare)
 
+    if busy_for:
+        assert len(send("GET", "/busy")["busy"]) == 64 * 20
+        send("DELETE", "/busy/{id}", id=last_busy.pop("id"))
+        send("POST", "/busy", last_busy)
+        morning = send("GET", "/morning")
+
     settled = 0
     while not morning["is_over"] and (to_the_end or settled < 10):
-        running = next(held["topic"] for held in morning["conversations"] if held["stage"].endswith("running"))
+        running = next((held["topic"] for held in morning["conversations"] if held["stage"].endswith("running")), None)
+        if running is None:
+            assert busy_for and morning["upcoming"]
+            break  # All that's left awaits someone's return.
         if settled == 0:
             send("POST", "/topics/{id}/extend", {"minutes": 1}, id=running)
         morning = send("POST", "/topics/{id}/end", {"settled": True}, id=running)
         settled += 1
     unsettled = [topic for topic in send("GET", "/topics")["topics"] if topic["progress"] != "settled"]
-    assert settled >= (100 if to_the_end else 10) and settled + len(unsettled) == 200
+    assert settled >= (100 if to_the_end and not busy_for else 10) and settled + len(unsettled) == 200
     send("DELETE", "/members/{name}", name=names[1])
 
 
@@ -74,7 +88,16 @@ def main():
     def tangled(number):
         return {"minutes": 1, "essential": names, "after": list(range(1, number))}
 
+    def interrupted(name):
+        # Every other person is busy for most of the morning, and the rest for a minute here and there.
+        delay, minutes = (draw.randint(30, 40), 180) if names.index(name) % 2 else (draw.randint(30, 240), 1)
+        begins = datetime.datetime.now(datetime.timezone.utc) + datetime.timedelta(minutes=delay)
+        first = begins.hour * 60 + begins.minute
+        times = ["%02d:%02d" % divmod(minute, 60) for minute in (first, min(first + minutes, 24 * 60))]
+        return {"from": times[0], "until": times[1], "days": ["mon", "tue", "wed", "thu", "fri", "sat", "sun"]}
+
     run_morning(tokens, crowded)
+    run_morning(tokens, crowded, interrupted)
     run_morning(tokens, tangled)
     for (method, route), seconds in slowest.items():
         print(f"{seconds * 1000:6.0f} ms  {method} {route}")
