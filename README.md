@@ -1,6 +1,6 @@
 # Huddles After the Standup
 
-An HTTP service that books the follow-up conversations raised in a daily team meeting. Members submit topics, and when the meeting ends, someone opens the *morning*. The service books around people's other meetings, starts separate groups at once, replans whenever a conversation ends or overruns, tells each person to go, wait or leave, and carries leftovers into the next morning.
+An HTTP service that books the follow-up conversations raised in a daily team meeting. Members submit topics, and when the meeting ends, someone opens the *morning*. The service books around people's other meetings, starts separate groups at once, replans whenever a conversation ends or overruns, tells each person to go, wait, come back or leave, and carries leftovers into the next morning.
 
 ## Running it
 
@@ -8,7 +8,7 @@ The service is for a trusted network. Anyone who can reach it may sign up, and o
 
     stet build && tmp/main
 
-It listens on 127.0.0.1:8080 and keeps its data in data/. Set `HOST`, `PORT` and `DATA` to change those, and `HOSTS` to the names that it's reached by. This session uses curl and Python:
+It listens on 127.0.0.1:8080 and keeps its data in data/. Set `HOST`, `PORT` and `DATA` to change those, and `HOSTS` to the names that it's reached by. Data from before there were busy times still loads, but that release can't read what this one saves. This session uses curl and Python:
 
 ```sh
 api() { curl -s -w '\n' -H "Authorization: Bearer $1" "127.0.0.1:8080$2" ${3:+--json "$3"}; }
@@ -61,27 +61,30 @@ NOTES.md has the finer rules and the limits.
 
 Proved, for every input:
 - A conversation starts only if all its essential people are waiting and have time for it, and what it waits on is settled. It keeps those people until it ends, its topic can't change meanwhile, and nobody is in two at once.
+- Nobody, essential or guest, is booked for or called into a conversation whose planned minutes include one that the morning has down as busy for them. For bookings, that's because each one that the planner proposes is checked. When a morning opens, and when a busy time is added or removed during it, its busy minutes are set to exactly those that the team's busy times cover. Whether a busy time covers a given date and time on the clock is only tested.
+- A morning that's under way always has a time set for its next review. If nothing is running, that's no later than its next booking, or the next minute if that's later. That the timer then runs, even after a restart, and starts the conversation is only tested.
 - No route or timer calls back someone who is finished, until that morning is past: it's a later date, and an hour after its free time. Directions are given exactly until then. That the routes pass in the right time and time zone is only tested.
-- Directions say `finished` exactly when that's recorded. They say `go` exactly when the person is in a conversation, and name its topic and place. Whoever is told to `wait` has a booking for a topic that hasn't begun, and `next` is the earliest of theirs. That the routes send the caller's own directions, and the wording of the message to wait, are only tested.
+- Directions say `finished` exactly when that's recorded. They say `go` exactly when the person is in a conversation, and name its topic and place. They say `busy` exactly when the person would otherwise wait, in a busy minute of theirs. Whoever is told `wait` or `busy` has a booking for a topic that hasn't begun, and `next` is the earliest of theirs. That the routes send the caller's own directions, and the wording of the messages to wait and to come back, are only tested.
 - A carried-over topic ranks above a new one of the same urgency, and every order that the planner tries gives topics their turns by rank. Once the search has decided which topics of a rank are booked, it doesn't change that for the ranks below. The search for a slot returns the earliest one that's free in the timetable.
 - No route or timer loses a topic. Each is kept as it was, carried over or settled, apart from the one that its author or the lead is revising or withdrawing. Only ending its conversation settles a topic, its number is never used again, and only a team's last member can delete the team with its topics.
 - Withdrawing removes just the one topic, and the board allows it exactly when that's open and nothing waits on it. When a morning's leftovers are carried over, each counts as carried once more, and loses nothing but its settled prerequisites.
-- Every change to a board's topics or morning raises the count that the event stream follows.
+- Every change to a board's topics, busy times or morning raises the count that the event stream follows.
 - No route lets someone who is signed in change a team that they aren't in, except by adding themselves to it. That this takes the join code is only tested.
-- The lookup by which routes read a team, its topics and its mornings succeeds exactly for its members. Neither its answer nor its refusal depends on a team that the caller isn't in.
+- The lookup by which routes read a team, its topics, its busy times and its mornings succeeds exactly for its members. Neither its answer nor its refusal depends on a team that the caller isn't in.
 
 The proofs about routes take the store's word for what it saves.
 
 Checked on every change: a change with no caller, such as the timer's, only touches a board that's due, and nobody is in more than 100 teams.
 
 Only tested:
-- That a new topic doesn't cost a carried-over one of the same urgency its booking, unless a topic of higher rank waits on it. Carried-over topics may trade places to suit a new one, so one of them can start later than it would have. But each plan books the same ones with or without the new topics, and they keep their bookings as new topics are submitted, revised or withdrawn, and as conversations end on time. The tests include prerequisites, short free time, replans, and teams that use up the search. Two things can still take a booking away:
-  - The morning doesn't go to plan, as when a conversation ends early or overruns. The time that's left is then shared out again by rank, but a conversation that has begun keeps its people, even if its topic is new.
+- That a new topic doesn't cost a carried-over one of the same urgency its booking, unless a topic of higher rank waits on it. Carried-over topics may trade places to suit a new one, so one of them can start later than it would have. But each plan books the same ones with or without the new topics, and they keep their bookings as new topics are submitted, revised or withdrawn, and as conversations end and people come back on time. The tests include prerequisites, short free time, busy times, replans, and teams that use up the search. Two things can still take a booking away:
+  - The morning doesn't go to plan, as when a conversation ends early or overruns, a busy time is added or removed, or the service is down when someone comes back. The time that's left is then shared out again by rank, but a conversation that has begun keeps its people, even if its topic is new.
   - A topic of higher rank that waits on more than four others, directly or not, turns out to fit after all, since the planner doesn't try that many in every order.
-- That a topic that waits on up to four others is left out only if no times would fit them all, around the conversations that have begun and what's booked for topics of its own rank and above.
-- The rest of the planner, including that a booking can be kept. Its order comes from a bounded search, and may not be the best possible. On generated mornings of a dozen topics, it has about half the waiting of first come, first served.
+- That a topic that waits on up to four others is left out only if no times would fit them all, around busy minutes, the conversations that have begun and what's booked for topics of its own rank and above.
+- The rest of the planner, including that a booking can be kept, and that busy minutes don't count as waiting. Its order comes from a bounded search, and may not be the best possible. On generated mornings of a dozen topics, it has about half the waiting of first come, first served.
 - That a morning never stalls, that its leftovers are carried just once, and what happens in an overrun.
-- That no reply to a stranger or a former member depends on a team's topics or mornings. How long a reply takes isn't compared.
+- That no reply to a stranger or a former member depends on a team's topics, busy times or mornings. How long a reply takes isn't compared.
+- Which busy times are accepted, who may add and remove them, and when they go.
 - Guests, places, the other roles, join codes, time zones, the event stream, and surviving crashes and power failures.
 
-At the largest size, of 64 people and 200 topics, a replan takes up to about a tenth of a second, and other teams' changes wait for it. One account that replanned 40 such mornings at once held them up for 0.8 s. Deleting an account replans all of its teams in one change, which took 2.8 s with 100 such mornings under way.
+At the largest size, of 64 people, 200 topics and 20 busy times each, a replan takes up to about a tenth of a second, and other teams' changes wait for it. One account that replanned 40 such mornings at once held them up for 0.8 s. Deleting an account replans all of its teams in one change, which took 2.8 s with 100 such mornings under way.
