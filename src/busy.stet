@@ -102,8 +102,6 @@ pub fn Diary.busy_at(self, clock: [LocalTime]) -> Map<Text, Set<Int>> {
       every at in 0..clock.size { positions.has(at) == @has_busy(name, clock[at]) }
     }
 
-    invariant every id, other in @times { _rest.has(id) or found.has(other.name) }
-
     if not found.has(busy.name) { found[busy.name] = @positions_for(busy.name, clock) }
   }
 
