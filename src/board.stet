@@ -385,6 +385,35 @@ pub fn Board.extend_conversation(edit self, id: TopicId, minutes: Minutes, now: 
   })
 }
 
+pub fn Board.bring_in(edit self, id: TopicId, name: Str, members: [Text], now: Moment) {
+  if not members.has(name) { fail invalid("name", "Someone named isn't in the team.") }
+  @change_morning(now, (edit latest) => {
+    check_is_running(latest, id)
+
+    // The timer is late, and replanning would end the conversation.
+    if latest.minute == latest.last_minute() {
+      fail error.conflict("It's an hour past the free time.", code: "too_long")
+    }
+
+    check_is_waiting(latest, name, id)
+    if not latest.try_bring_in(id, name) {
+      fail error.conflict("They're busy during some of that conversation.", code: "busy")
+    }
+
+    :other
+  })
+}
+
+fn check_is_waiting(latest: Morning, name: Str, wanted_in: TopicId) {
+  match latest.status_of(name) {
+    :waiting => {}
+    :talking(id) if id == wanted_in =>
+      fail error.conflict("They're already in that conversation.", code: "already_in")
+    :talking(_) => fail error.conflict("They're in another conversation.", code: "in_another")
+    :finished => fail error.conflict("They're finished for this morning.", code: "finished")
+  }
+}
+
 fn check_is_running(latest: Morning, id: TopicId) {
   if not latest.is_running(id) {
     fail error.conflict("That topic isn't being discussed.", code: "not_running")

@@ -20,7 +20,7 @@ pub type Outcome = settled | unsettled
 // It's running until it has an outcome. After that, `end` is when it really ended.
 pub data Conversation {
   proposal: Proposal,
-  guests: List<Text>,  // the optional people who were there when it began
+  guests: List<Text>,  // those who were there when it began or were brought in, even if they left
   place: Text,
   start: Minute,
   end: Minute,
@@ -207,6 +207,22 @@ pub fn Morning.set_free_for(edit self, name: Str, minutes: Size) {
   require @status_of(name) is not :finished
 
   @people[name].free_until = min(@minute + minutes, @length)
+}
+
+// Makes someone who is waiting a guest in a conversation. Returns false if they're busy in any of
+// its planned minutes, or in this one, which in an overrun is past those.
+pub fn Morning.try_bring_in(edit self, id: TopicId, name: Str) -> Bool {
+  require @is_running(id), @status_of(name) is :waiting
+
+  held = @conversations[id]
+  if @is_busy_during(name, @minute, 1)
+      or any minute in held.start..held.end { @is_busy_during(name, minute, 1) } {
+    return false
+  }
+
+  @people[name].status = :talking(id)
+  _ = @conversations[id].guests.push_unique(name)
+  true
 }
 
 // Takes a guest out of their conversation. Returns false for anyone who isn't a guest in one.
