@@ -1,33 +1,14 @@
 // Scenes about busy times, on the real server. Each has a team in Berlin, on Monday 2027-01-11.
-import json
 import tasks
-import tzdata
 import server/scenarios {
   TestClient, becomes_true, checkpoint, day, kill, move_clock, power_loss, start, wait,
 }
-import ./directions { MorningView }
+import ./berlin { on_monday, open_at, outline, time_until, wait_until }
 import ./examples { proposal }
-import ./main
-import ./scenes { join, open_morning, settle, sign_up, statuses, submit, team_of_three }
+import ./scenes { join, open_morning, settle, sign_up, statuses, submit }
 import ./topics { Proposal }
 
 with scenarios
-
-// How long it is until Berlin's clocks show this time on that Monday.
-fn time_until(clock: Str) -> Duration {
-  (time.parse("2027-01-11T{clock}+01:00") else panic("it's a time"))
-    - Moment.from_ms(checkpoint().at)
-}
-
-// The scene is given the team's path, and then Ann, who leads it, Bo and Cy.
-fn on_monday(scene: fn(Text, TestClient, TestClient, TestClient)) {
-  scenarios.run(main.main, autostart: false, () => {
-    move_clock(time_until("09:29:00"))
-    start([])
-    (team, ann, bo, cy) = team_of_three("Europe/Berlin")
-    scene(team, ann, bo, cy)
-  })
-}
 
 const monday = `"date":"2027-01-11"`
 
@@ -162,26 +143,6 @@ test "the stream announces each busy time that's added or removed, even between 
 }
 
 // ## Mornings
-
-fn wait_until(clock: Str) { wait(time_until(clock)) }
-
-fn open_at(clock: Str, lead: TestClient, team: Str) {
-  wait_until(clock)
-  expect open_morning(lead, team, 30).status() == 201
-}
-
-// What's running, what's booked and what's left, as in "2 at 09:30:00 | 1 at 09:50:00 | [3]".
-fn outline(member: TestClient, team: Str) -> Text {
-  berlin = tzdata.load("Europe/Berlin") else panic("it's a zone")
-  view = json.decode<MorningView>(member.get("{team}/morning").body)
-  running =
-    view.conversations.filter(it => it.stage is :running).map(it => (it.topic, it.starts_at))
-  lists = [running, view.upcoming.map(it => (it.topic, it.starts_at))].map(listed => {
-    listed.map(((id, starts_at)) => "{id} at {berlin.format("%T", starts_at)}").join(", ")
-  })
-
-  "{lists.join(" | ")} | {view.for_tomorrow}"
-}
 
 test "a morning waits for a late arrival, and goes on by itself after a restart" {
   on_monday((team, ann, bo, cy) => {
