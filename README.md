@@ -52,7 +52,8 @@ Bodies are JSON. A failure is `{"error", "message"}`, with `field` if one is at 
 | `GET …/morning/events` | | Sends a server-sent event named `changed` whenever those two, or the busy times, should be read again |
 | `POST …/topics/:id/end` | `settled` | Ends a conversation, for those in it or the lead |
 | `POST …/topics/:id/extend` | `minutes` | Asks for more time, likewise |
-| `POST …/morning/me/step-out` | | Leaves a conversation in which you're optional |
+| `POST …/topics/:id/bring-in` | `name` | Brings someone who is waiting into it as a guest, likewise. It's 409 if they're finished, in a conversation, or busy now or in any of its planned minutes |
+| `POST …/morning/me/step-out` | | Leaves a conversation in which you're a guest |
 | `PUT …/morning/people/:name` | `free_for` | Says how many more minutes you have. The lead may say so for anyone |
 
 NOTES.md has the finer rules and the limits.

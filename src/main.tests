@@ -7,7 +7,9 @@ import server/scenarios {
   Reply, TestClient, anonymous, kill, start, becomes_true, day, stored_rows, wait,
 }
 import server/two_worlds
-import ./scenes { found_team, join, open_morning, settle, sign_up, statuses, submit, team_of_three }
+import ./scenes {
+  bring, found_team, join, open_morning, settle, sign_up, statuses, submit, team_of_three,
+}
 import ./examples { proposal }
 
 with scenarios
@@ -374,6 +376,7 @@ test "neither a stranger nor a former member can tell what a team has done" {
       _ = outsider.put("{team}/morning/people/bo", `{"free_for":0}`)
       _ = outsider.post("{team}/morning/me/step-out", "")
       _ = outsider.post("{team}/topics/1/extend", `{"minutes":1}`)
+      _ = bring(outsider, team, 1, "bo")
       _ = settle(outsider, team, 1)
       _ = outsider.post("{team}/busy", weekly_call)
     }
@@ -395,6 +398,7 @@ test "a stranger can't tell that a team exists, or learn its code" {
       team = "/teams/{founded.text_at("id")}"
       _ = zed.post("{team}/members", `{"join_code":"a guess"}`)
       _ = zed.post("{team}/morning/me/step-out", "")
+      _ = bring(zed, team, 1, "ann")
       _ = zed.post("{team}/busy", weekly_call)
     },
     except: ["POST /teams/:team/members"],
@@ -420,6 +424,7 @@ fn set_up_customer(name: Str) -> Customer {
   submit(member, team, proposal(10, "{name} {name}3", "{name}2"))
   submit(lead, team, proposal(5, "{name} {name}3", "{name}2", after: [1]))
   submit(lead, team, proposal(5, name, "{name}2 {name}3", after: [1, 2]))
+  submit(member, team, proposal(5, "{name}2", after: [3]))  // So stepping out doesn't finish them.
   dated = `{"from":"09:20","until":"09:30","date":"2027-03-01"}`
   expect lead.post("{team}/busy", dated).status() == 201
   expect member.post("{team}/busy", weekly_call).status() == 201
@@ -427,6 +432,7 @@ fn set_up_customer(name: Str) -> Customer {
   opening = json.object().put("minutes", 60).put("places", places)
   expect lead.post("{team}/morning", opening.finish()).status() == 201
   expect member.post("{team}/morning/me/step-out", "").status() == 200
+  expect bring(lead, team, 1, "{name}2").status() == 200
   expect settle(lead, team, 1).status() == 200
   Customer {
     people: [lead, member],

@@ -19,6 +19,7 @@ pub fn add_routes(edit router: http.Router<Text>) {
   router.write("PUT /teams/:team/morning/people/:name", set_free_time)
   router.write("POST /teams/:team/topics/:id/end", end)
   router.write("POST /teams/:team/topics/:id/extend", extend)
+  router.write("POST /teams/:team/topics/:id/bring-in", bring_in)
   router.background(() => review_mornings_when_due())
 }
 
@@ -122,6 +123,24 @@ fn extend(
     state.change_team(tx, team, (viewer, edit found) => {
       viewer.permit_steering(found.board, id)
       found.board.extend_conversation(id, extension.minutes, tx.now)
+      http.json_of(200, overview(found, tx.now))
+    })
+  })
+}
+
+data Guest is Json { name: Text }
+
+fn bring_in(
+  caller: SignedIn<Text>,
+  request: Request,
+  team: Str,
+  id: TopicId,
+  guest: Guest,
+) -> Response {
+  database.write(request, caller, (state, tx) => {
+    state.change_team(tx, team, (viewer, edit found) => {
+      viewer.permit_steering(found.board, id)
+      found.board.bring_in(id, guest.name, found.names(), tx.now)
       http.json_of(200, overview(found, tx.now))
     })
   })

@@ -40,6 +40,10 @@ pub fn settle(member: TestClient, team: Str, id: Int) -> Reply {
   member.post("{team}/topics/{id}/end", `{"settled":true}`)
 }
 
+pub fn bring(member: TestClient, team: Str, id: Int, name: Str) -> Reply {
+  member.post("{team}/topics/{id}/bring-in", json.object().put("name", name).finish())
+}
+
 // What each of these people is told to do, as in "go wait finished".
 pub fn statuses(people: [TestClient], team: Str) -> Text {
   people.map(person => person.get("{team}/morning/me").text_at("status")).join(" ")

@@ -1,0 +1,188 @@
+// Scenes about bringing someone into a conversation, on the real server.
+import tasks
+import server/scenarios { TestClient, day, kill, move_clock, power_loss, start }
+import ./berlin { on_monday, open_at, outline, wait_until }
+import ./examples { proposal }
+import ./scenes { bring, join, settle, sign_up, statuses, submit }
+import ./topics { Proposal }
+
+with scenarios
+
+// It's 09:33. Ann and Bo are discussing topic 1 until 09:40, and Cy is waiting for topic 2.
+fn with_cy_waiting(scene: fn(Text, TestClient, TestClient, TestClient)) {
+  on_monday((team, ann, bo, cy) => {
+    submit(ann, team, Proposal { ..proposal(10, "ann bo", urgency: :high), title: "Flaky test" })
+    submit(ann, team, Proposal { ..proposal(5, "bo cy"), title: "Release date" })
+    open_at("09:30:00", ann, team)
+    wait_until("09:33:01")
+    scene(team, ann, bo, cy)
+  })
+}
+
+const all_three = `["ann","bo","cy"]`
+
+test "someone who is brought in is told to go, and the stream announces it" {
+  with_cy_waiting((team, ann, bo, cy) => {
+    ends_at = ann.get("{team}/morning").text_at("conversations.0.ends_at")
+    expect ends_at.starts_with("2027-01-11T08:40:00")
+    events = cy.stream("{team}/morning/events")
+    expect events.next(5s).contains("changed")
+    brought = bring(bo, team, 1, "cy")
+    expect brought.status() == 200 and events.next(5s).contains("changed")
+    expect brought.body == ann.get("{team}/morning").body
+    expect brought.json_at("conversations.0.people") == all_three
+    expect brought.text_at("conversations.0.ends_at") == ends_at
+
+    told = cy.get("{team}/morning/me")
+    expect told.text_at("status") == "go"
+    expect told.text_at("message") == "Go to Huddle 1 for: Flaky test"
+    expect told.int_at("next.topic") == 2 and told.text_at("next.starts_at") == ends_at
+  })
+}
+
+test "someone who is brought in may end the conversation, and is still listed in it" {
+  with_cy_waiting((team, ann, bo, cy) => {
+    expect bring(bo, team, 1, "cy").status() == 200
+    wait_until("09:38:01")
+    ended = settle(cy, team, 1)
+    expect ended.status() == 200 and ended.json_at("conversations.0.people") == all_three
+    expect outline(ann, team) == "2 at 09:38:00 |  | []"
+    expect statuses([ann, bo, cy], team) == "finished go go"
+  })
+}
+
+test "someone who is brought in may extend the conversation, and bring in someone else" {
+  on_monday((team, ann, bo, cy) => {
+    for wanted in [proposal(10, "ann"), proposal(5, "bo cy", after: [1])] {
+      submit(ann, team, wanted)
+    }
+
+    open_at("09:30:00", ann, team)
+    expect bring(ann, team, 1, "cy").status() == 200
+    expect cy.post("{team}/topics/1/extend", `{"minutes":2}`).status() == 200
+    expect bring(cy, team, 1, "bo").status() == 200 and statuses([ann, bo, cy], team) == "go go go"
+    expect outline(ann, team) == "1 at 09:30:00 | 2 at 09:42:00 | []"
+  })
+}
+
+test "someone who steps out and is brought in again is listed once" {
+  with_cy_waiting((team, ann, bo, cy) => {
+    expect bring(bo, team, 1, "cy").status() == 200
+    wait_until("09:35:01")
+    expect cy.post("{team}/morning/me/step-out", "").status() == 200
+    told = cy.get("{team}/morning/me")
+    expect told.text_at("status") == "wait"
+    expect told.text_at("message") == "Wait until about 09:40 for: Release date"
+    wait_until("09:36:01")
+    expect bring(ann, team, 1, "cy").status() == 200
+    expect settle(ann, team, 1).json_at("conversations.0.people") == all_three
+  })
+}
+
+test "the lead brings someone into a conversation from outside it, and their booking moves" {
+  on_monday((team, ann, bo, cy) => {
+    for wanted in [
+      proposal(10, "bo", urgency: :high),
+      proposal(4, "ann", urgency: :high),
+      proposal(5, "ann cy", after: [2]),
+    ] {
+      submit(ann, team, wanted)
+    }
+
+    open_at("09:30:00", ann, team)
+    expect outline(ann, team) == "1 at 09:30:00, 2 at 09:30:00 | 3 at 09:34:00 | []"
+    wait_until("09:32:01")
+    expect bring(ann, team, 1, "cy").status() == 200
+    expect outline(ann, team) == "1 at 09:30:00, 2 at 09:30:00 | 3 at 09:40:00 | []"
+    wait_until("09:34:01")
+    expect settle(ann, team, 2).status() == 200 and statuses([ann, bo, cy], team) == "wait go go"
+    wait_until("09:40:01")
+    expect settle(bo, team, 1).status() == 200 and outline(ann, team) == "3 at 09:40:00 |  | []"
+  })
+}
+
+test "someone may be brought into an overrun, which is still one" {
+  with_cy_waiting((team, _, bo, cy) => {
+    wait_until("09:43:01")
+    expect statuses([cy], team) == "wait"
+    brought = bring(bo, team, 1, "cy")
+    expect brought.status() == 200 and statuses([cy], team) == "go"
+    expect brought.text_at("conversations.0.stage") == "overrunning"
+    expect brought.text_at("conversations.0.ends_at").starts_with("2027-01-11T08:40:00")
+  })
+}
+
+test "a guest outlasts a restart, but isn't carried over with the topic" {
+  with_cy_waiting((team, ann, bo, cy) => {
+    expect bring(bo, team, 1, "cy").status() == 200
+    wait_until("09:35:01")
+    if each(false, true) { power_loss() } else { kill() }
+    start([])
+    told = cy.get("{team}/morning/me")
+    expect told.text_at("status") == "go" and told.int_at("now.topic") == 1
+    wait_until("09:40:01")
+    expect ann.post("{team}/topics/1/end", `{"settled":false}`).status() == 200
+    wait_until("09:45:01")
+    expect settle(cy, team, 2).status() == 200
+
+    move_clock(day)
+    topic = ann.get("{team}/topics/1")
+    expect topic.int_at("carried") == 1
+    expect topic.json_at("essential") == `["ann","bo"]` and topic.json_at("optional") == "[]"
+  })
+}
+
+test "a refusal to bring someone in says why, and changes nothing" {
+  with_cy_waiting((team, ann, _, cy) => {
+    (dee, zed) = (sign_up("dee"), sign_up("zed"))
+    expect join(dee, team, ann).status() == 200
+    busy = `{"from":"09:38","until":"09:39","days":["mon"]}`
+    expect cy.post("{team}/busy", busy).status() == 201
+    before = ann.get("{team}/morning").body
+    events = ann.stream("{team}/morning/events")
+    expect events.next(5s).contains("changed")
+
+    expect bring(cy, team, 1, "cy").status() == 403
+    unknown = bring(ann, team, 1, "zed")
+    expect unknown.status() == 400 and unknown.text_at("field") == "name"
+    conflicts: List<(Int, Str, Str)> = [
+      (1, "bo", "They're already in that conversation."),
+      (2, "cy", "That topic isn't being discussed."),
+      (9, "cy", "That topic isn't being discussed."),
+      (1, "cy", "They're busy during some of that conversation."),
+      (1, "dee", "They're finished for this morning."),
+    ]
+
+    for (id, name, message) in conflicts {
+      refused = bring(ann, team, id, name)
+      expect refused.status() == 409 and refused.text_at("message") == message
+    }
+
+    (hidden, missing) = (bring(zed, team, 1, "cy"), bring(zed, "/teams/none", 1, "cy"))
+    expect hidden.status() == 404 and missing.status() == 404 and hidden.body == missing.body
+    expect not events.read_for(5s).any(it => it.contains("changed"))
+    expect ann.get("{team}/morning").body == before
+  })
+}
+
+test "when two conversations want someone at once, just one gets them" {
+  on_monday((team, ann, bo, cy) => {
+    for wanted in [proposal(10, "ann"), proposal(10, "bo"), proposal(5, "cy", after: [1, 2])] {
+      submit(ann, team, wanted)
+    }
+
+    open_at("09:30:00", ann, team)
+    asks = [(ann, 1), (bo, 2), (ann, 2)]
+    replies = simulate(only: [], () => {
+      tasks.map_index(3, i => bring(asks[i].0, team, asks[i].1, "cy").status())
+    })
+
+    expect replies.sorted() == [200, 409, 409]
+    winner = asks[replies.find(200) else panic("one got her")].1
+    expect cy.get("{team}/morning/me").int_at("now.topic") == winner
+    for id in [1, 2] {
+      listed = settle(ann, team, id).json_at("conversations.{id - 1}.people")
+      expect listed.contains("cy") == (id == winner)
+    }
+  })
+}
