@@ -28,6 +28,7 @@ type Event =
   | withdraw(u8)
   | end(u8, Outcome)
   | extend(u8, Short)
+  | bring_in(u8, Someone)
   | step_out(Someone)
   | run_short(Someone, Short)
   | dismiss(Someone)
@@ -67,6 +68,7 @@ type World {
   told_finished: Set<(time.Date, Text)> = Set(),
   busy: Map<BusyId, (Text, Moment, Moment)> = Map(),  // who, from and until
   begun: Set<(time.Date, TopicId)> = Set(),
+  brought: Set<(time.Date, TopicId, Text)> = Set(),
 }
 
 fn World.running(self) -> List<TopicId> { @board.latest.map(latest => latest.running()) else [] }
@@ -108,6 +110,7 @@ fn World.apply(edit self, event: Event) {
       }
     }
     :extend(number, minutes) => @board.extend_conversation(pick(@running(), number), minutes, @now)
+    :bring_in(number, who) => @bring_in(pick(@running(), number), everyone[who])
     :step_out(who) => @board.step_out(everyone[who], @now)
     :run_short(who, minutes) => @board.set_free_for(everyone[who], minutes, @now)
     :dismiss(who) => {
@@ -134,6 +137,33 @@ fn World.apply(edit self, event: Event) {
     }
     :open_again => @open(30)
   }
+}
+
+fn World.bring_in(edit self, id: TopicId, name: Str) {
+  (was, is_possible) = (copy @board, @may_bring_in(id, name))
+  @board.bring_in(id, name, everyone, @now) catch e {
+    expect not is_possible and e.status == 409
+    fail e
+  }
+
+  expect is_possible and @board.topics == was.topics
+  (before, after) = (overview(was, Zone.new_utc(), @now), overview(@board, Zone.new_utc(), @now))
+  for i, held in before.conversations {
+    joined = everyone.filter(it => held.people.has(it) or it == name)
+    expect after.conversations[i].people == if held.topic == id { joined } else { held.people }
+    expect after.conversations[i].ends_at == held.ends_at
+  }
+
+  _ = @brought.add((after.date, id, name))
+}
+
+fn World.may_bring_in(self, id: TopicId, name: Str) -> Bool {
+  if not @running().has(id) { return false }
+  view = overview(@board, Zone.new_utc(), @now)
+  held = view.conversations.first_where(it => it.topic == id) else panic("it's running")
+  @now < view.free_until + 1h
+    and view.people.any(it => it.name == name and it.status is :wait)
+    and not @is_any_busy([name], held.starts_at, held.ends_at)
 }
 
 fn World.open(edit self, minutes: Int) {
@@ -180,9 +210,15 @@ fn World.check(edit self) {
 
     expect @owed[held.topic].essential.all(name => held.people.has(name))
     expect @owed[held.topic].after.all(id => @settled.has(id))
-    expect held.people.all(
-      name => (@owed[held.topic].essential + @owed[held.topic].optional).has(name)
-    )
+    named = @owed[held.topic].essential + @owed[held.topic].optional
+    expect held.people.all(name => named.has(name) or @brought.has((view.date, held.topic, name)))
+  }
+
+  // Once a conversation has ended, whoever was brought into it is listed once.
+  for held in view.conversations.filter(it => it.stage is :settled | :unsettled) {
+    for name in everyone.filter(it => @brought.has((view.date, held.topic, it))) {
+      expect held.people.count(it => it == name) == 1
+    }
   }
 
   for booked in view.upcoming {
@@ -240,6 +276,35 @@ test "whatever happens, nobody is double-booked, called back or kept for nothing
     world.check()
     events = day.events.filter(it => has_busy_times or it is not :add_busy(_) | :remove_busy(_))
     for event in events.first_items(40) { world.play(event) }
+  }
+}
+
+// Most people have a booking to wait for, so that many of the attempts succeed.
+test "however people are brought in and step out, the same rules hold" {
+  var world = World { now: Moment.epoch() + 9h }, rng = random.new(each(0..200))
+  for _ in 0..10 {
+    people = (rng.below(6), rng.below(6))
+    world.play(:submit(Wish {
+      minutes: 1 + rng.below(12),
+      urgency: :normal,
+      people,
+      guest: rng.below(6),
+      after: none,
+    }))
+  }
+
+  world.open(60)
+  world.check()
+  for _ in 0..40 {
+    (number, who) = (u8(rng.below(256)), rng.below(6))
+    world.play(match rng.below(10) {
+      0 => :end(number, if number < 128 { :settled } else { :unsettled })
+      1 => :extend(number, 1 + rng.below(5))
+      2 => :add_busy(Errand { who, delay: 1 + rng.below(12), minutes: 1 + rng.below(3) })
+      3 | 4 => :pass(rng.below(300))
+      5 | 6 => :step_out(who)
+      else => :bring_in(number, who)
+    })
   }
 }
 
