@@ -7,7 +7,7 @@ import zone { Zone }
 import server/store
 import ./busy { BusyId, BusyTime, Diary }
 import ./dispatch { Appointment, Cause, has_bookings_for_all_waiting }
-import ./morning { Minute, Morning, Outcome }
+import ./morning { Conversation, Minute, Morning, Outcome }
 import ./topics { Label, Minutes, Proposal, Topic, TopicId, invalid }
 
 pub const max_topics = 200
@@ -386,31 +386,66 @@ pub fn Board.extend_conversation(edit self, id: TopicId, minutes: Minutes, now: 
 }
 
 pub fn Board.bring_in(edit self, id: TopicId, name: Str, members: [Text], now: Moment) {
+  claim succeeds
+    == (members.has(name)
+      and old @latest is some(was)
+      and may_bring_in(was, id, name, was.minute_at(now)))
+  claim if succeeds {
+    old @latest is some(was) and @latest is some(latest) and has_brought_in(was, latest, id, name)
+  }
+
+  claim identical(@topics, old @topics)
+
   if not members.has(name) { fail invalid("name", "Someone named isn't in the team.") }
   @change_morning(now, (edit latest) => {
-    check_is_running(latest, id)
-
-    // The timer is late, and replanning would end the conversation.
-    if latest.minute == latest.last_minute() {
-      fail error.conflict("It's an hour past the free time.", code: "too_long")
-    }
-
-    check_is_waiting(latest, name, id)
-    if not latest.try_bring_in(id, name) {
-      fail error.conflict("They're busy during some of that conversation.", code: "busy")
-    }
-
+    add_guest(edit latest, id, name)
     :other
   })
 }
 
-fn check_is_waiting(latest: Morning, name: Str, wanted_in: TopicId) {
+// The conversation is running and the morning has time left. The person is waiting, and isn't busy
+// in this minute or any of its planned ones.
+spec fn may_bring_in(latest: Morning, id: TopicId, name: Str, minute: Int) -> Bool {
+  latest.conversations.get(id) is some(held)
+    and held.outcome is none
+    and minute != latest.last_minute()
+    and latest.people.get(name)?.status == :waiting
+    and not latest.is_busy(name, minute)
+    and every planned in held.start..held.end { not latest.is_busy(name, planned) }
+}
+
+// They're in the conversation and on its record, it's otherwise the same, and nobody has left it or
+// any other.
+spec fn has_brought_in(before: Morning, after: Morning, id: TopicId, name: Str) -> Bool {
+  after.people.get(name)?.status == :talking(id)
+    and morning.takes_nobody_out(before, after)
+    and before.conversations.get(id) is some(was)
+    and after.conversations.get(id) is some(held)
+    and held.guests.has(name)
+    and Conversation { ..held, guests: was.guests } == was
+}
+
+fn add_guest(edit latest: Morning, id: TopicId, name: Str) {
+  claim succeeds == may_bring_in(old latest, id, name, (old latest).minute)
+  claim if succeeds { has_brought_in(old latest, latest, id, name) }
+
+  check_is_running(latest, id)
+
+  // The timer is late, and replanning would end the conversation.
+  if latest.minute == latest.last_minute() {
+    fail error.conflict("It's an hour past the free time.", code: "too_long")
+  }
+
   match latest.status_of(name) {
     :waiting => {}
-    :talking(id) if id == wanted_in =>
+    :talking(other) if other == id =>
       fail error.conflict("They're already in that conversation.", code: "already_in")
     :talking(_) => fail error.conflict("They're in another conversation.", code: "in_another")
     :finished => fail error.conflict("They're finished for this morning.", code: "finished")
+  }
+
+  if not latest.try_bring_in(id, name) {
+    fail error.conflict("They're busy during some of that conversation.", code: "busy")
   }
 }
 
@@ -532,6 +567,12 @@ fn redirect(
   claim has_bookings_for_all_waiting(latest, plan)
   claim latest.is_over() or avoids_busy_minutes(latest, all, plan)
   claim morning.keeps_busy_minutes(old latest, latest)
+
+  // Except in the morning's last minute, it leaves the conversations that have begun alone.
+  claim if (old latest).minute != (old latest).last_minute() {
+    morning.takes_nobody_out(old latest, latest)
+      and every id, held in (old latest).conversations { latest.conversations.get(id) == held }
+  }
 
   if latest.minute == latest.last_minute() { latest.end_all_unsettled() }
   plan = dispatch.dispatch(edit latest, pending(all, latest), plan, cause)

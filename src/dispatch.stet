@@ -1,5 +1,5 @@
 // Plans the rest of a morning, starts what's due, and releases whoever isn't needed any more.
-import ./morning { Minute, Morning, keeps_busy_minutes, keeps_finished }
+import ./morning { Minute, Morning, keeps_busy_minutes, keeps_finished, takes_nobody_out }
 import ./planner { Plan, Request }
 import ./timetable { Group, Timetable }
 import ./topics { Minutes, Rank, Topic, TopicId }
@@ -41,6 +41,7 @@ pub fn dispatch(
   cause: Cause = :other,
 ) -> List<Appointment> {
   claim keeps_finished(old morning, morning), keeps_busy_minutes(old morning, morning)
+  claim takes_nobody_out(old morning, morning)
 
   // It only starts pending topics, each with the people and the prerequisites that it names.
   claim every id, held in morning.conversations {
@@ -63,7 +64,7 @@ pub fn dispatch(
   roster = Roster { names: morning.people.keys() }
   standing = standing_count(morning, pending, previous, cause)
   for booking in best_plan(morning, roster, pending, previous, standing).bookings {
-    invariant keeps_busy_minutes(old morning, morning)
+    invariant keeps_busy_minutes(old morning, morning), takes_nobody_out(old morning, morning)
     invariant every booked in upcoming { is_for_one_of(pending, booked, (old morning).busy) }
 
     (id, topic) = pending[booking.request]

@@ -82,6 +82,12 @@ pub fn keeps_finished(before: Morning, after: Morning) -> Bool {
     }
 }
 
+pub spec fn takes_nobody_out(before: Morning, after: Morning) -> Bool {
+  every name, person in before.people {
+    if person.status is :talking(_) { after.people.get(name)?.status == person.status }
+  }
+}
+
 // `free_until` has everyone in the team.
 pub fn Morning.new(
   date: time.Date,
