@@ -61,6 +61,19 @@ def run_morning(tokens, topic_for, busy_for=None):
         send("POST", "/busy", last_busy)
         morning = send("GET", "/morning")
 
+    # Guests step out until one is left waiting, who is then brought back.
+    first = morning["conversations"][0]["topic"]
+    for name in topics[first].get("optional", []):
+        if name not in morning["conversations"][0]["people"]:
+            continue
+        morning = send("POST", "/morning/me/step-out", token=tokens[name])
+        if morning["people"][names.index(name)]["status"] == "wait":
+            morning = send("POST", "/topics/{id}/bring-in", {"name": name}, id=first)
+            assert name in morning["conversations"][0]["people"]
+            break
+    else:
+        assert "optional" not in topics[first]
+
     settled = 0
     while not morning["is_over"] and (to_the_end or settled < 10):
         running = next((held["topic"] for held in morning["conversations"] if held["stage"].endswith("running")), None)
