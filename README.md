@@ -63,6 +63,7 @@ NOTES.md has the finer rules and the limits.
 Proved, for every input:
 - A conversation starts only if all its essential people are waiting and have time for it, and what it waits on is settled. It keeps those people until it ends, its topic can't change meanwhile, and nobody is in two at once.
 - Nobody, essential or guest, is booked for or called into a conversation whose planned minutes include one that the morning has down as busy for them. For bookings, that's because each one that the planner proposes is checked. When a morning opens, and when a busy time is added or removed during it, its busy minutes are set to exactly those that the team's busy times cover. Whether a busy time covers a given date and time on the clock is only tested.
+- The board brings someone in exactly when they're a member who is waiting, the conversation is running, it isn't yet an hour past the free time, and the morning doesn't have them down as busy in that minute or any of the conversation's planned ones. They're then in it and among its guests, it's due to end when it was, nobody has left it or any other conversation, and no topic has changed. Who may ask, and that a guest is listed just once after the end, are only tested.
 - A morning that's under way always has a time set for its next review. If nothing is running, that's no later than its next booking, or the next minute if that's later. That the timer then runs, even after a restart, and starts the conversation is only tested.
 - No route or timer calls back someone who is finished, until that morning is past: it's a later date, and an hour after its free time. Directions are given exactly until then. That the routes pass in the right time and time zone is only tested.
 - Directions say `finished` exactly when that's recorded. They say `go` exactly when the person is in a conversation, and name its topic and place. They say `busy` exactly when the person would otherwise wait, in a busy minute of theirs. Whoever is told `wait` or `busy` has a booking for a topic that hasn't begun, and `next` is the earliest of theirs. That the routes send the caller's own directions, and the wording of the messages to wait and to come back, are only tested.
@@ -79,13 +80,13 @@ Checked on every change: a change with no caller, such as the timer's, only touc
 
 Only tested:
 - That a new topic doesn't cost a carried-over one of the same urgency its booking, unless a topic of higher rank waits on it. Carried-over topics may trade places to suit a new one, so one of them can start later than it would have. But each plan books the same ones with or without the new topics, and they keep their bookings as new topics are submitted, revised or withdrawn, and as conversations end and people come back on time. The tests include prerequisites, short free time, busy times, replans, and teams that use up the search. Two things can still take a booking away:
-  - The morning doesn't go to plan, as when a conversation ends early or overruns, a busy time is added or removed, or the service is down when someone comes back. The time that's left is then shared out again by rank, but a conversation that has begun keeps its people, even if its topic is new.
+  - The morning doesn't go to plan, as when a conversation ends early, overruns or is extended, someone is brought in, a busy time is added or removed, or the service is down when someone comes back. The time that's left is then shared out again by rank, but a conversation that has begun keeps its people, even if its topic is new.
   - A topic of higher rank that waits on more than four others, directly or not, turns out to fit after all, since the planner doesn't try that many in every order.
 - That a topic that waits on up to four others is left out only if no times would fit them all, around busy minutes, the conversations that have begun and what's booked for topics of its own rank and above.
 - The rest of the planner, including that a booking can be kept, and that busy minutes don't count as waiting. Its order comes from a bounded search, and may not be the best possible. On generated mornings of a dozen topics, it has about half the waiting of first come, first served.
 - That a morning never stalls, that its leftovers are carried just once, and what happens in an overrun.
 - That no reply to a stranger or a former member depends on a team's topics, busy times or mornings. How long a reply takes isn't compared.
 - Which busy times are accepted, who may add and remove them, and when they go.
-- Guests, places, the other roles, join codes, time zones, the event stream, and surviving crashes and power failures.
+- The rest about guests, and places, the other roles, join codes, time zones, the event stream, and surviving crashes and power failures.
 
 At the largest size, of 64 people, 200 topics and 20 busy times each, a replan takes up to about a tenth of a second, and other teams' changes wait for it. One account that replanned 40 such mornings at once held them up for 0.8 s. Deleting an account replans all of its teams in one change, which took 2.8 s with 100 such mornings under way.
