@@ -41,6 +41,7 @@ pub fn Timetable.earliest(self, group: Group, minutes: Size, not_before: Size) -
 
   var start = not_before
   for minute in not_before..@rows.size {
+    // The stretch from `start` is still too short.
     invariant not_before <= start <= minute and minute - start < minutes
 
     // The group has been free since `start`.
