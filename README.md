@@ -61,20 +61,19 @@ NOTES.md has the finer rules and the limits.
 ## What's proved, and what's tested
 
 Proved, for every input:
-- A conversation starts only if all its essential people are waiting and have time for it, and what it waits on is settled. It keeps those people until it ends, its topic can't change meanwhile, and nobody is in two at once.
-- Nobody, essential or guest, is booked for or called into a conversation whose planned minutes include one that the morning has down as busy for them. For bookings, that's because each one that the planner proposes is checked. When a morning opens, and when a busy time is added or removed during it, its busy minutes are set to exactly those that the team's busy times cover. Whether a busy time covers a given date and time on the clock is only tested.
-- The board brings someone in exactly when they're a member who is waiting, the conversation is running, it isn't yet an hour past the free time, and the morning doesn't have them down as busy in that minute or any of the conversation's planned ones. They're then in it and among its guests, it's due to end when it was, nobody has left it or any other conversation, and no topic has changed. Who may ask, and that a guest is listed just once after the end, are only tested.
-- A morning that's under way always has a time set for its next review. If nothing is running, that's no later than its next booking, or the next minute if that's later. That the timer then runs, even after a restart, and starts the conversation is only tested.
-- No route or timer calls back someone who is finished, until that morning is past: it's a later date, and an hour after its free time. Directions are given exactly until then. That the routes pass in the right time and time zone is only tested.
-- Directions say `finished` exactly when that's recorded. They say `go` exactly when the person is in a conversation, and name its topic and place. They say `busy` exactly when the person would otherwise wait, in a busy minute of theirs. Whoever is told `wait` or `busy` has a booking for a topic that hasn't begun, and `next` is the earliest of theirs. That the routes send the caller's own directions, and the wording of the messages to wait and to come back, are only tested.
-- A carried-over topic ranks above a new one of the same urgency, and every order that the planner tries gives topics their turns by rank. Once the search has decided which topics of a rank are booked, it doesn't change that for the ranks below. The search for a slot returns the earliest one that's free in the timetable.
-- No route or timer loses a topic. Each is kept as it was, carried over or settled, apart from the one that its author or the lead is revising or withdrawing. Only ending its conversation settles a topic, its number is never used again, and only a team's last member can delete the team with its topics.
-- Withdrawing removes just the one topic, and the board allows it exactly when that's open and nothing waits on it. When a morning's leftovers are carried over, each counts as carried once more, and loses nothing but its settled prerequisites.
-- Every change to a board's topics, busy times or morning raises the count that the event stream follows.
-- No route lets someone who is signed in change a team that they aren't in, except by adding themselves to it. That this takes the join code is only tested.
-- The lookup by which routes read a team, its topics, its busy times and its mornings succeeds exactly for its members. Neither its answer nor its refusal depends on a team that the caller isn't in.
+- **Starting.** A conversation starts only if all its essential people are waiting and have time for it, and what it waits on is settled. It keeps those people until it ends, its topic can't change meanwhile, and nobody is in two at once.
+- **Busy times.** Nobody, essential or guest, is booked for or called into a conversation whose planned minutes include one in which they're busy. For bookings, that's because each one that the planner proposes is checked. The morning takes its busy minutes from the team's busy times when it opens, and whenever someone adds or removes one. Someone who is already in a conversation can still be kept into a busy time, by an extension, an overrun or a busy time that's added later.
+- **Bringing someone in.** It works exactly when they're a member who is waiting, the conversation is running, it isn't yet an hour past the free time, and they aren't busy in that minute or any of its planned ones. They're then in it as a guest, it's due to end when it was, nobody has left it or any other conversation, and no topic has changed. Who may ask, and that a guest is listed just once after the end, are only tested.
+- **Going on by itself.** A morning that's under way always has a timer set. If nothing is running, it's set for the next booking or sooner, or for the next minute if that booking is already due. That the timer then runs, even after a restart, and starts the conversation is only tested.
+- **Being finished.** No route or timer calls back someone who is finished, for as long as that morning gives directions. That it gives them until midnight, or an hour after its free time if that's later, is only tested.
+- **Directions.** They say `finished` exactly when the person is. They say `go` exactly when the person is in a conversation, and name its topic and place. They say `busy` exactly when the person would otherwise wait, in a busy minute of theirs. Whoever is told `wait` or `busy` has a booking for a topic that hasn't begun, and `next` is the earliest of theirs. That you're sent your own directions, and the wording of the messages to wait and to come back, are only tested.
+- **Rank.** A carried-over topic ranks above a new one of the same urgency. The planner gives topics their turns by rank, and its search for a slot finds the earliest free one. Its search for a better order never changes which topics of a higher rank are booked. That the final plan therefore favors the carried-over topic is only tested, as described below.
+- **No topic is lost.** After any route or timer, each topic is as it was, carried over or recorded as settled, apart from one that its author or the lead is revising or withdrawing. Only a team's last member can delete the team with its topics. Nothing but ending a conversation settles a topic. That it takes someone sending `"settled": true` for that very topic, and that a withdrawn topic's number isn't used again, are only tested.
+- **Withdrawing and carrying over.** A topic can be withdrawn exactly when it's open and nothing waits on it, and that removes no other. A topic that's carried over counts as carried once more, and loses nothing but its settled prerequisites.
+- **Announcing changes.** Every change to a team's topics, busy times or morning raises a counter. That the event stream then announces it is only tested.
+- **Outsiders.** No route lets someone who is signed in change a team that they aren't in, except by adding themselves to it. That this takes the join code is only tested. The lookup by which routes read a team succeeds exactly for its members, and neither its answer nor its refusal depends on a team that the caller isn't in.
 
-The proofs about routes take the store's word for what it saves.
+These proofs go by what the morning has recorded, and take the store's word for what it saves. It's only tested that the record is right in three respects: which minute it is, how much free time each person said they have, and whether a busy time covers a given date and time on the team's clock.
 
 Checked on every change: a change with no caller, such as the timer's, only touches a board that's due, and nobody is in more than 100 teams.
 
