@@ -168,6 +168,68 @@ test "a topic that's withdrawn after its conversation counts toward the 200 unti
   for _ in 0..200 { _ = board.submit(proposal(5, "ann"), "ann", everyone, at(2)) }
 }
 
+// ## Freeing time
+
+// They all fit in 30 minutes, but only just.
+fn seven_topics() -> List<Proposal> {
+  [
+    proposal(3, "bo cy"),
+    proposal(5, "bo dee"),
+    proposal(10, "ann cy eli"),
+    proposal(5, "bo dee"),
+    proposal(10, "dee eli"),
+    proposal(10, "ann eli fay"),
+    proposal(15, "bo fay"),
+  ]
+}
+
+fn Board.left_out(self) -> List<TopicId> {
+  @topics.keys().filter(id => @progress_of(id) is :open and not @plan.any(it => it.topic == id))
+}
+
+fn Board.run_to_time(edit self) {
+  while @today().running().min_by(id => @today().conversations[id].end) is some(id) {
+    @end_conversation(id, :settled, @today().time_of(@today().conversations[id].end))
+  }
+}
+
+test "an early end costs no equal its booking" {
+  var board = board_with(seven_topics())
+  board.open(30)
+  expect board.today().running().sorted() == [2, 3] and board.plan.size == 5
+  board.end_conversation(2, :settled, at(3))
+  expect board.left_out().is_empty()
+  board.run_to_time()
+  expect board.today().conversations.size == 7 and board.topics.is_empty()
+}
+
+test "an early end doesn't give a carried-over topic's time to a new one" {
+  var board = board_with(seven_topics())
+  board.open(1)
+  _ = board.submit(proposal(15, "bo"), "ann", everyone, at(2))
+  board.open(30, day: 1)
+  expect board.left_out() == [8]
+  board.end_conversation(2, :settled, at(3, day: 1))
+  expect board.left_out() == [8]
+}
+
+test "a withdrawal doesn't give a booked topic's time to a younger one" {
+  var board = board_with([
+    proposal(10, "ann dee eli"),
+    proposal(10, "bo fay"),
+    proposal(10, "cy fay"),
+    proposal(10, "cy dee"),
+    proposal(10, "ann bo cy"),
+    proposal(5, "dee eli fay"),
+    proposal(10, "ann cy dee"),
+  ])
+  opening = Opening { minutes: 30, free_for: Map.of_pairs([("eli", 20)]) }
+  board.open_morning(opening, everyone, Zone.new_utc(), at(0))
+  expect board.left_out() == [7]
+  board.withdraw(5, at(1))
+  expect board.plan.map(it => it.topic).sorted() == [2, 4, 6] and board.left_out() == [7]
+}
+
 // ## Overruns
 
 // Ann and Bo are talking until minute 10, and Cy is waiting to talk to Bo for 10 more.
