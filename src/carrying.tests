@@ -1,5 +1,5 @@
-// Compares mornings with and without their new topics, to see what those cost the carried-over
-// ones.
+// Compares plans, to see who loses a booking: with and without the new topics, and before and after
+// time is freed.
 import random { Rng }
 import zone { Zone }
 import ./board { Board, FreeMinutes, Opening }
@@ -208,6 +208,7 @@ table Scale | people: Int | leftovers: Int | new: Int | minutes: Minutes | busy:
     | samples: Int {
   everyday    | 6  | 8   | 4  | 20 | 0 | 1000
   interrupted | 6  | 8   | 4  | 25 | 6 | 1000
+  mostly_new  | 6  | 4   | 10 | 40 | 2 | 500
   large       | 16 | 40  | 40 | 30 | 0 | 6
   largest     | 64 | 100 | 90 | 30 | 0 | 2
 }
@@ -428,5 +429,87 @@ test "submitting, revising or withdrawing a new topic during a morning leaves th
     if board.progress_of(id) is not :open { continue }
     board.withdraw(id, now)
     expect books_the_same(ahead, before, board)
+  }
+}
+
+// ## Freeing time
+
+// Frees some time before anything is next due. Returns false if that's refused.
+fn Sample.free_time(edit self, edit board: Board) -> Bool {
+  latest = copy morning_of(board)
+  due = (latest.running().map(id => latest.conversations[id].end) + board.plan.map(it => it.start))
+  var now = latest.time_of(latest.minute + @rng.below((due.min() else 0) - latest.minute + 1))
+  if board.next_review() is some(review) and review <= now { now = review - 1s }
+  name = @members[@rng.below(@members.size)]
+  {
+    match @rng.below(8) {
+      0 => board.withdraw(@rng.choice(board.topics.keys()) else return false, now)
+      1 => board.step_out(name, now)
+      2 => board.set_free_for(name, 240, now)
+      3 => {
+        id = @rng.choice(board.diary.ids(latest.date)) else return false
+        board.remove_busy_time(id, Zone.new_utc(), now)
+      }
+      else => board.end_conversation(@rng.choice(latest.running()) else return false, :settled, now)
+    }
+  } catch _ {
+    return false
+  }
+
+  true
+}
+
+// The topics that are now in the way of this one's old booking: those that have some of its people
+// in its minutes, and those that it waits on and that wouldn't be over in time.
+fn in_the_way_of(id: TopicId, before: Board, now: Map<TopicId, Int>) -> List<TopicId> {
+  start = before.plan.first_where(it => it.topic == id)?.start else return []
+  wanted = before.topics[id].proposal
+  before.topics.keys().filter(other => {
+    rival = before.topics[other].proposal
+    if other == id or morning_of(before).conversations.has(other) { return false }
+    begins = now.get(other) else return wanted.after.has(other)
+    shares_someone = rival.essential.any(name => wanted.essential.has(name))
+    start < begins + rival.minutes
+      and (wanted.after.has(other) or (shares_someone and begins < start + wanted.minutes))
+  })
+}
+
+// Whether a topic's time went to one of higher rank or to an older equal that had no booking, or to
+// what those wait on. That may be at one remove or more, if the topic that has it was moved in
+// turn.
+fn gave_way(lost: TopicId, before: Board, after: Board) -> Bool {
+  (was, now, rank) = (starts(before), starts(after), before.topics[lost].rank())
+  var found = in_the_way_of(lost, before, now), visited = 0
+  while found.get(visited) is some(id) {
+    other = before.topics[id].rank()
+    if other < rank or (other == rank and id < lost and now.has(id) and not was.has(id)) {
+      return true
+    }
+
+    waiting = after.plan.map(it => it.topic).filter(it => after.topics[it].proposal.after.has(id))
+    for next in in_the_way_of(id, before, now) + waiting { _ = found.push_unique(next) }
+    visited += 1
+  }
+
+  false
+}
+
+test "freeing time never costs a topic its booking, except to one that's ahead of it" {
+  set_time_limit(120s)
+  scale = each(Scale.all)
+  for seed in 0..scale.samples {
+    var sample = Sample(scale, seed), board = sample.opened(sample.board)
+    for _ in 0..8 {
+      if not board.is_under_way() { break }
+      before = copy board
+      if not sample.free_time(edit board) {
+        board = copy before
+        end_on_time(edit board)
+      }
+
+      now = starts(board)
+      lost = before.plan.map(it => it.topic).filter(id => board.topics.has(id) and not now.has(id))
+      expect lost.all(id => gave_way(id, before, board))
+    }
   }
 }
