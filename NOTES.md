@@ -16,6 +16,7 @@
 9. A morning that's waiting for someone to come back goes on by itself, even after a restart.
 10. Bringing someone in takes nobody out of that conversation.
 11. Bringing someone in doesn't change the topic. If that's carried over, it names the same people as before.
+12. Freeing time never costs my topic its booking, except to one that's ahead of it.
 
 ## Other rules
 Ranking and packing
@@ -35,7 +36,7 @@ During a morning
 - Time counts in whole minutes from the opening, so ending less than a minute late costs the next topic nothing.
 - Conversations start by themselves, but last until someone ends them. One that overruns is expected to go on for as long again, unless that guess would cost a topic its place. An hour after the free time, it's ended as unsettled.
 - A new topic may start in a gap that it fits. If it overruns, it doesn't give way, even if that costs a carried-over topic its booking.
-- After an early end, a topic of higher rank moves forward as soon as it's able, even if that takes the only slot of a lower one, whose people are then released.
+- Time is freed by an early end, a withdrawal, stepping out, removing a busy time or giving more free time. The bookings that remain are all kept, though their times may move, with two exceptions. A topic of higher rank moves forward or gains a booking as soon as it's able, and an older equal that had no booking may gain one, each with what it waits on. That may take the only slot of another topic, or of one that it pushes along, whose people are then released.
 - A guest in a conversation isn't free for another that needs them, until it ends or they step out.
 - Someone is finished as soon as they're in no conversation and no booking has them, busy or not. A topic that needs them then waits for the next morning, even if it's urgent, time turns up or a busy time is removed.
 - Changing your free time doesn't take you out of the conversation that you're in.

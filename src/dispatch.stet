@@ -184,7 +184,7 @@ fn plan_rest(
   standing: Size,
 ) -> Plan {
   positions = Map<TopicId, Size>.of_pairs(List.filled_by(pending.size, i => (pending[i].0, i)))
-  last_starts = Map<TopicId, Int>.of(previous, it => (it.topic, it.start))
+  last_starts = Map<TopicId, Int>.of(previous, it => (it.topic, it.start - morning.minute))
   requests = pending.map(((id, topic)) => Request {
     ..request_for(topic, morning, forecast, roster, positions),
     last_start: last_starts.get(id),

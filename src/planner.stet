@@ -10,15 +10,15 @@ pub data Request {
   optional: Group = 0,
   after: List<Size> = [],
   not_before: Size = 0,
-  last_start: Int? = none,  // in the last plan, counted from any one minute
+  last_start: Int? = none,  // in the last plan, and negative if that minute has gone by
 }
 
 pub data Booking { request: Size, start: Size, guests: Group = 0 }
 
 // Plans are compared first by `is_left_out`, which has an item for each request, and then by
 // `cost`. So no saving in waiting is worth a topic, and no number of topics is worth one that's
-// ahead of them.
-pub data Plan { bookings: List<Booking>, is_left_out: List<Bool>, cost: Int }
+// ahead of them. `has_restored` is whether its order alone would have lost one of its bookings.
+pub data Plan { bookings: List<Booking>, is_left_out: List<Bool>, cost: Int, has_restored: Bool }
 
 // A guest who misses a conversation counts as this many minutes of waiting.
 const missed_guest_cost = 10
@@ -42,6 +42,9 @@ const search_budget = 4_000_000
 // `previous` is the requests that the last plan booked, in its order. That order is kept unless
 // another is better, so that people aren't sent back and forth. Nothing has changed for the first
 // `standing` requests since that plan, so which of those are booked isn't decided again.
+//
+// If a booking's minutes in the last plan are still there to be had, it's only lost to a higher
+// rank or to an older equal that had none.
 pub fn plan(
   requests: [Request],
   timetable: Timetable,
@@ -54,7 +57,17 @@ pub fn plan(
   }
 
   order = ordered_like(requests, standing, previous)
-  var search = Search { order, best: pack(requests, order, timetable).0, decided: standing }
+  repacked = pack(requests, order, timetable).0
+
+  // If the last plan had to restore a booking, its order alone may not give the same times again.
+  has_moved = repacked.bookings.any(it => requests[it.request].last_start != it.start)
+    or any i in 0..standing {
+      repacked.is_left_out[i] and requests[i].last_start is not none
+    }
+
+  fixed = if has_moved { standing } else { 0 }
+  best = if has_moved { pack(requests, order, timetable, fixed).0 } else { repacked }
+  var search = Search { order, best, fixed, decided: standing }
   for end in standing + 1..=requests.size {
     // Once the budget is spent there's no search to steer, so the remaining ranks go in together.
     if end == requests.size
@@ -85,8 +98,9 @@ fn ordered_like(requests: [Request], count: Size, preferred: [Size]) -> List<Siz
   positions.sorted_by(i => (requests[i].rank, turns[i]))
 }
 
-// The first `decided` requests may still trade places, but which of them are booked is final.
-type Search { order: List<Size>, best: Plan, decided: Size = 0, steps: Int = 0 }
+// Which of the first `decided` requests are booked is final. They may still trade places, apart
+// from the first `fixed`.
+type Search { order: List<Size>, best: Plan, fixed: Size, decided: Size, steps: Int = 0 }
   claim every method { books_the_same(old @best, @best, old @decided) }
 
 // Whether two plans agree on which of the first `count` requests are booked.
@@ -132,7 +146,12 @@ fn Search.improve(edit self, requests: [Request], timetable: Timetable) -> Bool 
     for to in 0..@order.size {
       if @steps > search_budget { return false }
       if from == to or requests[@order[from]].rank != requests[@order[to]].rank { continue }
-      if @consider(requests, timetable, moved(requests, @order, from, to)) { has_improved = true }
+      order = moved(requests, @order, from, to)
+
+      // Most moves are no better, and restoring what they lose would use up the budget.
+      (glance, steps) = pack(requests, order, timetable, @fixed, restores: @best.has_restored)
+      @steps += steps
+      if @is_bettered_by(glance) and @consider(requests, timetable, order) { has_improved = true }
     }
   }
 
@@ -155,13 +174,17 @@ fn Search.consider(edit self, requests: [Request], timetable: Timetable, order: 
   proved require is_by_rank(requests, order)
   claim @order == if result { order } else { old @order }
 
-  (candidate, steps) = pack(requests, order, timetable)
+  (candidate, steps) = pack(requests, order, timetable, @fixed)
   @steps += steps
-  if not books_the_same(@best, candidate, @decided) { return false }
-  if (candidate.is_left_out, candidate.cost) >= (@best.is_left_out, @best.cost) { return false }
+  if not @is_bettered_by(candidate) { return false }
   @order = order
   @best = candidate
   true
+}
+
+fn Search.is_bettered_by(self, candidate: Plan) -> Bool {
+  books_the_same(@best, candidate, @decided)
+    and (candidate.is_left_out, candidate.cost) < (@best.is_left_out, @best.cost)
 }
 
 // ## Packing in one order
@@ -170,13 +193,22 @@ type Draft {
   timetable: Timetable,
   starts: List<Size?>,  // for each request
   turns: List<Size?>,   // likewise, once it has had its turn
+  next_turn: Size = 0,
   bookings: List<Booking> = [],
   steps: Int = 0,
 }
 
 // Gives each request in turn the earliest time that it can have, so a later one never delays an
-// earlier one, and only fills the gaps. Also returns how many steps that took.
-fn pack(requests: [Request], order: [Size], timetable: Timetable) -> (Plan, Int) {
+// earlier one, and only fills the gaps. A rank is packed again if that has cost it a booking that
+// it should keep. The first `fixed` requests go in the sequence that the last plan had them in,
+// whatever the order. Also returns how many steps that took.
+fn pack(
+  requests: [Request],
+  order: [Size],
+  timetable: Timetable,
+  fixed: Size = 0,
+  restores: Bool = true,
+) -> (Plan, Int) {
   // A carried-over topic has its turn before any new one of the same urgency.
   proved require is_by_rank(requests, order)
 
@@ -186,13 +218,21 @@ fn pack(requests: [Request], order: [Size], timetable: Timetable) -> (Plan, Int)
     turns: List.filled(requests.size, none),
   }
 
-  for turn, wanted in order {
-    kept = draft.bookings.size
+  var has_restored = false
+  for equals in order.chunks_by(i => requests[i].rank) {
+    first = draft.bookings.size
+    if equals[0] < fixed {
+      draft.pack_like(requests, equals, i => requests[i].last_start)
+    } else {
+      draft.give_turns(requests, equals)
+    }
 
-    // What it waits on only jumps the queue if that gets this request booked.
-    reorderable = draft.reorderable_prerequisites(requests, wanted)
-    if not draft.book_after(requests, reorderable, wanted) { draft.cancel_from(requests, kept) }
-    draft.turns[wanted] = turn
+    // Each round restores a booking, and loses none that the last plan had.
+    while restores and draft.restored_starts(requests, equals, first) is some(starts) {
+      draft.take_back(requests, equals, first)
+      draft.pack_like(requests, equals, i => starts[i])
+      has_restored = true
+    }
   }
 
   missed = draft.seat_guests(requests)
@@ -200,8 +240,20 @@ fn pack(requests: [Request], order: [Size], timetable: Timetable) -> (Plan, Int)
   is_left_out = draft.starts.map(start => start is none)
 
   // A prerequisite may have been booked out of turn, and only the turns give this plan again.
-  bookings = draft.bookings.sorted_by(it => draft.turns[it.request] else order.size)
-  (Plan { bookings, is_left_out, cost }, draft.steps)
+  bookings = draft.bookings.sorted_by(it => draft.turns[it.request] else draft.next_turn)
+  (Plan { bookings, is_left_out, cost, has_restored }, draft.steps)
+}
+
+fn Draft.give_turns(edit self, requests: [Request], order: [Size]) {
+  for wanted in order {
+    kept = @bookings.size
+
+    // What it waits on only jumps the queue if that gets this request booked.
+    reorderable = @reorderable_prerequisites(requests, wanted)
+    if not @book_after(requests, reorderable, wanted) { @cancel_from(requests, kept) }
+    @turns[wanted] = @next_turn
+    @next_turn += 1
+  }
 }
 
 // All that a request waits on and that isn't booked, or nothing if that's too many to reorder.
@@ -259,10 +311,14 @@ fn Draft.book(edit self, requests: [Request], wanted: Size) -> Bool {
   }
 
   start = @timetable.earliest(request.essential, request.minutes, not_before) else return false
-  @timetable.book(request.essential, start, request.minutes)
+  @record(requests, wanted, start)
+  true
+}
+
+fn Draft.record(edit self, requests: [Request], wanted: Size, start: Size) {
+  @timetable.book(requests[wanted].essential, start, requests[wanted].minutes)
   @starts[wanted] = start
   @bookings.push(Booking { request: wanted, start })
-  true
 }
 
 fn Draft.cancel_from(edit self, requests: [Request], first: Size) {
@@ -287,4 +343,88 @@ fn Draft.seat_guests(edit self, requests: [Request]) -> Int {
   }
 
   missed
+}
+
+// ## Keeping the last plan's bookings
+
+// `equals` is one rank, whose turns have made the bookings from `first` on. If that has left out
+// one that the last plan booked, this looks for starts that have it back in its old minutes, and
+// lose only younger ones that had no booking.
+fn Draft.restored_starts(
+  edit self,
+  requests: [Request],
+  equals: [Size],
+  first: Size,
+) -> List<Size?>? {
+  had_one = equals.filter(i => requests[i].last_start is not none)
+  if had_one.all(i => @starts[i] is not none) { return none }
+
+  // Those that are `staying` keep their new times, and the rest go back to their old ones. An older
+  // one that has gained a booking stays, and so does any that can't go back.
+  var trial = copy self, staying = List<Size>(), tried_with: Size? = none
+  for wanted in equals.sorted() {
+    (is_booked, was_booked) = (@starts[wanted] is not none, requests[wanted].last_start is not none)
+    if is_booked and not was_booked { staying.push(wanted) }
+    if is_booked or not was_booked { continue }
+    while tried_with != staying.size {
+      tried_with = staying.size
+      trial.take_back(requests, equals, first)
+      trial.book_exactly(requests, staying, i => @starts[i])
+      trial.book_exactly(requests, had_one, i => requests[i].last_start)
+      staying.extend(had_one.filter(i => @starts[i] is not none and trial.starts[i] is none))
+    }
+
+    @steps = trial.steps
+    if trial.starts[wanted] is not none { return trial.starts }
+  }
+
+  none
+}
+
+// Undoes a rank's turns.
+fn Draft.take_back(edit self, requests: [Request], equals: [Size], first: Size) {
+  @cancel_from(requests, first)
+  for i in equals { @turns[i] = none }
+}
+
+// Books those of the requests, and of all that they wait on, that can have just these starts.
+fn Draft.book_exactly(edit self, requests: [Request], wanted: [Size], start_of: fn(Size) -> Int?) {
+  for (start, i) in @in_sequence(requests, wanted, start_of) {
+    request = requests[i]
+    if request.not_before <= start <= @timetable.size() - request.minutes
+        and request.after.all(it => @starts[it] is some(at) and at + requests[it].minutes <= start)
+        and (request.essential & ~@timetable.free_during(start, request.minutes)) == 0 {
+      @record(requests, i, start)
+    }
+  }
+}
+
+// Packs a rank, and all that it waits on, in the sequence of these starts. If they could all have
+// had those, each gets that time or an earlier one. Any with no start then have their turns.
+fn Draft.pack_like(edit self, requests: [Request], equals: [Size], start_of: fn(Size) -> Int?) {
+  kept = @bookings.size
+  sequence = @in_sequence(requests, equals, start_of)
+  if not sequence.all(((_, i)) => @book(requests, i)) { @cancel_from(requests, kept) }
+  @give_turns(requests, equals.sorted_by(i => (start_of(i) else Int.max_value(), i)))
+}
+
+// Those of the requests, and of all that they wait on, that have a start and could still be booked.
+// Each comes with its start, the earliest first.
+fn Draft.in_sequence(
+  edit self,
+  requests: [Request],
+  wanted: [Size],
+  start_of: fn(Size) -> Int?,
+) -> List<(Int, Size)> {
+  var found = List<(Int, Size)>(), to_visit: List<Size> = wanted
+  var is_visited = List.filled(requests.size, false)
+  while to_visit.pop() is some(i) {
+    if is_visited[i] or @starts[i] is not none or @turns[i] is not none { continue }
+    is_visited[i] = true
+    found.push((start_of(i) else continue, i))
+    to_visit.extend(requests[i].after)
+    @steps += requests[i].after.size + requests[i].minutes
+  }
+
+  found.sorted()
 }

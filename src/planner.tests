@@ -127,6 +127,11 @@ test "topics are rearranged to fit one more" {
   expect not starts(requests, 20).has(-1)
 }
 
+// The requests with their starts in the last plan, where -1 is for one that was left out.
+fn as_booked(requests: [Request], last_starts: [Int]) -> List<Request> {
+  List.filled_by(requests.size, i => Request { ..requests[i], last_start: Size.of(last_starts[i]) })
+}
+
 test "the last plan stands if nothing is better" {
   requests = [request(new, 10, ann | bo), request(new, 10, ann | cy)]
   expect plan(requests, Timetable(20), [1, 0]).bookings.map(it => it.request) == [1, 0]
@@ -142,7 +147,35 @@ test "a plan that stands is packed again as it was, even where a prerequisite we
   timetable.mark_away(bo, 5)
   first = plan(requests, timetable)
   expect first.bookings.size == 3
-  expect plan(requests, timetable, first.bookings.map(it => it.request), standing: 2) == first
+  previous = first.bookings.map(it => it.request)
+  expect plan(as_booked(requests, [10, 5, 0]), timetable, previous, standing: 2) == first
+}
+
+test "a plan that stands keeps its times, even if no order of turns would give them" {
+  requests = [
+    request(carried, 5, ann, after: [2]),
+    request(carried, 5, ann, after: [3]),
+    request(new, 5, ann),
+    request(new, 5, ann),
+  ]
+  last_starts = [10, 15, 0, 5]
+  again = plan(as_booked(requests, last_starts), Timetable(20), [0, 1, 2, 3], standing: each(2, 4))
+  expect again.bookings.map(it => it.start) == last_starts
+}
+
+test "an older topic that gains a booking costs one to nobody but those whose time it takes" {
+  requests = [
+    request(new, 10, dee),
+    request(new, 10, dee),
+    request(new, 5, ann),
+    request(new, 5, ann | bo),
+  ]
+  var timetable = Timetable(10)
+  timetable.mark_away(bo, 5)
+
+  // There's no search here, as in a team that has used up its budget.
+  packed = pack(as_booked(requests, [-1, 0, 5, 0]), [0, 1, 2, 3], timetable).0
+  expect packed.is_left_out == [false, true, false, false]
 }
 
 // ## Guests
