@@ -1,4 +1,4 @@
-// Scenes about bringing someone into a conversation, on the real server.
+// Scenes about guests, who are given a seat or brought in, on the real server.
 import tasks
 import server/scenarios { TestClient, day, kill, move_clock, power_loss, start }
 import ./berlin { on_monday, open_at, outline, wait_until }
@@ -7,6 +7,80 @@ import ./scenes { bring, join, settle, sign_up, statuses, submit }
 import ./topics { Proposal }
 
 with scenarios
+
+// ## Seats
+
+// Ann is discussing topic 1 until 09:40, when Bo is back from another meeting.
+fn open_without_bo(ann: TestClient, team: Str, optional: Str, others: [Proposal]) {
+  away = `{"name":"bo","from":"09:30","until":"09:40","days":["mon"]}`
+  expect ann.post("{team}/busy", away).status() == 201
+  for wanted in [proposal(10, "ann", optional)] + others { submit(ann, team, wanted) }
+  open_at("09:30:00", ann, team)
+}
+
+fn extend_at(clock: Str, member: TestClient, team: Str) {
+  wait_until(clock)
+  expect member.post("{team}/topics/1/extend", `{"minutes":6}`).status() == 200
+}
+
+fn topic_of(member: TestClient, team: Str) -> Int {
+  member.get("{team}/morning/me").int_at("now.topic")
+}
+
+test "a guest leaves for their own booking when the topic's minutes are up, extended or not" {
+  on_monday((team, ann, bo, cy) => {
+    open_without_bo(ann, team, "cy", [proposal(15, "bo cy", urgency: :high)])
+    if each(true, false) { extend_at("09:38:01", ann, team) }
+    expect outline(ann, team) == "1 at 09:30:00 | 2 at 09:40:00 | []"
+    if each(false, true) {
+      kill()
+      start([])
+    }
+
+    wait_until("09:39:59")
+    expect topic_of(cy, team) == 1
+    wait_until("09:40:01")
+    expect outline(ann, team) == "1 at 09:30:00, 2 at 09:40:00 |  | []"
+    wait_until("09:46:01")
+    expect [ann, bo, cy].map(it => topic_of(it, team)) == [1, 2, 2]
+    expect ann.get("{team}/morning").json_at("conversations.0.people") == `["ann"]`
+    expect settle(ann, team, 1).json_at("conversations.0.people") == `["ann","cy"]`
+  })
+}
+
+test "a guest who has no booking when the topic's minutes are up stays, even if they get one later" {
+  on_monday((team, ann, _, cy) => {
+    open_without_bo(ann, team, "cy", [])
+    extend_at("09:38:01", ann, team)
+    wait_until("09:40:01")
+    if each(false, true) {
+      submit(ann, team, proposal(5, "cy", urgency: :high))
+      expect outline(ann, team) == "1 at 09:30:00 | 2 at 09:46:00 | []"
+    }
+
+    wait_until("09:45:01")
+    expect topic_of(cy, team) == 1
+  })
+}
+
+test "someone who was brought in stays, even if they had a seat before" {
+  on_monday((team, ann, _, cy) => {
+    optional = each("", "cy")
+    open_without_bo(ann, team, optional, [proposal(15, "bo cy", urgency: :high)])
+    wait_until("09:31:01")
+    if optional == "cy" {
+      expect cy.post("{team}/morning/me/step-out", "").status() == 200
+    }
+
+    expect bring(ann, team, 1, "cy").status() == 200
+    extend_at("09:38:01", ann, team)
+    expect outline(ann, team) == "1 at 09:30:00 |  | [2]"
+    wait_until("09:45:01")
+    expect topic_of(cy, team) == 1
+  })
+}
+
+// ## Bringing someone in
 
 // It's 09:33. Ann and Bo are discussing topic 1 until 09:40, and Cy is waiting for topic 2.
 fn with_cy_waiting(scene: fn(Text, TestClient, TestClient, TestClient)) {
