@@ -1,11 +1,11 @@
-// Compares plans, to see who loses a booking: with and without the new topics, and before and after
-// time is freed.
+// Compares plans, to see who loses a booking: with and without the new topics, before and after
+// time is freed, and with and without guests.
 import random { Rng }
 import zone { Zone }
 import ./board { Board, FreeMinutes, Opening }
 import ./dispatch
 import ./examples { busy_time, everyone, proposal }
-import ./morning { Morning }
+import ./morning { Minute, Morning }
 import ./topics { Minutes, Proposal, TopicId, Urgency }
 
 fn opening_time(day: Int) -> Moment { Moment.epoch() + 24h * day + 9h }
@@ -511,5 +511,35 @@ test "freeing time never costs a topic its booking, except to one that's ahead o
       lost = before.plan.map(it => it.topic).filter(id => board.topics.has(id) and not now.has(id))
       expect lost.all(id => gave_way(id, before, board))
     }
+  }
+}
+
+// ## Guests
+
+// When each topic is booked for, if the morning is replanned as it now is.
+fn replanned(board: Board, take changed: Morning) -> List<(TopicId, Minute)> {
+  pending = board.ranked_ids()
+    .filter(id => not changed.conversations.has(id))
+    .map(id => (id, board.topics[id]))
+  booked = dispatch.dispatch(edit changed, pending, board.plan).map(it => (it.topic, it.start))
+  (booked + changed.conversations.map((id, held) => (id, held.start))).sorted()
+}
+
+test "however a conversation is extended, a seat costs others no more than a meeting of its own length" {
+  scale = each(Scale.everyday, :interrupted)
+  for seed in 0..scale.samples {
+    var sample = Sample(scale, seed), board = sample.opened(sample.board)
+    var seated = copy morning_of(board), diary = copy board.diary
+    id = sample.rng.choice(seated.running()) else continue
+    held = copy seated.conversations[id]
+    expect seated.try_extend(id, 1 + sample.rng.below(15))
+    var elsewhere = copy seated
+    for name in held.guests {
+      expect elsewhere.try_step_out(name)
+      _ = diary.add(busy_time(name, 9 * 60, 9 * 60 + held.end), sample.members, seated.date)
+    }
+
+    elsewhere.set_busy_times(diary, Zone.new_utc())
+    expect replanned(board, seated) == replanned(board, elsewhere)
   }
 }

@@ -82,6 +82,24 @@ fn World.play(edit self, event: Event) {
   }
 
   @check()
+  if event is not :step_out(_) | :dismiss(_) { @check_who_left(before) }
+}
+
+// While a conversation goes on, someone leaves it unasked exactly when its own minutes are up, if
+// they only have a seat in it and are essential in a booking.
+fn World.check_who_left(self, before: World) {
+  was = before.board.latest else return
+  for id in was.running().filter(it => @running().has(it)) {
+    held = was.conversations[id]
+    is_up = was.minute < held.start + held.proposal.minutes <= was.minute_at(@now)
+    staying = was.people_in(id).filter(name => {
+      has_seat = held.proposal.optional.has(name) and not @brought.has((was.date, id, name))
+      not (is_up and has_seat and before.board.plan.any(it => it.essential.has(name)))
+    })
+
+    still_there = (@board.latest else panic("it's running")).people_in(id)
+    expect was.people_in(id).filter(name => still_there.has(name)) == staying
+  }
 }
 
 fn World.apply(edit self, event: Event) {
