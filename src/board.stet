@@ -169,7 +169,7 @@ pub fn Board.revise(edit self, id: TopicId, take proposal: Proposal, members: [T
 
   // This can't call `advance`, since the topic's booking may now run into a busy minute.
   if edit @latest is some(latest) and not latest.is_over() {
-    latest.set_clock(now)
+    catch_up(edit latest, @plan, now)
     redirect(
       edit latest,
       edit @topics,
@@ -202,7 +202,7 @@ pub fn Board.withdraw(edit self, id: TopicId, now: Moment) {
 
   // This can't call `advance`, since someone may now be waiting for nothing.
   if edit @latest is some(latest) and not latest.is_over() {
-    latest.set_clock(now)
+    catch_up(edit latest, @plan, now)
     redirect(edit latest, edit @topics, edit @plan, :topic_changed(rank))
   }
 }
@@ -511,7 +511,10 @@ pub fn Board.next_review(self) -> Moment? {
   }
 
   latest = try @latest
-  latest.next_review(@plan.filter(it => not @awaits_an_ending(latest, it)).map(it => it.start))
+  starts = @plan.filter(it => not @awaits_an_ending(latest, it)).map(it => it.start)
+  latest.next_review(
+    latest.people.keys().filter_map(name => leaves_at(latest, @plan, name)) + starts
+  )
 }
 
 // Whether a booking can't start until someone ends a conversation, or steps out of one.
@@ -533,10 +536,25 @@ inline fn Board.change_morning(
   }
 
   edit latest = @latest else panic("it's under way")
-  latest.set_clock(now)
+  catch_up(edit latest, @plan, now)
   cause = change(edit latest)
   redirect(edit latest, edit @topics, edit @plan, cause)
   @changes += 1
+}
+
+// When a guest is due to leave their seat, which they only do if they're essential in a booking.
+fn leaves_at(latest: Morning, plan: [Appointment], name: Str) -> Int? {
+  end = try latest.seat_end(name)
+  if plan.any(it => it.essential.has(name)) { end } else { none }
+}
+
+// Moves the morning's clock on, and has the guests who were due to leave by then step out.
+fn catch_up(edit latest: Morning, plan: [Appointment], now: Moment) {
+  minute = latest.minute_at(now)
+  leaving = latest.people.keys()
+    .filter(name => leaves_at(latest, plan, name) is some(due) and due <= minute)
+  for name in leaving { _ = latest.try_step_out(name) }
+  latest.set_clock(now)
 }
 
 // It takes the board's fields, since the board's claims don't hold again until it's done.

@@ -304,6 +304,22 @@ test "a guest holds up a conversation that needs them until they step out" {
   expect board.today().running() == [1, 3] and board.today().people_in(1) == names("ann")
 }
 
+test "a guest leaves on time for a booking that's later, and whatever gets there before the timer" {
+  var board = board_with([proposal(10, "ann", "cy"), proposal(5, "bo cy")])
+  board.keep_busy("bo", 0, 20)
+  board.open(30)
+  board.extend_conversation(1, 15, at(1))
+  expect board.next_review() == at(10)
+  match each(0..4) {
+    0 => board.advance(each(at(10), at(13)))
+    1 => board.extend_conversation(1, 1, at(10))
+    2 => board.revise(2, proposal(6, "bo cy"), everyone, at(10))
+    else => _ = board.submit(proposal(5, "ann"), "ann", everyone, at(10))
+  }
+
+  expect board.today().status_of("cy") == :waiting and board.bookings()[0] == (2, 20)
+}
+
 test "someone who can't stay for their topic is released, and can't come back" {
   var board = board_with_cy_waiting(30)
   board.set_free_for("cy", 18, at(2))

@@ -400,9 +400,15 @@ test "when someone comes back on time, nothing moves, and no booking is ever lef
       end_on_time(edit board)
       expect before.plan.all(it => it.start >= morning_of(board).minute)
       if morning_of(before).running().all(id => morning_of(board).is_running(id)) {
-        returns += 1
         expect starts(board) == starts(before)
-        expect morning_of(board).running().size > morning_of(before).running().size
+
+        // The timer never goes off for nothing. If nobody has come back, a guest has left.
+        (was, latest) = (morning_of(before), morning_of(board))
+        if latest.running().size > was.running().size {
+          returns += 1
+        } else {
+          expect was.running().any(id => latest.people_in(id).size < was.people_in(id).size)
+        }
       }
     }
   }

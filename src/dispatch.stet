@@ -217,7 +217,11 @@ fn timetable_of(morning: Morning, forecast: Forecast, roster: Roster) -> Timetab
 
   for id in morning.running() {
     minutes = min(minutes_left_in(morning, forecast, id), timetable.size())
-    timetable.book(roster.group_of(morning.people_in(id)), 0, minutes)
+    for name in morning.people_in(id) {
+      // If a booking needs a guest, they leave when their seat is up.
+      held_for = morning.seat_end(name).map(end => end - morning.minute) else minutes
+      timetable.book(roster.group_of([name]), 0, held_for)
+    }
   }
 
   timetable

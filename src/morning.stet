@@ -38,6 +38,9 @@ pub type Morning {
 
   // The minutes in which each person is busy elsewhere, worked out from the team's diary.
   pub readonly busy: Map<Text, Set<Int>> = Map(),
+
+  // Who has been brought into which conversation.
+  pub readonly brought_in: Set<(TopicId, Text)> = Set(),
 }
   // A running conversation has all of its essential people. Each person has one status, so nobody
   // is in two.
@@ -124,10 +127,10 @@ pub fn Morning.set_clock(edit self, now: Moment) {
   @minute = @minute_at(now)
 }
 
-// When the clock alone next changes anything: at the first of `starts`, or as a conversation begins
-// to overrun, and then each minute.
-pub fn Morning.next_review(self, starts: [Int]) -> Moment? {
-  first = try (@running().map(id => @conversations[id].end + 1) + starts).min()
+// When the clock alone next changes anything: at the first of `awaited`, or as a conversation
+// begins to overrun, and then each minute.
+pub fn Morning.next_review(self, awaited: [Int]) -> Moment? {
+  first = try (@running().map(id => @conversations[id].end + 1) + awaited).min()
   @time_of(min(max(first, @minute + 1), @last_minute()))
 }
 
@@ -228,7 +231,18 @@ pub fn Morning.try_bring_in(edit self, id: TopicId, name: Str) -> Bool {
 
   @people[name].status = :talking(id)
   _ = @conversations[id].guests.push_unique(name)
+  _ = @brought_in.add((id, name))
   true
+}
+
+// A guest's seat is good for the topic's own minutes. Returns when those are up, if that's still to
+// come. Someone who was brought in has no such limit, since the conversation asked for them.
+pub fn Morning.seat_end(self, name: Str) -> Int? {
+  :talking(id) = @status_of(name) else return none
+  held = @conversations[id]
+  end = held.start + held.proposal.minutes
+  has_seat = held.proposal.optional.has(name) and not @brought_in.has((id, name))
+  if has_seat and @minute < end { end } else { none }
 }
 
 // Takes a guest out of their conversation. Returns false for anyone who isn't a guest in one.
