@@ -168,6 +168,14 @@ test "a topic that's withdrawn after its conversation counts toward the 200 unti
   for _ in 0..200 { _ = board.submit(proposal(5, "ann"), "ann", everyone, at(2)) }
 }
 
+test "an optional person puts off no topic, and gets a seat only if that's soon enough" {
+  (minutes, guests, status) = each((6, "", morning.Status.finished), (5, "cy", :waiting))
+  var board = board_with([proposal(minutes, "ann bo"), proposal(minutes, "ann", "cy")])
+  board.open(30)
+  expect board.today().running() == [1] and board.today().status_of("cy") == status
+  expect board.plan.map(it => (it.topic, it.start, it.guests)) == [(2, minutes, names(guests))]
+}
+
 // ## Freeing time
 
 // They all fit in 30 minutes, but only just.
