@@ -522,6 +522,21 @@ test "freeing time never costs a topic its booking, except to one that's ahead o
 
 // ## Guests
 
+test "a morning opens with the same topics at the same times as it would if nobody were optional" {
+  set_time_limit(120s)
+  scale = each(Scale.all)
+  for seed in 0..scale.samples {
+    sample = Sample(scale, seed)
+    var without_guests = copy sample.board
+    for id, topic in sample.board.topics {
+      plain = Proposal { ..topic.proposal, optional: [] }
+      without_guests.revise(id, plain, sample.members, opening_time(today))
+    }
+
+    expect starts(sample.opened(sample.board)) == starts(sample.opened(without_guests))
+  }
+}
+
 // When each topic is booked for, if the morning is replanned as it now is.
 fn replanned(board: Board, take changed: Morning) -> List<(TopicId, Minute)> {
   pending = board.ranked_ids()

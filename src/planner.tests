@@ -383,6 +383,19 @@ test "which topics are booked doesn't depend on lower ranks that they don't wait
   }
 }
 
+test "optional people have no say in any plan's bookings, whatever the last plan was" (
+  drawn: List<Drawn>,
+  horizon: Horizon,
+  last_starts: [Horizon; 12],
+) {
+  requests = as_booked(requests_from(drawn), last_starts.map(start => start - 15))
+  plans = [requests, requests.map(it => Request { ..it, optional: 0 })].map(wanted => {
+    plan(wanted, Timetable(horizon)).bookings.map(it => (it.request, it.start))
+  })
+
+  expect plans[0] == plans[1]
+}
+
 test "planning again is never worse" (drawn: List<Drawn>, horizon: Horizon) {
   requests = requests_from(drawn)
   first = plan(requests, Timetable(horizon))
