@@ -17,6 +17,7 @@
 10. Bringing someone in takes nobody out of that conversation.
 11. Bringing someone in doesn't change the topic. If that's carried over, it names the same people as before.
 12. Freeing time never costs my topic its booking, except to one that's ahead of it.
+13. A morning opens with the same topics at the same times as it would if nobody were optional.
 
 ## Other rules
 Ranking and packing
@@ -26,7 +27,7 @@ Ranking and packing
 - Outside an overrun, the search for which carried-over topics to book isn't run again when a conversation is settled on time, or a topic of lower rank that nothing waits on is submitted, revised or withdrawn.
 - A topic is booked only if all of it fits in the free time of the morning and of each essential person. That time is one stretch from the opening, less the person's busy minutes. A topic goes before or after those, and is never split. A lower topic may use the gap while a higher one awaits someone's return.
 - A topic's prerequisites are tried in every order if up to four are still to be booked. More than that go in the order that `after` lists them.
-- Optional people never delay a booking. They get a seat if they're free for all of it, and wait at most five minutes, by the current plan, if they have nothing else to stay for.
+- Optional people have no say in which topics are booked, or when, and their waiting doesn't count in choosing an order. They get a seat if they're free for all of it, and wait at most five minutes, by the current plan, if they have nothing else to stay for.
 - Busy minutes don't count as waiting, in choosing an order or toward a guest's five minutes.
 - Any number of groups can meet at once. Each gets the first of the `places` that's vacant, or else "Huddle 1", "Huddle 2" and so on.
 

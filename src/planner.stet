@@ -20,9 +20,6 @@ pub data Booking { request: Size, start: Size, guests: Group = 0 }
 // ahead of them. `has_restored` is whether its order alone would have lost one of its bookings.
 pub data Plan { bookings: List<Booking>, is_left_out: List<Bool>, cost: Int, has_restored: Bool }
 
-// A guest who misses a conversation counts as this many minutes of waiting.
-const missed_guest_cost = 10
-
 // A request's prerequisites are tried in every order if no more than this many are still to be
 // booked. Otherwise they go in the order that they're listed.
 const max_reordered = 4
@@ -235,8 +232,9 @@ fn pack(
     }
   }
 
-  missed = draft.seat_guests(requests)
-  cost = draft.timetable.waiting() + missed * missed_guest_cost
+  // The cost is taken before guests are seated, so that they have no say in which plan is chosen.
+  cost = draft.timetable.waiting()
+  draft.seat_guests(requests)
   is_left_out = draft.starts.map(start => start is none)
 
   // A prerequisite may have been booked out of turn, and only the turns give this plan again.
@@ -329,9 +327,8 @@ fn Draft.cancel_from(edit self, requests: [Request], first: Size) {
   }
 }
 
-// Gives guests the seats that cost nobody else anything, and returns how many seats stay empty.
-fn Draft.seat_guests(edit self, requests: [Request]) -> Int {
-  var missed = 0
+// Gives guests the seats that cost nobody else anything.
+fn Draft.seat_guests(edit self, requests: [Request]) {
   for i in List.filled_by(@bookings.size, at => at).sorted_by(at => @bookings[at].start) {
     start = @bookings[i].start
     request = requests[@bookings[i].request]
@@ -339,10 +336,7 @@ fn Draft.seat_guests(edit self, requests: [Request]) -> Int {
     guests = @timetable.willing_to_wait(free, start)
     @timetable.book(guests, start, request.minutes)
     @bookings[i].guests = guests
-    missed += (request.optional & ~guests).count_ones()
   }
-
-  missed
 }
 
 // ## Keeping the last plan's bookings
