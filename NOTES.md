@@ -39,7 +39,7 @@ During a morning
 - A new topic may start in a gap that it fits. If it overruns, it doesn't give way, even if that costs a carried-over topic its booking.
 - Time is freed by an early end, a withdrawal, stepping out, removing a busy time or giving more free time. The bookings that remain are all kept, though their times may move, with two exceptions. A topic of higher rank moves forward or gains a booking as soon as it's able, and an older equal that had no booking may gain one, each with what it waits on. That may take the only slot of another topic, or of one that it pushes along, whose people are then released.
 - A guest's seat is good for the topic's own minutes, and they aren't free for another conversation meanwhile unless they step out. When those are up, they leave if they're essential in a booking, even a later one. Until then, plans count on that, even if the conversation is extended.
-- A guest who has no such booking at that moment stays until the conversation ends or they step out, even if they get one later. So does anyone who was brought in, even if they had a seat before.
+- A guest who has no such booking at that moment stays until the conversation ends or they step out, even if they get one later, and isn't promised another seat in that time. So does anyone who was brought in, even if they had a seat before.
 - Someone is finished as soon as they're in no conversation and no booking has them, busy or not. A topic that needs them then waits for the next morning, even if it's urgent, time turns up or a busy time is removed.
 - Changing your free time doesn't take you out of the conversation that you're in.
 - A topic gets one conversation in a morning. If that ends unsettled, it's carried over with all that waits on it.

@@ -312,6 +312,20 @@ test "a guest holds up a conversation that needs them until they step out" {
   expect board.today().running() == [1, 3] and board.today().people_in(1) == names("ann")
 }
 
+test "a guest who would stay in an extended conversation isn't promised another seat meanwhile" {
+  var board = board_with([proposal(10, "ann", "cy"), proposal(5, "bo", "cy")])
+  board.keep_busy("bo", 0, 10)
+  board.open(30)
+  board.extend_conversation(1, 5, at(1))
+  expect board.plan.map(it => it.guests) == [[]]
+
+  // Once she has a booking of her own she'll leave, and can have the seat on the way.
+  _ = board.submit(proposal(5, "bo cy", after: [2]), "ann", everyone, at(2))
+  expect board.plan.map(it => it.guests) == [["cy"], []]
+  board.advance(at(10))
+  expect board.today().people_in(2) == names("bo cy")
+}
+
 test "a guest leaves on time for a booking that's later, and whatever gets there before the timer" {
   var board = board_with([proposal(10, "ann", "cy"), proposal(5, "bo cy")])
   board.keep_busy("bo", 0, 20)

@@ -218,9 +218,15 @@ fn timetable_of(morning: Morning, forecast: Forecast, roster: Roster) -> Timetab
   for id in morning.running() {
     minutes = min(minutes_left_in(morning, forecast, id), timetable.size())
     for name in morning.people_in(id) {
-      // If a booking needs a guest, they leave when their seat is up.
-      held_for = morning.seat_end(name).map(end => end - morning.minute) else minutes
-      timetable.book(roster.group_of([name]), 0, held_for)
+      person = roster.group_of([name])
+
+      // A guest leaves when their seat is up if a booking needs them, and otherwise stays on.
+      if morning.seat_end(name) is some(end) {
+        timetable.book(person, 0, end - morning.minute)
+        timetable.mark_lingering(person, minutes)
+      } else {
+        timetable.book(person, 0, minutes)
+      }
     }
   }
 

@@ -329,6 +329,9 @@ fn Draft.cancel_from(edit self, requests: [Request], first: Size) {
 
 // Gives guests the seats that cost nobody else anything.
 fn Draft.seat_guests(edit self, requests: [Request]) {
+  var needed: Group = 0
+  for booking in @bookings { needed |= requests[booking.request].essential }
+  @timetable.book_lingering(needed)
   for i in List.filled_by(@bookings.size, at => at).sorted_by(at => @bookings[at].start) {
     start = @bookings[i].start
     request = requests[@bookings[i].request]
