@@ -13,3 +13,14 @@ test "a team has at most 64 members, and the last of them can be booked" {
   team.open_morning(Opening { minutes: 5 }, Moment.epoch())
   expect (team.board.latest else panic("it has opened")).people_in(1) == ["p1", "p64"]
 }
+
+// A deleted account's name is free at once, but it takes a moment to leave its teams.
+test "someone can't join while another member has their name" {
+  var team = Team("Core", "UTC", numbered(1), "code")
+  team.add_member(numbered(2))
+  namesake = Member { id: "3", name: "p2" }
+  expect team.add_member(namesake) fails error.Error { status: 409, .. }
+  team.remove_member(numbered(2), "new code", Moment.epoch())
+  team.add_member(namesake)
+  expect team.names() == ["p1", "p2"]
+}

@@ -1,0 +1,72 @@
+#!/usr/bin/env python3
+"""Deletes the founder of 100 of the largest teams, and kills the server while they're leaving them.
+
+Run it in an empty folder, with PROGRAM, PORT and URL set. An argument gives another number of teams.
+"""
+import json
+import os
+import subprocess
+import sys
+import time
+import urllib.request
+from concurrent.futures import ThreadPoolExecutor
+
+team_count = int(sys.argv[1]) if sys.argv[1:] else 100
+names = [f"{number:02}".ljust(64, "x") for number in range(64)]
+password = "a long password"
+
+
+def call(token, method, path, body=None):
+    headers = {"content-type": "application/json"}
+    if token:
+        headers["authorization"] = f"Bearer {token}"
+    data = None if body is None else json.dumps(body).encode()
+    request = urllib.request.Request(os.environ["URL"] + path, data, headers, method=method)
+    with urllib.request.urlopen(request, timeout=60) as response:
+        reply = response.read()
+    return json.loads(reply) if reply else None
+
+
+def start():
+    server = subprocess.Popen([os.environ["PROGRAM"]], stdout=subprocess.PIPE)
+    assert server.stdout.readline(), "the server didn't start"
+    return server
+
+
+def found_team(tokens):
+    team = call(tokens[0], "POST", "/teams", {"name": "Largest", "time_zone": "Europe/Berlin"})
+    path = "/teams/" + team["id"]
+    for token in tokens[1:]:
+        call(token, "POST", path + "/members", {"join_code": team["join_code"]})
+    topic = {"title": "\U0001f600" * 200, "minutes": 1, "essential": names[1:], "optional": names[:1]}
+    for _ in range(200):
+        call(tokens[0], "POST", path + "/topics", topic)
+    return path
+
+
+server = start()
+try:
+    tokens = [call(None, "POST", "/join", {"name": name, "password": password})["token"] for name in names]
+    with ThreadPoolExecutor(4) as pool:
+        paths = list(pool.map(found_team, [tokens] * team_count))
+    for path in paths:
+        call(tokens[0], "POST", path + "/morning", {"minutes": 240})
+        call(tokens[0], "POST", path + "/topics/1/extend", {"minutes": 30})
+
+    call(tokens[0], "DELETE", "/me", {"password": password})
+    deleted_at = time.monotonic()
+    time.sleep(0.2)
+    server.kill()
+    server.wait()
+    server = start()
+    for path in paths:
+        while (team := call(tokens[1], "GET", path))["lead"] != names[1]:
+            assert time.monotonic() - deleted_at < 60, "the founder still leads a team after a minute"
+            time.sleep(0.1)
+        assert team["members"] == names[1:] and team["join_code"]
+    print(f"They left {team_count} teams in {time.monotonic() - deleted_at:.1f} s.")
+    for path in paths:
+        assert len(call(tokens[1], "GET", path + "/topics")["topics"]) == 200
+finally:
+    server.terminate()
+    server.wait()
