@@ -89,6 +89,35 @@ test "the lead passes to the next member, and the last to leave takes the team w
   })
 }
 
+test "whatever fails, a deleted account leaves all of its teams, and their mornings go on" {
+  with_server(() => {
+    (ann, bo) = (sign_up("ann"), sign_up("bo"))
+    teams = List.filled_by(3, _ => found_team(ann))
+    for team in teams {
+      expect join(bo, team, ann).status() == 200
+      submit(bo, team, proposal(5, "bo", "ann"))
+      expect open_morning(bo, team, 30).status() == 201
+    }
+
+    simulate(() => {
+      _ = ann.delete("/me")
+      wait(1s)
+    })
+
+    expect ann.delete("/me").status() is 204 | 401
+    expect becomes_true(1m, () => teams.all(team => bo.get(team).json_at("members") == `["bo"]`))
+
+    // They all fall due at once, and the timer has to take them one at a time too.
+    kill()
+    wait(day)
+    start([])
+    expect becomes_true(
+      1m,
+      () => teams.all(team => bo.get("{team}/topics/1").int_at("carried") == 1),
+    )
+  })
+}
+
 // ## Topics
 
 test "a topic is numbered, filled in with defaults and listed by rank" {

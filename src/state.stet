@@ -98,6 +98,15 @@ pub State is saved_state.Stored {
     kept_topics = tx.keeps_rule("no topic is lost", none_lost)
     proved require kept_topics
 
+    // A team can take megabytes, and the store refuses a change that writes too many.
+    var changed_count = 0
+    _ = teams.all_changes(before.teams, (_, _, _) => {
+      changed_count += 1
+      true
+    })
+
+    tx.guard_rule("a change is to one team at most", changed_count <= 1)
+
     team_count = teams.count_by(it => it.member, tx.user_id)
     tx.guard_rule(
       "a member is in at most 100 teams",

@@ -121,3 +121,15 @@ test "only its last member deletes a team" {
   team.remove_member(member("cy"), "code", opened)
   expect may_save("ann", team, none) and not may_save("cy", team, none)
 }
+
+test "a change is to one team at most" {
+  var before = State {}
+  for id in ["core", "web"] { before.teams.put(id, team_with_topics(1)) }
+  var after = copy before
+  for count, id in ["core", "web"] {
+    after.teams.put(id, team_with_topics(2))
+    var tx = saved_state.fake_tx("ann", opened)
+    saved_state.run_rules(before, after, edit tx)
+    expect (tx.broken_rule is none) == (count == 0)
+  }
+}

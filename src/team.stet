@@ -22,8 +22,19 @@ pub type Team {
   pub readonly join_code: Text,
   pub board: Board = Board(),
 }
+  // Nobody joins under a name that's listed already. This isn't claimed of every team, since an
+  // older release may have saved one that has a name twice.
+  claim every method {
+    if has_distinct_names(old @members) { has_distinct_names(@members) }
+  }
 
 pub Team is store.Row
+
+spec fn has_distinct_names(members: [Member]) -> Bool {
+  every later in 0..members.size {
+    every earlier in 0..later { members[earlier].name != members[later].name }
+  }
+}
 
 pub fn Team.new(name: Label, time_zone: ZoneName, take founder: Member, join_code: Str) -> Team {
   Team { name, time_zone, members: [founder], join_code }
