@@ -18,6 +18,7 @@
 11. Bringing someone in doesn't change the topic. If that's carried over, it names the same people as before.
 12. Freeing time never costs my topic its booking, except to one that's ahead of it.
 13. A morning opens with the same topics at the same times as it would if nobody were optional.
+14. A deleted account leaves all of its teams within a minute, even across a restart, and no team lists a name twice.
 
 ## Other rules
 Ranking and packing
@@ -71,6 +72,7 @@ Teams
 - The service is for a trusted network. Anyone who can reach it may sign up, and nothing limits how often a member makes changes.
 - People are named exactly as the team lists them. Whoever has been in the team longest leads it, and it's deleted when the last member leaves.
 - The join code changes whenever someone leaves.
+- A deleted account leaves its teams one at a time. Someone new who has taken its name gets 409 (`name_taken`) for joining one that it's still in, and needs the new code afterward.
 - Someone who joins during a morning is finished for that morning.
 - If someone leaves the team, a conversation in which they're essential ends unsettled. Their name stays on topics, and those that need them wait until they're revised or someone of that name joins.
 - Limits: 64 members and 200 topics in a team, 100 teams for a person, 20 busy times for a person in a team, 240 minutes for a topic or a morning, 64 places, and 200 characters in a title or a team's or place's name.

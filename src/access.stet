@@ -124,20 +124,19 @@ pub fn State.remove_from_team(edit self, edit tx: Tx, team_id: Str, name: Str) {
   tx.withhold_stored_responses(member.id)
 }
 
-// The library calls this for a member whose account has been deleted, as that member.
-pub fn State.leave_all_teams(edit self, edit tx: Tx, _member_id: Str) {
+// The library calls this for a member whose account has been deleted, as that member, until it
+// returns false. Each call is a change of its own.
+pub fn State.leave_next_team(edit self, edit tx: Tx, _member_id: Str) -> Bool {
   claim every id: Text {
     identical(@teams.row(id), (old @teams).row(id))
       or ((old @teams).row(id) is some(was) and was.has_member(tx.user_id))
   }
 
-  original = copy @teams
-  for team_id in @teams.all_with_key(it => it.member, tx.user_id).keys() {
-    team = @teams.get(team_id) else panic("the index has just found it")
-    if original.get(team_id) != team { panic("the index lists each team once") }
-    member = team.member(tx.user_id) else panic("the index is of its members")
-    @drop_member(team_id, team, member, tx.now)
-  }
+  team_id = @teams.all_with_key(it => it.member, tx.user_id).keys().first() else return false
+  team = @teams.get(team_id) else panic("the index has just found it")
+  member = team.member(tx.user_id) else panic("the index is of its members")
+  @drop_member(team_id, team, member, tx.now)
+  true
 }
 
 fn State.drop_member(edit self, team_id: Str, take team: Team, member: Member, now: Moment) {

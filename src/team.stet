@@ -60,6 +60,15 @@ pub fn Team.member_named(self, name: Str) -> Member? {
 pub fn Team.add_member(edit self, take member: Member) {
   if @has_member(member.id) { return }
   if @members.size >= max_members { fail error.conflict("The team is full.", code: "team_full") }
+
+  // A deleted account's name is free before it has left all of its teams.
+  if @member_named(member.name) is not none {
+    fail error.conflict(
+      "A deleted account of that name is still leaving the team.",
+      code: "name_taken",
+    )
+  }
+
   @members.push(member)
 }
 
