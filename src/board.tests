@@ -467,12 +467,14 @@ test "nobody who is finished is brought in, even if stepping out is what finishe
   expect board.refusal_of(each("bo", "cy"), at(2)) == "finished"
 }
 
-test "nobody is brought in who is busy in a planned minute, or just now in an overrun" {
+test "nobody is brought in who is busy just now, or in a planned minute that's still to come" {
   // The conversation is planned for minutes 0 to 9.
   (from, until, minute, is_refused) = each(
     (3, 4, 3, true),
     (9, 10, 3, true),
-    (0, 1, 3, true),
+    (0, 1, 3, false),
+    (0, 3, 3, false),
+    (0, 4, 3, true),
     (-5, 0, 3, false),
     (10, 12, 9, false),
     (10, 12, 10, true),

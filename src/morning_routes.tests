@@ -1,4 +1,5 @@
 // Scenes about guests, who are given a seat or brought in, on the real server.
+import json
 import tasks
 import server/scenarios { TestClient, day, kill, move_clock, power_loss, start }
 import ./berlin { on_monday, open_at, outline, wait_until }
@@ -183,6 +184,26 @@ test "someone may be brought into an overrun, which is still one" {
     expect brought.status() == 200 and statuses([cy], team) == "go"
     expect brought.text_at("conversations.0.stage") == "overrunning"
     expect brought.text_at("conversations.0.ends_at").starts_with("2027-01-11T08:40:00")
+  })
+}
+
+test "someone who is back from another meeting may be brought in, but not ahead of one" {
+  on_monday((team, ann, _, cy) => {
+    (from, until, is_back) = each(("09:00", "09:33", true), ("09:39", "09:40", false))
+    away = json.object().put("from", from).put("until", until).put("date", "2027-01-11").finish()
+    expect cy.post("{team}/busy", away).status() == 201
+    submit(ann, team, proposal(10, "ann bo", urgency: :high))
+    submit(ann, team, proposal(5, "bo cy"))
+    open_at("09:30:00", ann, team)
+    expect outline(ann, team) == "1 at 09:30:00 | 2 at 09:40:00 | []"
+    wait_until(if is_back { "09:32:01" } else { "09:35:01" })
+    refused = bring(ann, team, 1, "cy")
+    expect refused.status() == 409 and refused.text_at("error") == "busy"
+    if is_back {
+      wait_until("09:33:01")
+      expect bring(ann, team, 1, "cy").status() == 200 and topic_of(cy, team) == 1
+      expect statuses([cy], team) == "go"
+    }
   })
 }
 
