@@ -404,14 +404,14 @@ pub fn Board.bring_in(edit self, id: TopicId, name: Str, members: [Text], now: M
 }
 
 // The conversation is running and the morning has time left. The person is waiting, and isn't busy
-// in this minute or any of its planned ones.
+// in this minute or a planned one that's still to come.
 spec fn may_bring_in(latest: Morning, id: TopicId, name: Str, minute: Int) -> Bool {
   latest.conversations.get(id) is some(held)
     and held.outcome is none
     and minute != latest.last_minute()
     and latest.people.get(name)?.status == :waiting
     and not latest.is_busy(name, minute)
-    and every planned in held.start..held.end { not latest.is_busy(name, planned) }
+    and every planned in minute..held.end { not latest.is_busy(name, planned) }
 }
 
 // They're in the conversation and on its record, it's otherwise the same, and nobody has left it or

@@ -181,7 +181,13 @@ fn World.may_bring_in(self, id: TopicId, name: Str) -> Bool {
   held = view.conversations.first_where(it => it.topic == id) else panic("it's running")
   @now < view.free_until + 1h
     and view.people.any(it => it.name == name and it.status is :wait)
-    and not @is_any_busy([name], held.starts_at, held.ends_at)
+    and not @is_any_busy([name], @this_minute(), held.ends_at)
+}
+
+// When the morning's current minute began. That doesn't go back with the clock.
+fn World.this_minute(self) -> Moment {
+  latest = @board.latest else panic("it has opened")
+  latest.time_of(max((@now - latest.opened_at).seconds() / 60, latest.minute))
 }
 
 fn World.open(edit self, minutes: Int) {
@@ -206,7 +212,7 @@ fn World.is_any_busy(self, people: [Text], from: Moment, until: Moment) -> Bool 
 
 fn World.check(edit self) {
   expect @board.topics.keys().filter(id => not @settled.has(id)).sorted() == @owed.keys().sorted()
-  latest = copy (@board.latest else return)
+  if @board.latest is none { return }
   view = overview(@board, Zone.new_utc(), @now)
   going_on = view.conversations.filter(it => it.stage is :running | :overrunning)
 
@@ -252,7 +258,7 @@ fn World.check(edit self) {
 
   expect view.upcoming.all(it => it.ends_at <= view.free_until)
   expect view.people.size == everyone.size or (view.is_over and time.date(@now) > view.date)
-  this_minute = latest.time_of(max((@now - view.opened_at).seconds() / 60, latest.minute))
+  this_minute = @this_minute()
   expect busy_people(@board, @now).sorted()
     == view.people.filter(it => it.status is :busy).map(it => it.name)
   for person in view.people {

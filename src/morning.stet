@@ -61,12 +61,12 @@ pub type Morning {
     every earlier in held.proposal.after { @conversations.get(earlier)?.outcome == :settled }
   }
 
-  // Nobody is called into a conversation whose planned minutes include a busy one of theirs.
+  // Nobody is called into a conversation if they're busy in a planned minute that hasn't gone by.
   claim every method {
     every name, person in @people {
       if person.status is :talking(id) and (old self).status_of(name) != :talking(id) {
         @conversations.get(id) is some(held)
-          and every minute in held.start..held.end { not @is_busy(name, minute) }
+          and every minute in @minute..held.end { not @is_busy(name, minute) }
       }
     }
   }
