@@ -1,8 +1,7 @@
 # Notes
 
 ## Open questions
-1. Should someone who is finished be able to be brought into a conversation? Rule 2 says no, so it's 409. But people are finished as soon as they have no booking, so only those who are waiting for one can be brought in, and a guest who steps out with nothing else booked can't come back.
-2. Should a busy minute that has gone by keep someone from being brought in? Rule 8 speaks of all of a conversation's planned minutes, so it does: someone who was busy until 09:33 is refused at 09:35 for one that began at 09:30. Removing that busy time lets them in. If only the minutes that are left should count, rule 8 has to say so.
+None.
 
 ## Rules that must always hold
 1. A conversation starts only when all its essential people are free, and nobody is in two at once.
@@ -12,7 +11,7 @@
 5. No topic is lost. One that isn't settled or withdrawn is there tomorrow, and withdrawing one removes no other.
 6. Nobody outside my team can see or change its topics, its mornings or its busy times.
 7. If I'm told to go, it's to the conversation that I'm in. If I'm told to wait or to come back, I have a booking to wait for.
-8. I'm never booked for, or called into, a conversation whose planned minutes include one in which I'm recorded as busy.
+8. I'm never booked for, or called into, a conversation if I'm recorded as busy in any planned minute of it that hasn't gone by.
 9. A morning that's waiting for someone to come back goes on by itself, even after a restart.
 10. Bringing someone in takes nobody out of that conversation.
 11. Bringing someone in doesn't change the topic. If that's carried over, it names the same people as before.
@@ -49,7 +48,7 @@ During a morning
 Bringing someone in
 - They join at once as a guest, whether or not the topic names them, and are listed once in its `people` after it has ended. It's still due to end when it was.
 - It's 409 if they're finished (`finished`) or in another conversation, even as a guest (`in_another`). A guest can step out of that one first.
-- It's 409 (`busy`) if they're busy in any of the conversation's planned minutes, from its start to its end as extended, or in the current minute of an overrun.
+- It's 409 (`busy`) if they're busy in the current minute, even in an overrun, or in one that's still to come before the conversation's end as extended.
 - They needn't have free time for all that's left of it, since they can step out.
 - The morning is replanned as after an extension. So a topic that needs them may move or lose its booking, even a carried-over one, and whoever waited only for that is released.
 - It's 409 (`too_long`) from an hour after the free time, even if the timer has yet to end the conversation.

@@ -52,7 +52,7 @@ Bodies are JSON. A failure is `{"error", "message"}`, with `field` if one is at 
 | `GET …/morning/events` | | Sends a server-sent event named `changed` whenever those two, or the busy times, should be read again |
 | `POST …/topics/:id/end` | `settled` | Ends a conversation, for those in it or the lead |
 | `POST …/topics/:id/extend` | `minutes` | Asks for more time, likewise |
-| `POST …/topics/:id/bring-in` | `name` | Brings someone who is waiting into it as a guest, likewise. It's 409 if they're finished, in a conversation, or busy now or in any of its planned minutes |
+| `POST …/topics/:id/bring-in` | `name` | Brings someone who is waiting into it as a guest, likewise. It's 409 if they're finished, in a conversation, or busy now or in a planned minute that's still to come |
 | `POST …/morning/me/step-out` | | Leaves a conversation in which you're a guest |
 | `PUT …/morning/people/:name` | `free_for` | Says how many more minutes you have. The lead may say so for anyone |
 
@@ -62,8 +62,8 @@ NOTES.md has the finer rules and the limits.
 
 Proved, for every input:
 - **Starting.** A conversation starts only if all its essential people are waiting and have time for it, and what it waits on is settled. It keeps those people until it ends, its topic can't change meanwhile, and nobody is in two at once.
-- **Busy times.** Nobody, essential or guest, is booked for or called into a conversation whose planned minutes include one in which they're busy. For bookings, that's because each one that the planner proposes is checked. The morning takes its busy minutes from the team's busy times when it opens, and whenever someone adds or removes one. Someone who is already in a conversation can still be kept into a busy time, by an extension, an overrun or a busy time that's added later.
-- **Bringing someone in.** It works exactly when they're a member who is waiting, the conversation is running, it isn't yet an hour past the free time, and they aren't busy in that minute or any of its planned ones. They're then in it as a guest, it's due to end when it was, nobody has left it or any other conversation, and no topic has changed. Who may ask, and that a guest is listed just once after the end, are only tested.
+- **Busy times.** Nobody, essential or guest, is booked for or called into a conversation if they're busy in a planned minute of it that hasn't gone by. For bookings, that's because each one that the planner proposes is checked. The morning takes its busy minutes from the team's busy times when it opens, and whenever someone adds or removes one. Someone who is already in a conversation can still be kept into a busy time, by an extension, an overrun or a busy time that's added later.
+- **Bringing someone in.** It works exactly when they're a member who is waiting, the conversation is running, it isn't yet an hour past the free time, and they aren't busy in that minute or a planned one that's still to come. They're then in it as a guest, it's due to end when it was, nobody has left it or any other conversation, and no topic has changed. Who may ask, and that a guest is listed just once after the end, are only tested.
 - **Going on by itself.** A morning that's under way always has a timer set. If nothing is running, it's set for the next booking or sooner, or for the next minute if that booking is already due. That the timer then runs, even after a restart, and starts the conversation is only tested.
 - **Being finished.** No route or timer calls back someone who is finished, for as long as that morning gives directions. That it gives them until midnight, or an hour after its free time if that's later, is only tested.
 - **Directions.** They say `finished` exactly when the person is. They say `go` exactly when the person is in a conversation, and name its topic and place. They say `busy` exactly when the person would otherwise wait, in a busy minute of theirs. Whoever is told `wait` or `busy` has a booking for a topic that hasn't begun, and `next` is the earliest of theirs. That you're sent your own directions, and the wording of the messages to wait and to come back, are only tested.

@@ -218,14 +218,14 @@ pub fn Morning.set_free_for(edit self, name: Str, minutes: Size) {
   @people[name].free_until = min(@minute + minutes, @length)
 }
 
-// Makes someone who is waiting a guest in a conversation. Returns false if they're busy in any of
-// its planned minutes, or in this one, which in an overrun is past those.
+// Makes someone who is waiting a guest in a conversation. Returns false if they're busy in this
+// minute, even in an overrun, or in a planned one that's still to come.
 pub fn Morning.try_bring_in(edit self, id: TopicId, name: Str) -> Bool {
   require @is_running(id), @status_of(name) is :waiting
 
   held = @conversations[id]
   if @is_busy_during(name, @minute, 1)
-      or any minute in held.start..held.end { @is_busy_during(name, minute, 1) } {
+      or any minute in @minute..held.end { @is_busy_during(name, minute, 1) } {
     return false
   }
 
