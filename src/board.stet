@@ -7,7 +7,7 @@ import zone { Zone }
 import server/store
 import ./busy { BusyId, BusyTime, Diary }
 import ./dispatch { Appointment, Cause, has_bookings_for_all_waiting }
-import ./morning { Conversation, Minute, Morning, Outcome }
+import ./morning { Conversation, Minute, Morning, Outcome, Status }
 import ./topics { Label, Minutes, Proposal, Topic, TopicId, invalid }
 
 pub const max_topics = 200
@@ -389,9 +389,19 @@ pub fn Board.bring_in(edit self, id: TopicId, name: Str, members: [Text], now: M
   claim succeeds
     == (members.has(name)
       and old @latest is some(was)
+      and status_at(was, old @plan, name, now) is :waiting
       and may_bring_in(was, id, name, was.minute_at(now)))
   claim if succeeds {
     old @latest is some(was) and @latest is some(latest) and has_brought_in(was, latest, id, name)
+  }
+
+  // It takes nobody out of any conversation. Only the clock can have, if the timer is late.
+  claim if succeeds and old @latest is some(was) and @latest is some(latest) {
+    every other: Text {
+      if status_at(was, old @plan, other, now) is :talking(theirs) {
+        latest.status_of(other) == :talking(theirs)
+      }
+    }
   }
 
   claim identical(@topics, old @topics)
@@ -403,22 +413,19 @@ pub fn Board.bring_in(edit self, id: TopicId, name: Str, members: [Text], now: M
   })
 }
 
-// The conversation is running and the morning has time left. The person is waiting, and isn't busy
-// in this minute or a planned one that's still to come.
+// The conversation is running and the morning has time left. The person isn't busy in this minute,
+// or in a planned one that's still to come.
 spec fn may_bring_in(latest: Morning, id: TopicId, name: Str, minute: Int) -> Bool {
   latest.conversations.get(id) is some(held)
     and held.outcome is none
     and minute != latest.last_minute()
-    and latest.people.get(name)?.status == :waiting
     and not latest.is_busy(name, minute)
     and every planned in minute..held.end { not latest.is_busy(name, planned) }
 }
 
-// They're in the conversation and on its record, it's otherwise the same, and nobody has left it or
-// any other.
+// They're in the conversation and on its record, and it's otherwise the same.
 spec fn has_brought_in(before: Morning, after: Morning, id: TopicId, name: Str) -> Bool {
   after.people.get(name)?.status == :talking(id)
-    and morning.takes_nobody_out(before, after)
     and before.conversations.get(id) is some(was)
     and after.conversations.get(id) is some(held)
     and held.guests.has(name)
@@ -426,8 +433,11 @@ spec fn has_brought_in(before: Morning, after: Morning, id: TopicId, name: Str) 
 }
 
 fn add_guest(edit latest: Morning, id: TopicId, name: Str) {
-  claim succeeds == may_bring_in(old latest, id, name, (old latest).minute)
+  claim succeeds
+    == ((old latest).status_of(name) is :waiting
+      and may_bring_in(old latest, id, name, (old latest).minute))
   claim if succeeds { has_brought_in(old latest, latest, id, name) }
+  claim morning.takes_nobody_out(old latest, latest)
 
   check_is_running(latest, id)
 
@@ -503,6 +513,15 @@ pub fn Board.next_review(self) -> Moment? {
   // A morning that's under way is never left to itself.
   claim if @is_under_way() { result is not none }
 
+  // It's reviewed by the time that any guest is due to leave.
+  claim if @latest is some(latest) {
+    every name: Text {
+      if leaves_at(latest, @plan, name) is some(minute) {
+        result is some(due) and due <= latest.time_of(minute)
+      }
+    }
+  }
+
   // If nothing is running, it's reviewed in time for every booking that's still ahead.
   claim if @latest is some(latest) and latest.running().is_empty() {
     every booked in @plan {
@@ -548,12 +567,45 @@ fn leaves_at(latest: Morning, plan: [Appointment], name: Str) -> Int? {
   if plan.any(it => it.essential.has(name)) { end } else { none }
 }
 
+// Where someone is once the clock has moved on to `now`. They've left their conversation exactly
+// if they had only a seat, its topic's own minutes have just run out, and a booking needs them.
+spec fn status_at(latest: Morning, plan: [Appointment], name: Str, now: Moment) -> Status {
+  has_left = latest.status_of(name) is :talking(id)
+    and latest.conversations.get(id) is some(held)
+    and held.proposal.optional.has(name)
+    and not held.proposal.essential.has(name)
+    and not latest.brought_in.has((id, name))
+    and latest.minute < held.start + held.proposal.minutes <= latest.minute_at(now)
+    and any booked in plan { booked.essential.has(name) }
+  if has_left { :waiting } else { latest.status_of(name) }
+}
+
 // Moves the morning's clock on, and has the guests who were due to leave by then step out.
 fn catch_up(edit latest: Morning, plan: [Appointment], now: Moment) {
+  claim every name: Text {
+    latest.status_of(name) == status_at(old latest, plan, name, now)
+  }
+
+  claim latest.minute == (old latest).minute_at(now)
+  claim identical(latest.conversations, (old latest).conversations)
+  claim morning.keeps_finished(old latest, latest), morning.keeps_busy_minutes(old latest, latest)
+
   minute = latest.minute_at(now)
   leaving = latest.people.keys()
     .filter(name => leaves_at(latest, plan, name) is some(due) and due <= minute)
-  for name in leaving { _ = latest.try_step_out(name) }
+  for done, name in leaving {
+    invariant every other: Text {
+      latest.status_of(other)
+        == if leaving[..done].has(other) {
+          status_at(old latest, plan, other, now)
+        } else {
+          (old latest).status_of(other)
+        }
+    }
+
+    _ = latest.try_step_out(name)
+  }
+
   latest.set_clock(now)
 }
 
