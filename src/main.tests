@@ -118,6 +118,28 @@ test "whatever fails, a deleted account leaves all of its teams, and their morni
   })
 }
 
+test "someone who takes a deleted account's name can't join a team until that has left it" {
+  with_server(() => {
+    (ann, bo) = (sign_up("ann"), sign_up("bo"))
+    teams = List.filled_by(30, _ => found_team(bo))
+    for team in teams { expect join(ann, team, bo).status() == 200 }
+    codes = teams.map(team => `{"join_code":"` + bo.get(team).text_at("join_code") + `"}`)
+    expect ann.delete("/me").status() == 204
+    namesake = sign_up("ann")
+    replies = simulate(only: [], () => {
+      tasks.map_index(teams.size, i => namesake.post("{teams[i]}/members", codes[i]))
+    })
+
+    // Where it has left already, the code has changed.
+    refusals = replies.map(it => it.text_at("error"))
+    expect refusals.has("name_taken") and refusals.all(it => it is "name_taken" | "not_found")
+    wait(1m)
+    for team in teams {
+      expect join(namesake, team, bo).json_at("members") == `["bo","ann"]`
+    }
+  })
+}
+
 // ## Topics
 
 test "a topic is numbered, filled in with defaults and listed by rank" {
