@@ -8,7 +8,7 @@ The service is for a trusted network. Anyone who can reach it may sign up, and o
 
     stet build && tmp/main
 
-It listens on 127.0.0.1:8080 and keeps its data in data/. Set `HOST`, `PORT` and `DATA` to change those, and `HOSTS` to the names that it's reached by. Data from before there were busy times still loads, but that release can't read what this one saves. This session uses curl and Python:
+It listens on 127.0.0.1:8080 and keeps its data in data/. Set `HOST`, `PORT` and `DATA` to change those, and `HOSTS` to the names that it's reached by. Data from earlier releases still loads, but they can't read what this one saves. This session uses curl and Python:
 
 ```sh
 api() { curl -s -w '\n' -H "Authorization: Bearer $1" "127.0.0.1:8080$2" ${3:+--json "$3"}; }
@@ -63,7 +63,8 @@ NOTES.md has the finer rules and the limits.
 Proved, for every input:
 - **Starting.** A conversation starts only if all its essential people are waiting and have time for it, and what it waits on is settled. It keeps those people until it ends, its topic can't change meanwhile, and nobody is in two at once.
 - **Busy times.** Nobody, essential or guest, is booked for or called into a conversation if they're busy in a planned minute of it that hasn't gone by. For bookings, that's because each one that the planner proposes is checked. The morning takes its busy minutes from the team's busy times when it opens, and whenever someone adds or removes one. Someone who is already in a conversation can still be kept into a busy time, by an extension, an overrun or a busy time that's added later.
-- **Bringing someone in.** It works exactly when they're a member who is waiting, the conversation is running, it isn't yet an hour past the free time, and they aren't busy in that minute or a planned one that's still to come. They're then in it as a guest, it's due to end when it was, nobody has left it or any other conversation, and no topic has changed. Who may ask, and that a guest is listed just once after the end, are only tested.
+- **Bringing someone in.** It works exactly when they're a member who is waiting, the conversation is running, it isn't yet an hour past the free time, and they aren't busy in that minute or a planned one that's still to come. They're then in it as a guest, it's due to end when it was, it has taken nobody out of any conversation, and no topic has changed. Who may ask, and that a guest is listed just once after the end, are only tested.
+- **Seats.** The step that moves a morning's clock on takes out just those guests who weren't brought in, whose topic's own minutes have just run out, and who are essential in a booking. The timer is set for that minute or sooner. That every change takes that step, and that plans count on it, are only tested.
 - **Going on by itself.** A morning that's under way always has a timer set. If nothing is running, it's set for the next booking or sooner, or for the next minute if that booking is already due. That the timer then runs, even after a restart, and starts the conversation is only tested.
 - **Being finished.** No route or timer calls back someone who is finished, for as long as that morning gives directions. That it gives them until midnight, or an hour after its free time if that's later, is only tested.
 - **Directions.** They say `finished` exactly when the person is. They say `go` exactly when the person is in a conversation, and name its topic and place. They say `busy` exactly when the person would otherwise wait, in a busy minute of theirs. Whoever is told `wait` or `busy` has a booking for a topic that hasn't begun, and `next` is the earliest of theirs. That you're sent your own directions, and the wording of the messages to wait and to come back, are only tested.
@@ -71,21 +72,25 @@ Proved, for every input:
 - **No topic is lost.** After any route or timer, each topic is as it was, carried over or recorded as settled, apart from one that its author or the lead is revising or withdrawing. Only a team's last member can delete the team with its topics. Nothing but ending a conversation settles a topic. That it takes someone sending `"settled": true` for that very topic, and that a withdrawn topic's number isn't used again, are only tested.
 - **Withdrawing and carrying over.** A topic can be withdrawn exactly when it's open and nothing waits on it, and that removes no other. A topic that's carried over counts as carried once more, and loses nothing but its settled prerequisites.
 - **Announcing changes.** Every change to a team's topics, busy times or morning raises a counter. That the event stream then announces it is only tested.
+- **Names.** A team whose members have different names never comes to list one twice.
 - **Outsiders.** No route lets someone who is signed in change a team that they aren't in, except by adding themselves to it. That this takes the join code is only tested. The lookup by which routes read a team succeeds exactly for its members, and neither its answer nor its refusal depends on a team that the caller isn't in.
 
 These proofs go by what the morning has recorded, and take the store's word for what it saves. It's only tested that the record is right in three respects: which minute it is, how much free time each person said they have, and whether a busy time covers a given date and time on the team's clock.
 
-Checked on every change: a change with no caller, such as the timer's, only touches a board that's due, and nobody is in more than 100 teams.
+Checked on every change: a change with no caller, such as the timer's, only touches a board that's due, no change is to more than one team, and nobody is in more than 100 teams.
 
 Only tested:
+- That freeing time costs a topic its booking only if that goes to one of higher rank, or to an older equal that had none, each with what it waits on. Time is freed by an early end, a withdrawal, stepping out, removing a busy time or giving more free time.
+- That a morning opens with the same topics at the same times as it would if nobody were optional.
 - That a new topic doesn't cost a carried-over one of the same urgency its booking, unless a topic of higher rank waits on it. Carried-over topics may trade places to suit a new one, so one of them can start later than it would have. But each plan books the same ones with or without the new topics, and they keep their bookings as new topics are submitted, revised or withdrawn, and as conversations end and people come back on time. The tests include prerequisites, short free time, busy times, replans, and teams that use up the search. Two things can still take a booking away:
-  - The morning doesn't go to plan, as when a conversation ends early, overruns or is extended, someone is brought in, a busy time is added or removed, or the service is down when someone comes back. The time that's left is then shared out again by rank, but a conversation that has begun keeps its people, even if its topic is new.
+  - The morning doesn't go to plan, as when a conversation overruns or is extended, someone is brought in, a busy time is added, or the service is down when someone comes back. The time that's left is then shared out again by rank, but a conversation that has begun keeps its essential people, even if its topic is new. Freed time can do it too, but only for a topic that's ahead, as above.
   - A topic of higher rank that waits on more than four others, directly or not, turns out to fit after all, since the planner doesn't try that many in every order.
 - That a topic that waits on up to four others is left out only if no times would fit them all, around busy minutes, the conversations that have begun and what's booked for topics of its own rank and above.
 - The rest of the planner, including that a booking can be kept, and that busy minutes don't count as waiting. Its order comes from a bounded search, and may not be the best possible. On generated mornings of a dozen topics, it has about half the waiting of first come, first served.
 - That a morning never stalls, that its leftovers are carried just once, and what happens in an overrun.
 - That no reply to a stranger or a former member depends on a team's topics, busy times or mornings. How long a reply takes isn't compared.
+- That a deleted account leaves all of its teams within a minute, even across a restart. slow/deleted_founder.py tries that with 100 of the largest teams.
 - Which busy times are accepted, who may add and remove them, and when they go.
 - The rest about guests, and places, the other roles, join codes, time zones, the event stream, and surviving crashes and power failures.
 
-At the largest size, of 64 people, 200 topics and 20 busy times each, a replan takes up to about a tenth of a second, and other teams' changes wait for it. One account that replanned 40 such mornings at once held them up for 0.8 s. Deleting an account replans all of its teams in one change, which took 2.8 s with 100 such mornings under way.
+At the largest size, of 64 people, 200 topics and 20 busy times each, a replan takes up to about a tenth of a second, and other teams' changes wait for it. One account that replanned 40 such mornings at once held them up for 0.8 s. A deleted account leaves its teams one at a time, which took about 2.5 s for 100 of the largest, with mornings under way. Accounts that are deleted together wait for one another.
