@@ -1,13 +1,87 @@
-// Scenes about guests, who are given a seat or brought in, on the real server.
+// Scenes of a morning, on the real server.
 import json
 import tasks
 import server/scenarios { TestClient, day, kill, move_clock, power_loss, start }
-import ./berlin { on_monday, open_at, outline, wait_until }
+import ./berlin { on_monday, open_at, outline, time_until, wait_until }
 import ./examples { proposal }
-import ./scenes { bring, join, settle, sign_up, statuses, submit }
+import ./scenes { bring, join, open_morning, settle, sign_up, statuses, submit }
 import ./topics { Proposal }
 
 with scenarios
+
+// ## Opening
+
+test "a numbered place passes over the name of one that the morning was given" {
+  on_monday((team, ann, bo, cy) => {
+    for name in ["ann", "bo", "cy"] { submit(ann, team, proposal(5, name)) }
+    wait_until("09:30:00")
+    expect ann.post("{team}/morning", `{"minutes":30,"places":["Huddle 2"]}`).status() == 201
+    expect [ann, bo, cy].map(it => it.get("{team}/morning/me").text_at("now.place"))
+      == ["Huddle 2", "Huddle 1", "Huddle 3"]
+  })
+}
+
+// ## Overruns
+
+test "an overrun is extended from the current minute, and is then no longer one" {
+  with_cy_waiting((team, ann, _, _) => {
+    wait_until("09:43:01")
+    expect ann.get("{team}/morning").text_at("conversations.0.stage") == "overrunning"
+    extended = ann.post("{team}/topics/1/extend", `{"minutes":5}`)
+    expect extended.text_at("conversations.0.stage") == "running"
+    expect extended.text_at("conversations.0.ends_at").starts_with("2027-01-11T08:48:00")
+    expect outline(ann, team) == "1 at 09:30:00 | 2 at 09:48:00 | []"
+  })
+}
+
+// ## Coming and going
+
+test "someone who has no time left stays in their conversation, and loses their next one" {
+  on_monday((team, ann, bo, cy) => {
+    submit(ann, team, proposal(10, "ann bo", urgency: :high))
+    submit(ann, team, proposal(5, "bo cy"))
+    open_at("09:30:00", ann, team)
+    wait_until("09:32:01")
+    expect bo.put("{team}/morning/people/bo", `{"free_for":0}`).json_at("for_tomorrow") == "[2]"
+    told = bo.get("{team}/morning/me")
+    expect told.int_at("now.topic") == 1
+    expect told.text_at("now.ends_at").starts_with("2027-01-11T08:40:00")
+    expect statuses([bo, cy], team) == "go finished"
+  })
+}
+
+test "a topic that needs someone who has left the team waits until they join again" {
+  on_monday((team, ann, _, cy) => {
+    submit(ann, team, proposal(5, "ann cy"))
+    expect cy.delete("{team}/members/cy").status() == 204
+    wait_until("09:30:00")
+    opened = open_morning(ann, team, 30)
+    expect opened.json_at("is_over") == "true" and opened.json_at("for_tomorrow") == "[1]"
+    expect join(cy, team, ann).status() == 200
+    move_clock(day)
+    expect open_morning(ann, team, 30).json_at("conversations.0.people") == `["ann","cy"]`
+    expect outline(ann, team) == "1 at 09:30:00 |  | []"
+  })
+}
+
+// ## From one day to the next
+
+test "a topic that's submitted during a morning is carried once, and days with no morning don't count" {
+  on_monday((team, ann, bo, _) => {
+    submit(ann, team, proposal(5, "ann"))
+    open_at("09:30:00", ann, team)
+    wait_until("09:31:01")
+    expect statuses([bo], team) == "finished"
+    submit(ann, team, proposal(5, "bo"))
+    wait_until("09:35:01")
+    expect settle(ann, team, 1).status() == 200
+    expect ann.get("{team}/topics/2").int_at("carried") == 1
+    move_clock(time_until("09:30:00") + day * 3)
+    expect ann.get("{team}/topics/2").int_at("carried") == 1
+    expect open_morning(ann, team, 30).status() == 201
+    expect outline(ann, team) == "2 at 09:30:00 |  | []"
+  })
+}
 
 // ## Seats
 
