@@ -6,7 +6,7 @@ import time
 import zone { Zone }
 import server/store
 import ./busy { BusyId, BusyTime, Diary }
-import ./dispatch { Appointment, Cause, has_bookings_for_all_waiting }
+import ./dispatch { Booking, Cause, has_bookings_for_all_waiting }
 import ./morning { Conversation, Minute, Morning, Outcome, Status }
 import ./topics { Label, Minutes, Proposal, Topic, TopicId, invalid }
 
@@ -16,7 +16,7 @@ pub type Board {
   // A settled one stays until its morning is over.
   pub readonly topics: Map<TopicId, Topic> = Map(),
   pub readonly latest: Morning? = none,
-  pub readonly plan: List<Appointment> = [],
+  pub readonly bookings: List<Booking> = [],
   pub readonly changes: Int = 0,
   pub readonly last_id: TopicId = 0,
   pub readonly diary: Diary = Diary(),
@@ -49,10 +49,10 @@ pub type Board {
   }
 
   // Whoever waits has a booking to wait for.
-  claim if @latest is some(latest) { has_bookings_for_all_waiting(latest, @plan) }
+  claim if @latest is some(latest) { has_bookings_for_all_waiting(latest, @bookings) }
 
   // Each booking is for one of the topics, which hasn't had its conversation yet.
-  claim every booked in @plan {
+  claim every booked in @bookings {
     @topics.has(booked.topic)
       and @latest is some(latest)
       and not latest.conversations.has(booked.topic)
@@ -60,7 +60,7 @@ pub type Board {
 
   // Nobody is booked over a busy minute of theirs.
   claim if @latest is some(latest) {
-    latest.is_over() or avoids_busy_minutes(latest, @topics, @plan)
+    latest.is_over() or avoids_busy_minutes(latest, @topics, @bookings)
   }
 
   // A running conversation is of its topic as that stands, so the morning's claims about essential
@@ -68,7 +68,12 @@ pub type Board {
   claim if @latest is some(latest) { discusses(latest, @topics) }
   claim each_needs_someone(@topics)
 
-pub Board is store.Row { changes as "replans" }
+// Saved data has these two fields under the names that they had at first, when `changes` only
+// counted replans.
+pub Board is store.Row {
+  changes as "replans"
+  bookings as "plan"
+}
 
 spec fn discusses(latest: Morning, all: Map<TopicId, Topic>) -> Bool {
   every id, held in latest.conversations {
@@ -79,9 +84,9 @@ spec fn discusses(latest: Morning, all: Map<TopicId, Topic>) -> Bool {
 spec fn avoids_busy_minutes(
   latest: Morning,
   all: Map<TopicId, Topic>,
-  plan: [Appointment],
+  bookings: [Booking],
 ) -> Bool {
-  every booked in plan {
+  every booked in bookings {
     all.get(booked.topic) is some(topic) and booked.avoids(latest.busy, topic.proposal.minutes)
   }
 }
@@ -169,11 +174,11 @@ pub fn Board.revise(edit self, id: TopicId, take proposal: Proposal, members: [T
 
   // This can't call `advance`, since the topic's booking may now run into a busy minute.
   if edit @latest is some(latest) and not latest.is_over() {
-    catch_up(edit latest, @plan, now)
+    catch_up(edit latest, @bookings, now)
     redirect(
       edit latest,
       edit @topics,
-      edit @plan,
+      edit @bookings,
       if is_waited_on { :other } else { :topic_changed(rank) },
     )
   }
@@ -197,13 +202,13 @@ pub fn Board.withdraw(edit self, id: TopicId, now: Moment) {
   }
 
   @topics.retain((other, _) => other != id)
-  @plan.retain(booked => booked.topic != id)
+  @bookings.retain(booked => booked.topic != id)
   @changes += 1
 
   // This can't call `advance`, since someone may now be waiting for nothing.
   if edit @latest is some(latest) and not latest.is_over() {
-    catch_up(edit latest, @plan, now)
-    redirect(edit latest, edit @topics, edit @plan, :topic_changed(rank))
+    catch_up(edit latest, @bookings, now)
+    redirect(edit latest, edit @topics, edit @bookings, :topic_changed(rank))
   }
 }
 
@@ -360,7 +365,7 @@ pub fn Board.open_morning(
   @diary.remove_past(today)
   var opened = Morning(today, now, opening.minutes, free_until, opening.places)
   opened.set_busy_times(@diary, time_zone)
-  redirect(edit opened, edit @topics, edit @plan, :other)
+  redirect(edit opened, edit @topics, edit @bookings, :other)
   @latest = opened
   @changes += 1
 }
@@ -389,7 +394,7 @@ pub fn Board.bring_in(edit self, id: TopicId, name: Str, members: [Text], now: M
   claim succeeds
     == (members.has(name)
       and old @latest is some(was)
-      and status_at(was, old @plan, name, now) is :waiting
+      and status_at(was, old @bookings, name, now) is :waiting
       and may_bring_in(was, id, name, was.minute_at(now)))
   claim if succeeds {
     old @latest is some(was) and @latest is some(latest) and has_brought_in(was, latest, id, name)
@@ -398,7 +403,7 @@ pub fn Board.bring_in(edit self, id: TopicId, name: Str, members: [Text], now: M
   // It takes nobody out of any conversation. Only the clock can have, if the timer is late.
   claim if succeeds and old @latest is some(was) and @latest is some(latest) {
     every other: Text {
-      if status_at(was, old @plan, other, now) is :talking(theirs) {
+      if status_at(was, old @bookings, other, now) is :talking(theirs) {
         latest.status_of(other) == :talking(theirs)
       }
     }
@@ -516,7 +521,7 @@ pub fn Board.next_review(self) -> Moment? {
   // It's reviewed by the time that any guest is due to leave.
   claim if @latest is some(latest) {
     every name: Text {
-      if leaves_at(latest, @plan, name) is some(minute) {
+      if leaves_at(latest, @bookings, name) is some(minute) {
         result is some(due) and due <= latest.time_of(minute)
       }
     }
@@ -524,20 +529,20 @@ pub fn Board.next_review(self) -> Moment? {
 
   // If nothing is running, it's reviewed in time for every booking that's still ahead.
   claim if @latest is some(latest) and latest.running().is_empty() {
-    every booked in @plan {
+    every booked in @bookings {
       result is some(due) and due <= latest.time_of(max(booked.start, latest.minute + 1))
     }
   }
 
   latest = try @latest
-  starts = @plan.filter(it => not @awaits_an_ending(latest, it)).map(it => it.start)
+  starts = @bookings.filter(it => not @awaits_an_ending(latest, it)).map(it => it.start)
   latest.next_review(
-    latest.people.keys().filter_map(name => leaves_at(latest, @plan, name)) + starts
+    latest.people.keys().filter_map(name => leaves_at(latest, @bookings, name)) + starts
   )
 }
 
 // Whether a booking can't start until someone ends a conversation, or steps out of one.
-fn Board.awaits_an_ending(self, latest: Morning, booked: Appointment) -> Bool {
+fn Board.awaits_an_ending(self, latest: Morning, booked: Booking) -> Bool {
   booked.essential.any(name => latest.status_of(name) is :talking(_))
     or @topics[booked.topic].proposal.after.any(id => latest.is_running(id))
 }
@@ -555,35 +560,35 @@ inline fn Board.change_morning(
   }
 
   edit latest = @latest else panic("it's under way")
-  catch_up(edit latest, @plan, now)
+  catch_up(edit latest, @bookings, now)
   cause = change(edit latest)
-  redirect(edit latest, edit @topics, edit @plan, cause)
+  redirect(edit latest, edit @topics, edit @bookings, cause)
   @changes += 1
 }
 
 // When a guest is due to leave their seat, which they only do if they're essential in a booking.
-fn leaves_at(latest: Morning, plan: [Appointment], name: Str) -> Int? {
+fn leaves_at(latest: Morning, bookings: [Booking], name: Str) -> Int? {
   end = try latest.seat_end(name)
-  if plan.any(it => it.essential.has(name)) { end } else { none }
+  if bookings.any(it => it.essential.has(name)) { end } else { none }
 }
 
 // Where someone is once the clock has moved on to `now`. They've left their conversation exactly
 // if they had only a seat, its topic's own minutes have just run out, and a booking needs them.
-spec fn status_at(latest: Morning, plan: [Appointment], name: Str, now: Moment) -> Status {
+spec fn status_at(latest: Morning, bookings: [Booking], name: Str, now: Moment) -> Status {
   has_left = latest.status_of(name) is :talking(id)
     and latest.conversations.get(id) is some(held)
     and held.proposal.optional.has(name)
     and not held.proposal.essential.has(name)
     and not latest.brought_in.has((id, name))
     and latest.minute < held.start + held.proposal.minutes <= latest.minute_at(now)
-    and any booked in plan { booked.essential.has(name) }
+    and any booked in bookings { booked.essential.has(name) }
   if has_left { :waiting } else { latest.status_of(name) }
 }
 
 // Moves the morning's clock on, and has the guests who were due to leave by then step out.
-fn catch_up(edit latest: Morning, plan: [Appointment], now: Moment) {
+fn catch_up(edit latest: Morning, bookings: [Booking], now: Moment) {
   claim every name: Text {
-    latest.status_of(name) == status_at(old latest, plan, name, now)
+    latest.status_of(name) == status_at(old latest, bookings, name, now)
   }
 
   claim latest.minute == (old latest).minute_at(now)
@@ -592,12 +597,12 @@ fn catch_up(edit latest: Morning, plan: [Appointment], now: Moment) {
 
   minute = latest.minute_at(now)
   leaving = latest.people.keys()
-    .filter(name => leaves_at(latest, plan, name) is some(due) and due <= minute)
+    .filter(name => leaves_at(latest, bookings, name) is some(due) and due <= minute)
   for done, name in leaving {
     invariant every other: Text {
       latest.status_of(other)
         == if leaving[..done].has(other) {
-          status_at(old latest, plan, other, now)
+          status_at(old latest, bookings, other, now)
         } else {
           (old latest).status_of(other)
         }
@@ -613,7 +618,7 @@ fn catch_up(edit latest: Morning, plan: [Appointment], now: Moment) {
 fn redirect(
   edit latest: Morning,
   edit all: Map<TopicId, Topic>,
-  edit plan: List<Appointment>,
+  edit bookings: List<Booking>,
   cause: Cause,
 ) {
   proved require each_needs_someone(all), discusses(latest, all)
@@ -630,12 +635,12 @@ fn redirect(
     identical(all, old all)
   }
 
-  claim every booked in plan {
+  claim every booked in bookings {
     all.has(booked.topic) and not latest.conversations.has(booked.topic)
   }
 
-  claim has_bookings_for_all_waiting(latest, plan)
-  claim latest.is_over() or avoids_busy_minutes(latest, all, plan)
+  claim has_bookings_for_all_waiting(latest, bookings)
+  claim latest.is_over() or avoids_busy_minutes(latest, all, bookings)
   claim morning.keeps_busy_minutes(old latest, latest)
 
   // Except in the morning's last minute, it leaves the conversations that have begun alone.
@@ -645,7 +650,7 @@ fn redirect(
   }
 
   if latest.minute == latest.last_minute() { latest.end_all_unsettled() }
-  plan = dispatch.dispatch(edit latest, pending(all, latest), plan, cause)
+  bookings = dispatch.dispatch(edit latest, pending(all, latest), bookings, cause)
   if latest.is_over() {
     // Nothing is running, since its first essential person would be in it.
     prove every id, held in latest.conversations { held.outcome is not none } by {

@@ -84,7 +84,7 @@ test "when a conversation ends early, the next starts at once and its people go"
 test "time that's saved goes to a topic that didn't fit, unless its people have gone" {
   var board = board_with([proposal(20, "ann bo"), proposal(5, "ann cy"), proposal(5, "ann bo")])
   board.open(20)
-  expect board.plan.is_empty() and board.still_here() == names("ann bo")
+  expect board.bookings.is_empty() and board.still_here() == names("ann bo")
   board.end_conversation(1, :settled, at(5))
   expect board.today().running() == [3]
   board.end_conversation(3, :settled, at(10))
@@ -96,7 +96,7 @@ test "a late topic is held today only if its people are still here" {
   board.open(30)
   expect board.submit(proposal(5, "ann cy", urgency: :high), "ann", everyone, at(2)) == 2
   expect board.submit(proposal(5, "ann", "cy"), "ann", everyone, at(2)) == 3
-  expect board.plan.map(it => (it.topic, it.start, it.guests.size)) == [(3, 10, 0)]
+  expect board.bookings.map(it => (it.topic, it.start, it.guests.size)) == [(3, 10, 0)]
 }
 
 test "leftovers outrank tomorrow's topics of the same urgency, but not more urgent ones" {
@@ -110,7 +110,7 @@ test "leftovers outrank tomorrow's topics of the same urgency, but not more urge
   _ = board.submit(proposal(5, "ann fay", urgency: :high), "ann", everyone, at(2))
   board.open(30, day: 1)
   expect board.today().running() == [4]
-  expect board.plan.map(it => (it.topic, it.start)) == [(2, 5), (3, 15)]
+  expect board.bookings.map(it => (it.topic, it.start)) == [(2, 5), (3, 15)]
 }
 
 test "an unsettled topic is carried over, and so is one that waits on it" {
@@ -173,7 +173,7 @@ test "an optional person puts off no topic, and gets a seat only if that's soon 
   var board = board_with([proposal(minutes, "ann bo"), proposal(minutes, "ann", "cy")])
   board.open(30)
   expect board.today().running() == [1] and board.today().status_of("cy") == status
-  expect board.plan.map(it => (it.topic, it.start, it.guests)) == [(2, minutes, names(guests))]
+  expect board.bookings.map(it => (it.topic, it.start, it.guests)) == [(2, minutes, names(guests))]
 }
 
 // ## Freeing time
@@ -192,7 +192,7 @@ fn seven_topics() -> List<Proposal> {
 }
 
 fn Board.left_out(self) -> List<TopicId> {
-  @topics.keys().filter(id => @progress_of(id) is :open and not @plan.any(it => it.topic == id))
+  @topics.keys().filter(id => @progress_of(id) is :open and not @bookings.any(it => it.topic == id))
 }
 
 fn Board.run_to_time(edit self) {
@@ -204,7 +204,7 @@ fn Board.run_to_time(edit self) {
 test "an early end costs no equal its booking" {
   var board = board_with(seven_topics())
   board.open(30)
-  expect board.today().running().sorted() == [2, 3] and board.plan.size == 5
+  expect board.today().running().sorted() == [2, 3] and board.bookings.size == 5
   board.end_conversation(2, :settled, at(3))
   expect board.left_out().is_empty()
   board.run_to_time()
@@ -235,7 +235,7 @@ test "a withdrawal doesn't give a booked topic's time to a younger one" {
   board.open_morning(opening, everyone, Zone.new_utc(), at(0))
   expect board.left_out() == [7]
   board.withdraw(5, at(1))
-  expect board.plan.map(it => it.topic).sorted() == [2, 4, 6] and board.left_out() == [7]
+  expect board.bookings.map(it => it.topic).sorted() == [2, 4, 6] and board.left_out() == [7]
 }
 
 // ## Overruns
@@ -259,11 +259,11 @@ test "an overrun puts the next conversation back, and gives it up only when it c
   var board = board_with_cy_waiting(30)
   for (minute, start) in [(11, 12), (15, 20), (16, 16), (20, 20)] {
     board.advance(at(minute))
-    expect board.today().running() == [1] and board.plan.map(it => it.start) == [start]
+    expect board.today().running() == [1] and board.bookings.map(it => it.start) == [start]
   }
 
   board.advance(at(21))
-  expect board.plan.is_empty() and board.still_here() == names("ann bo")
+  expect board.bookings.is_empty() and board.still_here() == names("ann bo")
 }
 
 test "those who wait for an overrun get on with something else" {
@@ -284,7 +284,7 @@ test "those who wait for an overrun get on with something else" {
 test "asking for more time releases at once whoever it would keep waiting in vain" {
   var board = board_with_cy_waiting(25)
   board.extend_conversation(1, 5, at(8))
-  expect board.plan.map(it => it.start) == [15] and board.next_review() == at(16)
+  expect board.bookings.map(it => it.start) == [15] and board.next_review() == at(16)
   board.extend_conversation(1, 1, at(9))
   expect board.still_here() == names("ann bo")
   expect board.extend_conversation(1, 70, at(9)) fails error.Error { status: 409, .. }
@@ -317,11 +317,11 @@ test "a guest who would stay in an extended conversation isn't promised another 
   board.keep_busy("bo", 0, 10)
   board.open(30)
   board.extend_conversation(1, 5, at(1))
-  expect board.plan.map(it => it.guests) == [[]]
+  expect board.bookings.map(it => it.guests) == [[]]
 
   // Once she has a booking of her own she'll leave, and can have the seat on the way.
   _ = board.submit(proposal(5, "bo cy", after: [2]), "ann", everyone, at(2))
-  expect board.plan.map(it => it.guests) == [["cy"], []]
+  expect board.bookings.map(it => it.guests) == [["cy"], []]
   board.advance(at(10))
   expect board.today().people_in(2) == names("bo cy")
 }
@@ -339,13 +339,13 @@ test "a guest leaves on time for a booking that's later, and whatever gets there
     else => _ = board.submit(proposal(5, "ann"), "ann", everyone, at(10))
   }
 
-  expect board.today().status_of("cy") == :waiting and board.bookings()[0] == (2, 20)
+  expect board.today().status_of("cy") == :waiting and board.booked_starts()[0] == (2, 20)
 }
 
 test "someone who can't stay for their topic is released, and can't come back" {
   var board = board_with_cy_waiting(30)
   board.set_free_for("cy", 18, at(2))
-  expect board.plan.size == 1
+  expect board.bookings.size == 1
   board.set_free_for("cy", 17, at(2))
   expect board.still_here() == names("ann bo")
   expect board.set_free_for("cy", 30, at(3)) fails error.Error { status: 409, .. }
@@ -355,7 +355,7 @@ test "withdrawing a booked topic releases whoever was waiting only for that" {
   var board = board_with_cy_waiting(30)
   changes = board.changes
   board.withdraw(2, at(3))
-  expect board.plan.is_empty() and board.still_here() == names("ann bo")
+  expect board.bookings.is_empty() and board.still_here() == names("ann bo")
   expect board.today().minute == 3 and board.changes > changes
 }
 
@@ -375,8 +375,8 @@ fn Board.keep_busy(edit self, name: Str, from: Int, until: Int, now: Moment = at
   _ = @add_busy_time(busy_time(name, 540 + from, 540 + until), everyone, Zone.new_utc(), now)
 }
 
-fn Board.bookings(self) -> List<(TopicId, Minute)> {
-  @plan.map(it => (it.topic, it.start)).sorted()
+fn Board.booked_starts(self) -> List<(TopicId, Minute)> {
+  @bookings.map(it => (it.topic, it.start)).sorted()
 }
 
 test "a booking that awaits someone's return starts on time, whatever else is running" {
@@ -393,17 +393,17 @@ test "the clock isn't consulted about a booking that awaits a conversation's end
     board_with([proposal(10, "ann"), proposal(5, "ann bo"), proposal(5, "cy", after: [1])])
   board.keep_busy("bo", 0, 10)
   board.open(30)
-  expect board.bookings() == [(2, 10), (3, 10)] and board.next_review() == at(11)
+  expect board.booked_starts() == [(2, 10), (3, 10)] and board.next_review() == at(11)
 }
 
 test "if a return is missed, the time that's left is shared out again" {
   var board = board_with([proposal(10, "ann bo"), proposal(5, "ann bo cy dee")])
   board.keep_busy("bo", 0, 15)
   board.open(30)
-  expect board.bookings() == [(1, 20), (2, 15)] and board.today().running().is_empty()
+  expect board.booked_starts() == [(1, 20), (2, 15)] and board.today().running().is_empty()
   var much_later = copy board
   board.advance(at(17))
-  expect board.today().running() == [1] and board.plan.is_empty()
+  expect board.today().running() == [1] and board.bookings.is_empty()
   much_later.advance(at(0, day: 3))
   expect not much_later.is_under_way() and much_later.topics.values().all(it => it.carried == 1)
 }
@@ -437,7 +437,7 @@ fn Board.refusal_of(edit self, name: Str, now: Moment) -> Text? {
 test "someone who is brought in joins as a guest, and the conversation is due to end when it was" {
   var board = board_with_cy_waiting(30)
   board.bring_in(1, "cy", everyone, at(3))
-  expect board.today().people_in(1) == names("ann bo cy") and board.bookings() == [(2, 10)]
+  expect board.today().people_in(1) == names("ann bo cy") and board.booked_starts() == [(2, 10)]
   expect board.today().conversations[1].end == 10
   expect board.topic(1).proposal == proposal(10, "ann bo")
 }
@@ -499,7 +499,7 @@ test "someone who has to leave early may be brought in, at the cost of their own
   board.open(30)
   board.set_free_for("cy", 8, at(0))
   board.bring_in(1, "cy", everyone, at(1))
-  expect board.today().people_in(1) == names("ann cy") and board.plan.is_empty()
+  expect board.today().people_in(1) == names("ann cy") and board.bookings.is_empty()
 }
 
 test "nobody is brought into a conversation that the timer should have ended" {

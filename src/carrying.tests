@@ -28,7 +28,7 @@ fn morning_of(board: Board) -> Morning { board.latest else panic("no morning has
 
 // The minute that each conversation began, or is planned to.
 fn starts(board: Board) -> Map<TopicId, Int> {
-  var found = Map<TopicId, Int>.of(board.plan, it => (it.topic, it.start))
+  var found = Map<TopicId, Int>.of(board.bookings, it => (it.topic, it.start))
   for id, held in morning_of(board).conversations { found[id] = held.start }
   found
 }
@@ -327,7 +327,7 @@ fn booked_by_replan(board: Board, take changed: Morning, omitted: [TopicId]) -> 
   pending = board.ranked_ids()
     .filter(id => not changed.conversations.has(id) and not omitted.has(id))
     .map(id => (id, board.topics[id]))
-  plan = dispatch.dispatch(edit changed, pending, board.plan)
+  plan = dispatch.dispatch(edit changed, pending, board.bookings)
   ahead_of_new(board).filter(id => changed.conversations.has(id) or plan.any(it => it.topic == id))
 }
 
@@ -398,7 +398,7 @@ test "when someone comes back on time, nothing moves, and no booking is ever lef
     while board.is_under_way() {
       before = copy board
       end_on_time(edit board)
-      expect before.plan.all(it => it.start >= morning_of(board).minute)
+      expect before.bookings.all(it => it.start >= morning_of(board).minute)
       if morning_of(before).running().all(id => morning_of(board).is_running(id)) {
         expect starts(board) == starts(before)
 
@@ -443,7 +443,9 @@ test "submitting, revising or withdrawing a new topic during a morning leaves th
 // Frees some time before anything is next due. Returns false if that's refused.
 fn Sample.free_time(edit self, edit board: Board) -> Bool {
   latest = copy morning_of(board)
-  due = (latest.running().map(id => latest.conversations[id].end) + board.plan.map(it => it.start))
+  due = (
+    latest.running().map(id => latest.conversations[id].end) + board.bookings.map(it => it.start)
+  )
   var now = latest.time_of(latest.minute + @rng.below((due.min() else 0) - latest.minute + 1))
   if board.next_review() is some(review) and review <= now { now = review - 1s }
   name = @members[@rng.below(@members.size)]
@@ -468,7 +470,7 @@ fn Sample.free_time(edit self, edit board: Board) -> Bool {
 // The topics that are now in the way of this one's old booking: those that have some of its people
 // in its minutes, and those that it waits on and that wouldn't be over in time.
 fn in_the_way_of(id: TopicId, before: Board, now: Map<TopicId, Int>) -> List<TopicId> {
-  start = before.plan.first_where(it => it.topic == id)?.start else return []
+  start = before.bookings.first_where(it => it.topic == id)?.start else return []
   wanted = before.topics[id].proposal
   before.topics.keys().filter(other => {
     rival = before.topics[other].proposal
@@ -492,7 +494,8 @@ fn gave_way(lost: TopicId, before: Board, after: Board) -> Bool {
       return true
     }
 
-    waiting = after.plan.map(it => it.topic).filter(it => after.topics[it].proposal.after.has(id))
+    waiting =
+      after.bookings.map(it => it.topic).filter(it => after.topics[it].proposal.after.has(id))
     for next in in_the_way_of(id, before, now) + waiting { _ = found.push_unique(next) }
     visited += 1
   }
@@ -514,7 +517,8 @@ test "freeing time never costs a topic its booking, except to one that's ahead o
       }
 
       now = starts(board)
-      lost = before.plan.map(it => it.topic).filter(id => board.topics.has(id) and not now.has(id))
+      lost =
+        before.bookings.map(it => it.topic).filter(id => board.topics.has(id) and not now.has(id))
       expect lost.all(id => gave_way(id, before, board))
     }
   }
@@ -542,7 +546,7 @@ fn replanned(board: Board, take changed: Morning) -> List<(TopicId, Minute)> {
   pending = board.ranked_ids()
     .filter(id => not changed.conversations.has(id))
     .map(id => (id, board.topics[id]))
-  booked = dispatch.dispatch(edit changed, pending, board.plan).map(it => (it.topic, it.start))
+  booked = dispatch.dispatch(edit changed, pending, board.bookings).map(it => (it.topic, it.start))
   (booked + changed.conversations.map((id, held) => (id, held.start))).sorted()
 }
 

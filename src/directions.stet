@@ -5,7 +5,7 @@ import json { Json }
 import time
 import zone { Zone }
 import ./board { Board }
-import ./dispatch { Appointment }
+import ./dispatch { Booking }
 import ./morning { Morning }
 import ./topics { TopicId }
 
@@ -21,7 +21,7 @@ pub data ConversationView {
   ends_at: Moment,
 }
 
-pub data AppointmentView {
+pub data BookingView {
   topic: TopicId,
   title: Text,
   essential: List<Text>,
@@ -38,7 +38,7 @@ pub data Directions {
   status: Instruction,
   message: Text,
   now: ConversationView?,
-  next: AppointmentView?,
+  next: BookingView?,
 }
 
 pub Directions is Json { writes_null = true }
@@ -49,7 +49,7 @@ pub data MorningView {
   free_until: Moment,
   is_over: Bool,
   conversations: List<ConversationView>,
-  upcoming: List<AppointmentView>,
+  upcoming: List<BookingView>,
   for_tomorrow: List<TopicId>,
   people: List<Directions>,
 }
@@ -77,9 +77,9 @@ pub fn overview(board: Board, time_zone: Zone, now: Moment) -> MorningView {
     free_until: latest.time_of(latest.length),
     is_over: latest.is_over(),
     conversations: latest.conversations.keys().map(id => conversation_view(latest, id)),
-    upcoming: board.plan.sorted_by(it => it.start).map(it => appointment_view(board, latest, it)),
+    upcoming: board.bookings.sorted_by(it => it.start).map(it => booking_view(board, latest, it)),
     for_tomorrow: board.ranked_ids().filter(id => {
-      board.progress_of(id) is :open and not board.plan.any(it => it.topic == id)
+      board.progress_of(id) is :open and not board.bookings.any(it => it.topic == id)
     }),
     people: names.map(name => for_person(board, time_zone, name, now)),
   }
@@ -124,12 +124,12 @@ pub fn for_person(board: Board, time_zone: Zone, name: Str, asked_at: Moment) ->
   // Whoever waits or is busy has something next, which is the earliest of their own bookings.
   claim if succeeds and result.status is :wait | :busy { result.next is not none }
   claim if succeeds and result.next is some(next) {
-    board.latest is some(morning) and any booked in board.plan {
+    board.latest is some(morning) and any booked in board.bookings {
       booked.includes(name)
         and next.topic == booked.topic
         and board.topics.get(booked.topic)?.proposal.title == next.title
         and next.starts_at == morning.time_of(booked.start)
-        and every other in board.plan {
+        and every other in board.bookings {
           if other.includes(name) { booked.start <= other.start }
         }
     }
@@ -137,10 +137,10 @@ pub fn for_person(board: Board, time_zone: Zone, name: Str, asked_at: Moment) ->
 
   if not has_directions(board, time_zone, asked_at) { fail error.not_found() }
   latest = board.latest else panic("there are directions")
-  next = board.plan
+  next = board.bookings
     .filter(it => it.includes(name))
     .min_by(it => it.start)
-    .map(it => appointment_view(board, latest, it))
+    .map(it => booking_view(board, latest, it))
   match latest.status_of(name) {
     :talking(id) => {
       now = conversation_view(latest, id)
@@ -194,14 +194,14 @@ fn conversation_view(latest: Morning, id: TopicId) -> ConversationView {
   }
 }
 
-fn appointment_view(board: Board, latest: Morning, appointment: Appointment) -> AppointmentView {
-  proposal = board.topics[appointment.topic].proposal
-  AppointmentView {
-    topic: appointment.topic,
+fn booking_view(board: Board, latest: Morning, booked: Booking) -> BookingView {
+  proposal = board.topics[booked.topic].proposal
+  BookingView {
+    topic: booked.topic,
     title: proposal.title,
-    essential: appointment.essential,
-    guests: appointment.guests,
-    starts_at: latest.time_of(appointment.start),
-    ends_at: latest.time_of(appointment.start + proposal.minutes),
+    essential: booked.essential,
+    guests: booked.guests,
+    starts_at: latest.time_of(booked.start),
+    ends_at: latest.time_of(booked.start + proposal.minutes),
   }
 }

@@ -94,7 +94,7 @@ fn World.check_who_left(self, before: World) {
     is_up = was.minute < held.start + held.proposal.minutes <= was.minute_at(@now)
     staying = was.people_in(id).filter(name => {
       has_seat = held.proposal.optional.has(name) and not @brought.has((was.date, id, name))
-      not (is_up and has_seat and before.board.plan.any(it => it.essential.has(name)))
+      not (is_up and has_seat and before.board.bookings.any(it => it.essential.has(name)))
     })
 
     still_there = (@board.latest else panic("it's running")).people_in(id)
@@ -340,7 +340,7 @@ test "however busy a morning is, it's about 200 topics at most, and has room for
   world.open(240)
   while world.board.is_under_way() {
     number = u8(rng.below(256))
-    world.play(match if world.board.plan.size < 2 and most < 200 { 0 } else { rng.below(9) } {
+    world.play(match if world.board.bookings.size < 2 and most < 200 { 0 } else { rng.below(9) } {
       0 => :submit(wish)
       1 => :revise(number, wish)
       2 => :end(number, if number < 64 { :settled } else { :unsettled })
@@ -403,7 +403,7 @@ test "new topics never make a carried-over one of the same urgency miss its turn
 
 // The minute that each conversation began, or is planned to.
 fn World.starts(self) -> Map<TopicId, Int> {
-  var starts = Map<TopicId, Int>.of(@board.plan, it => (it.topic, it.start))
+  var starts = Map<TopicId, Int>.of(@board.bookings, it => (it.topic, it.start))
   for id, held in (@board.latest else panic("it has opened")).conversations {
     starts[id] = held.start
   }

@@ -5,16 +5,16 @@ import ./timetable { Group, Timetable }
 import ./topics { Minutes, Rank, Topic, TopicId }
 
 // A conversation that's planned. Until it starts, it may be moved or dropped.
-pub data Appointment { topic: TopicId, start: Minute, essential: List<Text>, guests: List<Text> }
+pub data Booking { topic: TopicId, start: Minute, essential: List<Text>, guests: List<Text> }
 
-pub fn Appointment.includes(self, name: Str) -> Bool {
+pub fn Booking.includes(self, name: Str) -> Bool {
   claim result == (@essential + @guests).has(name)
 
   @essential.has(name) or @guests.has(name)
 }
 
 // Whether none of its people is busy in any of its minutes.
-pub spec fn Appointment.avoids(self, busy: Map<Text, Set<Int>>, minutes: Int) -> Bool {
+pub spec fn Booking.avoids(self, busy: Map<Text, Set<Int>>, minutes: Int) -> Bool {
   every name, taken in busy {
     if @includes(name) {
       every minute in @start..@start + minutes { not taken.has(minute) }
@@ -22,7 +22,7 @@ pub spec fn Appointment.avoids(self, busy: Map<Text, Set<Int>>, minutes: Int) ->
   }
 }
 
-fn Appointment.suits_everyone(self, morning: Morning, minutes: Minutes) -> Bool {
+fn Booking.suits_everyone(self, morning: Morning, minutes: Minutes) -> Bool {
   claim result == @avoids(morning.busy, minutes)
 
   @essential.all(name => not morning.is_busy_during(name, @start, minutes))
@@ -33,13 +33,13 @@ fn Appointment.suits_everyone(self, morning: Morning, minutes: Minutes) -> Bool 
 pub type Cause = time_passed | ended_on_time | topic_changed(Rank) | other
 
 // `pending` is the topics that haven't had a conversation this morning, in order of rank. Returns
-// the appointments that are still to come.
+// the bookings that are still to come.
 pub fn dispatch(
   edit morning: Morning,
   pending: [(TopicId, Topic)],
-  previous: [Appointment],
+  previous: [Booking],
   cause: Cause = :other,
-) -> List<Appointment> {
+) -> List<Booking> {
   claim keeps_finished(old morning, morning), keeps_busy_minutes(old morning, morning)
   claim takes_nobody_out(old morning, morning)
 
@@ -52,7 +52,7 @@ pub fn dispatch(
 
   claim every id, held in (old morning).conversations { morning.conversations.get(id) == held }
 
-  // Each appointment is for a pending topic that hasn't started, and has all of its essential
+  // Each booking is for a pending topic that hasn't started, and has all of its essential
   // people. Nobody is busy during it.
   claim every booked in result {
     not morning.conversations.has(booked.topic) and is_for_one_of(pending, booked, morning.busy)
@@ -60,18 +60,18 @@ pub fn dispatch(
 
   claim has_bookings_for_all_waiting(morning, result)
 
-  var upcoming = List<Appointment>()
+  var upcoming = List<Booking>()
   roster = Roster { names: morning.people.keys() }
   standing = standing_count(morning, pending, previous, cause)
-  for booking in best_plan(morning, roster, pending, previous, standing).bookings {
+  for slot in best_plan(morning, roster, pending, previous, standing).slots {
     invariant keeps_busy_minutes(old morning, morning), takes_nobody_out(old morning, morning)
     invariant every booked in upcoming { is_for_one_of(pending, booked, (old morning).busy) }
 
-    (id, topic) = pending[booking.request]
-    guests = roster.names_in(booking.guests)
-    if booking.start == 0 and morning.try_start(id, topic.proposal, guests) { continue }
-    start = morning.minute + booking.start
-    booked = Appointment { topic: id, start, essential: topic.proposal.essential, guests }
+    (id, topic) = pending[slot.request]
+    guests = roster.names_in(slot.guests)
+    if slot.start == 0 and morning.try_start(id, topic.proposal, guests) { continue }
+    start = morning.minute + slot.start
+    booked = Booking { topic: id, start, essential: topic.proposal.essential, guests }
 
     // The planner books around busy minutes, but nothing here rests on that.
     if booked.suits_everyone(morning, topic.proposal.minutes) { upcoming.push(booked) }
@@ -85,7 +85,7 @@ pub fn dispatch(
 
 spec fn is_for_one_of(
   pending: [(TopicId, Topic)],
-  booked: Appointment,
+  booked: Booking,
   busy: Map<Text, Set<Int>>,
 ) -> Bool {
   any wanted in pending {
@@ -95,17 +95,17 @@ spec fn is_for_one_of(
   }
 }
 
-pub spec fn has_bookings_for_all_waiting(morning: Morning, plan: [Appointment]) -> Bool {
+pub spec fn has_bookings_for_all_waiting(morning: Morning, bookings: [Booking]) -> Bool {
   every name, person in morning.people {
-    if person.status is :waiting { is_booked(plan, name) }
+    if person.status is :waiting { is_booked(bookings, name) }
   }
 }
 
-spec fn is_booked(plan: [Appointment], name: Str) -> Bool {
-  any booked in plan { booked.includes(name) }
+spec fn is_booked(bookings: [Booking], name: Str) -> Bool {
+  any booked in bookings { booked.includes(name) }
 }
 
-fn release_unneeded(edit morning: Morning, upcoming: [Appointment]) {
+fn release_unneeded(edit morning: Morning, upcoming: [Booking]) {
   claim keeps_finished(old morning, morning), keeps_busy_minutes(old morning, morning)
   claim identical(morning.conversations, (old morning).conversations)
 
@@ -136,7 +136,7 @@ fn release_unneeded(edit morning: Morning, upcoming: [Appointment]) {
 fn standing_count(
   morning: Morning,
   pending: [(TopicId, Topic)],
-  previous: [Appointment],
+  previous: [Booking],
   cause: Cause,
 ) -> Size {
   if has_overrun(morning) or previous.any(it => it.start < morning.minute) { return 0 }
@@ -166,7 +166,7 @@ fn best_plan(
   morning: Morning,
   roster: Roster,
   pending: [(TopicId, Topic)],
-  previous: [Appointment],
+  previous: [Booking],
   standing: Size,
 ) -> Plan {
   cautious = plan_rest(morning, :as_long_again, roster, pending, previous, standing)
@@ -180,7 +180,7 @@ fn plan_rest(
   forecast: Forecast,
   roster: Roster,
   pending: [(TopicId, Topic)],
-  previous: [Appointment],
+  previous: [Booking],
   standing: Size,
 ) -> Plan {
   positions = Map<TopicId, Size>.of_pairs(List.filled_by(pending.size, i => (pending[i].0, i)))

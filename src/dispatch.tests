@@ -15,7 +15,7 @@ test "what's due starts, whoever is needed later waits, and the rest are release
   var morning = new_morning()
   pending = numbered([proposal(10, "ann bo", "eli"), proposal(10, "bo cy", "dee", after: [1])])
   expect dispatch(edit morning, pending, [])
-    == [Appointment { topic: 2, start: 10, essential: names("bo cy"), guests: [] }]
+    == [Booking { topic: 2, start: 10, essential: names("bo cy"), guests: [] }]
   expect everyone.map(name => morning.status_of(name))
     == [:talking(1), :talking(1), :waiting, :finished, :talking(1), :finished]
 }

@@ -13,12 +13,13 @@ pub data Request {
   last_start: Int? = none,  // in the last plan, and negative if that minute has gone by
 }
 
-pub data Booking { request: Size, start: Size, guests: Group = 0 }
+// The time that a plan gives a request, in minutes from now.
+pub data Slot { request: Size, start: Size, guests: Group = 0 }
 
 // Plans are compared first by `is_left_out`, which has an item for each request, and then by
 // `cost`. So no saving in waiting is worth a topic, and no number of topics is worth one that's
 // ahead of them. `has_restored` is whether its order alone would have lost one of its bookings.
-pub data Plan { bookings: List<Booking>, is_left_out: List<Bool>, cost: Int, has_restored: Bool }
+pub data Plan { slots: List<Slot>, is_left_out: List<Bool>, cost: Int, has_restored: Bool }
 
 // A request's prerequisites are tried in every order if no more than this many are still to be
 // booked. Otherwise they go in the order that they're listed.
@@ -57,7 +58,7 @@ pub fn plan(
   repacked = pack(requests, order, timetable).0
 
   // If the last plan had to restore a booking, its order alone may not give the same times again.
-  has_moved = repacked.bookings.any(it => requests[it.request].last_start != it.start)
+  has_moved = repacked.slots.any(it => requests[it.request].last_start != it.start)
     or any i in 0..standing {
       repacked.is_left_out[i] and requests[i].last_start is not none
     }
@@ -191,7 +192,7 @@ type Draft {
   starts: List<Size?>,  // for each request
   turns: List<Size?>,   // likewise, once it has had its turn
   next_turn: Size = 0,
-  bookings: List<Booking> = [],
+  slots: List<Slot> = [],
   steps: Int = 0,
 }
 
@@ -217,7 +218,7 @@ fn pack(
 
   var has_restored = false
   for equals in order.chunks_by(i => requests[i].rank) {
-    first = draft.bookings.size
+    first = draft.slots.size
     if equals[0] < fixed {
       draft.pack_like(requests, equals, i => requests[i].last_start)
     } else {
@@ -238,13 +239,13 @@ fn pack(
   is_left_out = draft.starts.map(start => start is none)
 
   // A prerequisite may have been booked out of turn, and only the turns give this plan again.
-  bookings = draft.bookings.sorted_by(it => draft.turns[it.request] else draft.next_turn)
-  (Plan { bookings, is_left_out, cost, has_restored }, draft.steps)
+  slots = draft.slots.sorted_by(it => draft.turns[it.request] else draft.next_turn)
+  (Plan { slots, is_left_out, cost, has_restored }, draft.steps)
 }
 
 fn Draft.give_turns(edit self, requests: [Request], order: [Size]) {
   for wanted in order {
-    kept = @bookings.size
+    kept = @slots.size
 
     // What it waits on only jumps the queue if that gets this request booked.
     reorderable = @reorderable_prerequisites(requests, wanted)
@@ -279,7 +280,7 @@ fn Draft.book_after(edit self, requests: [Request], first: [Size], wanted: Size)
   for next in first {
     @steps += requests[next].after.size
     if requests[next].after.any(earlier => first.has(earlier)) { continue }
-    kept = @bookings.size
+    kept = @slots.size
 
     // If it doesn't fit now, it won't once the others are in.
     if not @book(requests, next) { return false }
@@ -316,29 +317,29 @@ fn Draft.book(edit self, requests: [Request], wanted: Size) -> Bool {
 fn Draft.record(edit self, requests: [Request], wanted: Size, start: Size) {
   @timetable.book(requests[wanted].essential, start, requests[wanted].minutes)
   @starts[wanted] = start
-  @bookings.push(Booking { request: wanted, start })
+  @slots.push(Slot { request: wanted, start })
 }
 
 fn Draft.cancel_from(edit self, requests: [Request], first: Size) {
-  for booking in @bookings.split_off(first) {
-    request = requests[booking.request]
-    @timetable.cancel(request.essential, booking.start, request.minutes)
-    @starts[booking.request] = none
+  for slot in @slots.split_off(first) {
+    request = requests[slot.request]
+    @timetable.cancel(request.essential, slot.start, request.minutes)
+    @starts[slot.request] = none
   }
 }
 
 // Gives guests the seats that cost nobody else anything.
 fn Draft.seat_guests(edit self, requests: [Request]) {
   var needed: Group = 0
-  for booking in @bookings { needed |= requests[booking.request].essential }
+  for slot in @slots { needed |= requests[slot.request].essential }
   @timetable.book_lingering(needed)
-  for i in List.filled_by(@bookings.size, at => at).sorted_by(at => @bookings[at].start) {
-    start = @bookings[i].start
-    request = requests[@bookings[i].request]
+  for i in List.filled_by(@slots.size, at => at).sorted_by(at => @slots[at].start) {
+    start = @slots[i].start
+    request = requests[@slots[i].request]
     free = request.optional & @timetable.free_during(start, request.minutes)
     guests = @timetable.willing_to_wait(free, start)
     @timetable.book(guests, start, request.minutes)
-    @bookings[i].guests = guests
+    @slots[i].guests = guests
   }
 }
 
@@ -399,7 +400,7 @@ fn Draft.book_exactly(edit self, requests: [Request], wanted: [Size], start_of: 
 // Packs a rank, and all that it waits on, in the sequence of these starts. If they could all have
 // had those, each gets that time or an earlier one. Any with no start then have their turns.
 fn Draft.pack_like(edit self, requests: [Request], equals: [Size], start_of: fn(Size) -> Int?) {
-  kept = @bookings.size
+  kept = @slots.size
   sequence = @in_sequence(requests, equals, start_of)
   if not sequence.all(((_, i)) => @book(requests, i)) { @cancel_from(requests, kept) }
   @give_turns(requests, equals.sorted_by(i => (start_of(i) else Int.max_value(), i)))

@@ -15,8 +15,8 @@ fn request(rank: Rank, minutes: Minutes, essential: Group, after: [Size] = []) -
 
 // Returns each request's start, or -1 if it's left out.
 fn starts(requests: [Request], minutes: Size) -> List<Int> {
-  bookings = plan(requests, Timetable(minutes)).bookings
-  List.filled_by(requests.size, i => bookings.first_where(it => it.request == i)?.start else -1)
+  slots = plan(requests, Timetable(minutes)).slots
+  List.filled_by(requests.size, i => slots.first_where(it => it.request == i)?.start else -1)
 }
 
 test "separate groups meet at once" {
@@ -69,14 +69,14 @@ test "a topic that's left out isn't tried again for one of lower rank that waits
   ]
   var timetable = Timetable(20)
   timetable.mark_away(bo, 5)
-  expect plan(requests[..each(6, 7)], timetable).bookings.map(it => it.request) == [1, 2, 3, 4, 5]
+  expect plan(requests[..each(6, 7)], timetable).slots.map(it => it.request) == [1, 2, 3, 4, 5]
 }
 
 test "nobody is booked after they have to leave" {
   var timetable = Timetable(30)
   timetable.mark_away(bo, 10)
   requests = [request(new, 11, ann | bo), request(new, 10, ann | bo)]
-  expect plan(requests, timetable).bookings.map(booking => booking.request) == [1]
+  expect plan(requests, timetable).slots.map(slot => slot.request) == [1]
 }
 
 // ## Busy minutes
@@ -89,22 +89,21 @@ fn with_bo_busy(minutes: Size, from: Size, until: Size) -> Timetable {
 
 test "a topic goes before or after a busy time, and a lower one may use the gap" {
   requests = [request(carried, 6, ann | bo), request(new, 5, bo), request(new, 11, ann)]
-  expect plan(requests, with_bo_busy(20, 5, 10)).bookings
-    == [Booking { request: 0, start: 10 }, Booking { request: 1, start: 0 }]
+  expect plan(requests, with_bo_busy(20, 5, 10)).slots
+    == [Slot { request: 0, start: 10 }, Slot { request: 1, start: 0 }]
 }
 
 test "a guest isn't seated over a busy minute" {
   requests = [Request { ..request(new, 5, ann), optional: bo }]
-  expect [4, 5].map(from => plan(requests, with_bo_busy(20, from, 10)).bookings[0].guests)
-    == [0, bo]
+  expect [4, 5].map(from => plan(requests, with_bo_busy(20, from, 10)).slots[0].guests) == [0, bo]
 }
 
 // If Bo's goes first, Cy and Dee wait 3 minutes each. If theirs does, Bo waits 10, but he's busy
 // for 7.
 test "busy minutes don't count as waiting when an order is chosen" {
   requests = [request(new, 3, ann | bo), request(new, 10, ann | cy | dee)]
-  expect plan(requests, Timetable(20)).bookings.map(it => it.request) == [0, 1]
-  expect plan(requests, with_bo_busy(20, 3, 10)).bookings.map(it => it.request) == [1, 0]
+  expect plan(requests, Timetable(20)).slots.map(it => it.request) == [0, 1]
+  expect plan(requests, with_bo_busy(20, 3, 10)).slots.map(it => it.request) == [1, 0]
 }
 
 // ## Waiting
@@ -134,7 +133,7 @@ fn as_booked(requests: [Request], last_starts: [Int]) -> List<Request> {
 
 test "the last plan stands if nothing is better" {
   requests = [request(new, 10, ann | bo), request(new, 10, ann | cy)]
-  expect plan(requests, Timetable(20), [1, 0]).bookings.map(it => it.request) == [1, 0]
+  expect plan(requests, Timetable(20), [1, 0]).slots.map(it => it.request) == [1, 0]
 }
 
 test "a plan that stands is packed again as it was, even where a prerequisite went out of turn" {
@@ -146,8 +145,8 @@ test "a plan that stands is packed again as it was, even where a prerequisite we
   var timetable = Timetable(15)
   timetable.mark_away(bo, 5)
   first = plan(requests, timetable)
-  expect first.bookings.size == 3
-  previous = first.bookings.map(it => it.request)
+  expect first.slots.size == 3
+  previous = first.slots.map(it => it.request)
   expect plan(as_booked(requests, [10, 5, 0]), timetable, previous, standing: 2) == first
 }
 
@@ -160,7 +159,7 @@ test "a plan that stands keeps its times, even if no order of turns would give t
   ]
   last_starts = [10, 15, 0, 5]
   again = plan(as_booked(requests, last_starts), Timetable(20), [0, 1, 2, 3], standing: each(2, 4))
-  expect again.bookings.map(it => it.start) == last_starts
+  expect again.slots.map(it => it.start) == last_starts
 }
 
 test "an older topic that gains a booking costs one to nobody but those whose time it takes" {
@@ -183,8 +182,8 @@ test "an older topic that gains a booking costs one to nobody but those whose ti
 // Returns who is a guest in a topic of Ann's that has to wait for another of hers.
 fn guests_after(minutes: Minutes, others: [Request] = []) -> Group {
   invitation = Request { ..request(new, 10, ann), optional: bo }
-  bookings = plan([request(urgent, minutes, ann)] + others + [invitation], Timetable(60)).bookings
-  (bookings.last() else panic("they all fit")).guests
+  slots = plan([request(urgent, minutes, ann)] + others + [invitation], Timetable(60)).slots
+  (slots.last() else panic("they all fit")).guests
 }
 
 test "a guest waits five minutes at most, unless they have to stay anyway" {
@@ -196,8 +195,8 @@ test "a guest waits five minutes at most, unless they have to stay anyway" {
 
 test "a guest who is needed elsewhere holds nobody up" {
   requests = [Request { ..request(carried, 10, ann), optional: bo }, request(new, 10, bo | cy)]
-  expect plan(requests, Timetable(30)).bookings
-    == [Booking { request: 0, start: 0 }, Booking { request: 1, start: 0 }]
+  expect plan(requests, Timetable(30)).slots
+    == [Slot { request: 0, start: 0 }, Slot { request: 1, start: 0 }]
 }
 
 // ## Any requests
@@ -231,11 +230,11 @@ fn requests_from(drawn: [Drawn]) -> List<Request> {
   })
 }
 
-fn clashes(requests: [Request], booking: Booking, people: Group, start: Int, minutes: Int) -> Bool {
-  other = requests[booking.request]
+fn clashes(requests: [Request], slot: Slot, people: Group, start: Int, minutes: Int) -> Bool {
+  other = requests[slot.request]
   (other.essential & people) != 0
-    and booking.start < start + minutes
-    and start < booking.start + other.minutes
+    and slot.start < start + minutes
+    and start < slot.start + other.minutes
 }
 
 // Some people, and a minute in which they're busy.
@@ -257,25 +256,25 @@ fn is_any_busy(busy: [BusyMinute], people: Group, start: Int, minutes: Int) -> B
 test "a plan can be kept" (drawn: List<Drawn>, horizon: Horizon, busy: List<BusyMinute>) {
   requests = requests_from(drawn)
   taken = busy.first_items(each(0, 4, 40))
-  bookings = plan(requests, timetable_with(horizon, taken)).bookings
-  for booking in bookings {
-    wanted = requests[booking.request]
-    expect booking.start + wanted.minutes <= horizon and (booking.guests & ~wanted.optional) == 0
-    expect not is_any_busy(taken, wanted.essential | booking.guests, booking.start, wanted.minutes)
+  slots = plan(requests, timetable_with(horizon, taken)).slots
+  for slot in slots {
+    wanted = requests[slot.request]
+    expect slot.start + wanted.minutes <= horizon and (slot.guests & ~wanted.optional) == 0
+    expect not is_any_busy(taken, wanted.essential | slot.guests, slot.start, wanted.minutes)
     for earlier in wanted.after {
-      expect bookings.any(it => {
-        it.request == earlier and it.start + requests[earlier].minutes <= booking.start
+      expect slots.any(it => {
+        it.request == earlier and it.start + requests[earlier].minutes <= slot.start
       })
     }
   }
 
   for minute in 0..horizon {
     var seated: Group = 0
-    for booking in bookings {
-      wanted = requests[booking.request]
-      if not (booking.start <= minute < booking.start + wanted.minutes) { continue }
-      expect (seated & (wanted.essential | booking.guests)) == 0
-      seated |= wanted.essential | booking.guests
+    for slot in slots {
+      wanted = requests[slot.request]
+      if not (slot.start <= minute < slot.start + wanted.minutes) { continue }
+      expect (seated & (wanted.essential | slot.guests)) == 0
+      seated |= wanted.essential | slot.guests
     }
   }
 }
@@ -287,10 +286,10 @@ test "no topic is delayed or left out for one of lower rank" (
 ) {
   requests = requests_from(drawn).map(it => Request { ..it, after: [] })
   taken = busy.first_items(each(0, 4, 40))
-  bookings = plan(requests, timetable_with(horizon, taken)).bookings
+  slots = plan(requests, timetable_with(horizon, taken)).slots
   for i, wanted in requests {
-    rivals = bookings.filter(it => it.request != i and requests[it.request].rank <= wanted.rank)
-    given = bookings.first_where(it => it.request == i)?.start else horizon - wanted.minutes + 1
+    rivals = slots.filter(it => it.request != i and requests[it.request].rank <= wanted.rank)
+    given = slots.first_where(it => it.request == i)?.start else horizon - wanted.minutes + 1
     for sooner in 0..given {
       if is_any_busy(taken, wanted.essential, sooner, wanted.minutes) { continue }
       expect rivals.any(rival => clashes(requests, rival, wanted.essential, sooner, wanted.minutes))
@@ -306,7 +305,7 @@ fn with_prerequisites(requests: [Request], wanted: [Size]) -> List<Size> {
 // Tries every start for each of the requests in `rest`. `leaves_at` is for Ann, Bo and Cy.
 fn could_add(
   requests: [Request],
-  booked: [Booking],
+  booked: [Slot],
   rest: [Size],
   leaves_at: [Size],
   busy: [BusyMinute],
@@ -328,7 +327,7 @@ fn could_add(
         )
         and could_add(
           requests,
-          booked + [Booking { request: next, start }],
+          booked + [Slot { request: next, start }],
           rest[1..],
           leaves_at,
           busy,
@@ -357,14 +356,14 @@ test "a topic with up to four prerequisites is left out only if no times would f
     for _ in 0..busy_count { busy.push((u64(1) << rng.below(3), rng.below(12))) }
     var timetable = timetable_with(12, busy)
     for bit, minute in leaves_at { timetable.mark_away(u64(1) << bit, minute) }
-    bookings = plan(requests, timetable).bookings
+    slots = plan(requests, timetable).slots
     for i, wanted in requests {
       needed = with_prerequisites(requests, [i])
-      if needed.size > 5 or bookings.any(it => it.request == i) { continue }
+      if needed.size > 5 or slots.any(it => it.request == i) { continue }
 
       // It only has to give way to its equals and betters, and to what those wait on.
-      rivals = bookings.map(it => it.request).filter(it => requests[it].rank <= wanted.rank)
-      ahead = bookings.filter(it => with_prerequisites(requests, rivals).has(it.request))
+      rivals = slots.map(it => it.request).filter(it => requests[it].rank <= wanted.rank)
+      ahead = slots.filter(it => with_prerequisites(requests, rivals).has(it.request))
       expect not could_add(requests, ahead, needed, leaves_at, busy)
     }
   }
@@ -390,7 +389,7 @@ test "optional people have no say in any plan's bookings, whatever the last plan
 ) {
   requests = as_booked(requests_from(drawn), last_starts.map(start => start - 15))
   plans = [requests, requests.map(it => Request { ..it, optional: 0 })].map(wanted => {
-    plan(wanted, Timetable(horizon)).bookings.map(it => (it.request, it.start))
+    plan(wanted, Timetable(horizon)).slots.map(it => (it.request, it.start))
   })
 
   expect plans[0] == plans[1]
@@ -399,7 +398,7 @@ test "optional people have no say in any plan's bookings, whatever the last plan
 test "planning again is never worse" (drawn: List<Drawn>, horizon: Horizon) {
   requests = requests_from(drawn)
   first = plan(requests, Timetable(horizon))
-  again = plan(requests, Timetable(horizon), first.bookings.map(it => it.request))
+  again = plan(requests, Timetable(horizon), first.slots.map(it => it.request))
   expect (again.is_left_out, again.cost) <= (first.is_left_out, first.cost)
 }
 
