@@ -1,6 +1,7 @@
 // Plans the rest of a morning, starts what's due, and releases whoever isn't needed any more.
 import ./morning { Minute, Morning, keeps_busy_minutes, keeps_finished, takes_nobody_out }
-import ./planner { Plan, Request }
+import ./packing { Request }
+import ./planner { Plan }
 import ./timetable { Group, Timetable }
 import ./topics { Minutes, Rank, Topic, TopicId }
 

@@ -1,4 +1,6 @@
 import random
+import ./timetable { Group }
+import ./topics { Minutes, Rank }
 
 const ann: Group = 1
 const bo: Group = 2
