@@ -1,4 +1,5 @@
 // Plans the rest of a morning, starts what's due, and releases whoever isn't needed any more.
+import ./keeping { LastPlan, LastSlot }
 import ./morning { Minute, Morning, keeps_busy_minutes, keeps_finished, takes_nobody_out }
 import ./packing { Request }
 import ./planner { Plan }
@@ -63,8 +64,7 @@ pub fn dispatch(
 
   var upcoming = List<Booking>()
   roster = Roster { names: morning.people.keys() }
-  standing = standing_count(morning, pending, previous, cause)
-  for slot in best_plan(morning, roster, pending, previous, standing).slots {
+  for slot in best_plan(morning, roster, pending, previous, cause).slots {
     invariant keeps_busy_minutes(old morning, morning), takes_nobody_out(old morning, morning)
     invariant every booked in upcoming { is_for_one_of(pending, booked, (old morning).busy) }
 
@@ -168,31 +168,34 @@ fn best_plan(
   roster: Roster,
   pending: [(TopicId, Topic)],
   previous: [Booking],
-  standing: Size,
+  cause: Cause,
 ) -> Plan {
-  cautious = plan_rest(morning, :as_long_again, roster, pending, previous, standing)
+  positions = Map<TopicId, Size>.of_pairs(List.filled_by(pending.size, i => (pending[i].0, i)))
+  last = LastPlan {
+    slots: previous.filter_map(booked => LastSlot {
+      request: try positions.get(booked.topic),
+      start: booked.start - morning.minute,
+    }),
+    standing: standing_count(morning, pending, previous, cause),
+  }
+
+  cautious = plan_rest(morning, :as_long_again, roster, pending, positions, last)
   if not has_overrun(morning) { return cautious }
-  hopeful = plan_rest(morning, :any_moment, roster, pending, previous, standing)
+  hopeful = plan_rest(morning, :any_moment, roster, pending, positions, last)
   if hopeful.is_left_out < cautious.is_left_out { hopeful } else { cautious }
 }
 
+// `positions` says where each topic is in `pending`.
 fn plan_rest(
   morning: Morning,
   forecast: Forecast,
   roster: Roster,
   pending: [(TopicId, Topic)],
-  previous: [Booking],
-  standing: Size,
+  positions: Map<TopicId, Size>,
+  last: LastPlan,
 ) -> Plan {
-  positions = Map<TopicId, Size>.of_pairs(List.filled_by(pending.size, i => (pending[i].0, i)))
-  last_starts = Map<TopicId, Int>.of(previous, it => (it.topic, it.start - morning.minute))
-  requests = pending.map(((id, topic)) => Request {
-    ..request_for(topic, morning, forecast, roster, positions),
-    last_start: last_starts.get(id),
-  })
-
-  previous_order = previous.filter_map(it => positions.get(it.topic))
-  planner.plan(requests, timetable_of(morning, forecast, roster), previous_order, standing)
+  requests = pending.map(((_, topic)) => request_for(topic, morning, forecast, roster, positions))
+  planner.plan(requests, timetable_of(morning, forecast, roster), last)
 }
 
 fn timetable_of(morning: Morning, forecast: Forecast, roster: Roster) -> Timetable {

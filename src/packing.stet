@@ -10,7 +10,13 @@ pub data Request {
   optional: Group = 0,
   after: List<Size> = [],
   not_before: Size = 0,
-  last_start: Int? = none,  // in the last plan, and negative if that minute has gone by
+}
+
+// Whether an order is of positions in `requests`, and puts none ahead of a higher rank.
+pub spec fn is_by_rank(requests: [Request], order: [Size]) -> Bool {
+  (every position in order { position < requests.size }) and every later in 0..order.size {
+    every earlier in 0..later { requests[order[earlier]].rank <= requests[order[later]].rank }
+  }
 }
 
 // The time that a plan gives a request, in minutes from now.
@@ -22,7 +28,8 @@ const max_reordered = 4
 
 // A plan in the making.
 pub type Draft {
-  pub readonly requests: [Request],
+  requests: [Request],
+  last_starts: [Int?],  // for each request, if the last plan booked it
   timetable: Timetable,
   pub readonly starts: List<Size?>,  // for each request
   turns: List<Size?>,                // likewise, once it has had its turn
@@ -31,9 +38,10 @@ pub type Draft {
   pub steps: Int = 0,                   // the work so far, which counts toward the search's budget
 }
 
-pub fn Draft.new(requests: [Request], take timetable: Timetable) -> Draft {
+pub fn Draft.new(requests: [Request], take timetable: Timetable, last_starts: [Int?]) -> Draft {
   Draft {
     requests,
+    last_starts,
     timetable,
     starts: List.filled(requests.size, none),
     turns: List.filled(requests.size, none),
@@ -82,7 +90,7 @@ fn Draft.reorderable_prerequisites(edit self, wanted: Size) -> List<Size> {
     visited += 1
   }
 
-  found.sort_by(i => @requests[i].last_start else Int.max_value())
+  found.sort_by(i => @last_starts[i] else Int.max_value())
   found
 }
 

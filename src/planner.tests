@@ -1,4 +1,5 @@
 import random
+import ./keeping { LastSlot }
 import ./timetable { Group }
 import ./topics { Minutes, Rank }
 
@@ -128,14 +129,29 @@ test "topics are rearranged to fit one more" {
   expect not starts(requests, 20).has(-1)
 }
 
-// The requests with their starts in the last plan, where -1 is for one that was left out.
-fn as_booked(requests: [Request], last_starts: [Int]) -> List<Request> {
-  List.filled_by(requests.size, i => Request { ..requests[i], last_start: Size.of(last_starts[i]) })
+// ## Keeping the last plan
+
+// A plan that gave the requests these starts, in turn, where -1 is for one that was left out.
+fn last_plan(starts: [Int], standing: Size = 0) -> LastPlan {
+  slots = List.filled_by(starts.size, i => LastSlot { request: i, start: starts[i] })
+  LastPlan { slots: slots.filter(it => it.start >= 0), standing }
+}
+
+fn Plan.as_last(self, standing: Size = 0) -> LastPlan {
+  LastPlan { slots: @slots.map(it => LastSlot { request: it.request, start: it.start }), standing }
+}
+
+// Packs the requests in the order that they're listed, with no search.
+fn pack_as_listed(requests: [Request], timetable: Timetable, last: LastPlan = LastPlan {}) -> Plan {
+  keeper = Keeper(requests, timetable, last, [])
+  Packed { draft, is_left_out, cost, .. } = take keeper.pack(List.filled_by(requests.size, i => i))
+  Plan { slots: draft.finish(), is_left_out, cost }
 }
 
 test "the last plan stands if nothing is better" {
   requests = [request(new, 10, ann | bo), request(new, 10, ann | cy)]
-  expect plan(requests, Timetable(20), [1, 0]).slots.map(it => it.request) == [1, 0]
+  last = LastPlan { slots: [LastSlot { request: 1, start: 0 }, LastSlot { request: 0, start: 10 }] }
+  expect plan(requests, Timetable(20), last).slots.map(it => it.request) == [1, 0]
 }
 
 test "a plan that stands is packed again as it was, even where a prerequisite went out of turn" {
@@ -147,9 +163,8 @@ test "a plan that stands is packed again as it was, even where a prerequisite we
   var timetable = Timetable(15)
   timetable.mark_away(bo, 5)
   first = plan(requests, timetable)
-  expect first.slots.size == 3
-  previous = first.slots.map(it => it.request)
-  expect plan(as_booked(requests, [10, 5, 0]), timetable, previous, standing: 2) == first
+  expect first.slots.map(it => (it.request, it.start)).sorted() == [(0, 10), (1, 5), (2, 0)]
+  expect plan(requests, timetable, first.as_last(standing: 2)) == first
 }
 
 test "a plan that stands keeps its times, even if no order of turns would give them" {
@@ -160,7 +175,7 @@ test "a plan that stands keeps its times, even if no order of turns would give t
     request(new, 5, ann),
   ]
   last_starts = [10, 15, 0, 5]
-  again = plan(as_booked(requests, last_starts), Timetable(20), [0, 1, 2, 3], standing: each(2, 4))
+  again = plan(requests, Timetable(20), last_plan(last_starts, standing: each(2, 4)))
   expect again.slots.map(it => it.start) == last_starts
 }
 
@@ -175,7 +190,7 @@ test "an older topic that gains a booking costs one to nobody but those whose ti
   timetable.mark_away(bo, 5)
 
   // There's no search here, as in a team that has used up its budget.
-  packed = pack(as_booked(requests, [-1, 0, 5, 0]), [0, 1, 2, 3], timetable).0
+  packed = pack_as_listed(requests, timetable, last_plan([-1, 0, 5, 0]))
   expect packed.is_left_out == [false, true, false, false]
 }
 
@@ -389,9 +404,10 @@ test "optional people have no say in any plan's bookings, whatever the last plan
   horizon: Horizon,
   last_starts: [Horizon; 12],
 ) {
-  requests = as_booked(requests_from(drawn), last_starts.map(start => start - 15))
+  requests = requests_from(drawn)
+  last = last_plan(last_starts[..requests.size].map(start => start - 15))
   plans = [requests, requests.map(it => Request { ..it, optional: 0 })].map(wanted => {
-    plan(wanted, Timetable(horizon)).slots.map(it => (it.request, it.start))
+    plan(wanted, Timetable(horizon), last).slots.map(it => (it.request, it.start))
   })
 
   expect plans[0] == plans[1]
@@ -400,7 +416,7 @@ test "optional people have no say in any plan's bookings, whatever the last plan
 test "planning again is never worse" (drawn: List<Drawn>, horizon: Horizon) {
   requests = requests_from(drawn)
   first = plan(requests, Timetable(horizon))
-  again = plan(requests, Timetable(horizon), first.slots.map(it => it.request))
+  again = plan(requests, Timetable(horizon), first.as_last())
   expect (again.is_left_out, again.cost) <= (first.is_left_out, first.cost)
 }
 
@@ -414,7 +430,7 @@ test "on everyday mornings, the search saves at least 40% of the waiting" {
       requests.push(request(new, 3 + rng.below(8), people))
     }
 
-    plain += pack(requests, List.filled_by(12, i => i), Timetable(120)).0.cost
+    plain += pack_as_listed(requests, Timetable(120)).cost
     searched += plan(requests, Timetable(120)).cost
   }
 
