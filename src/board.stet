@@ -8,7 +8,8 @@ import server/store
 import ./busy { BusyId, BusyTime, Diary }
 import ./dispatch { Booking, Cause, has_bookings_for_all_waiting }
 import ./morning { Conversation, Minute, Morning, Outcome, Status }
-import ./topics { Label, Minutes, Proposal, Topic, TopicId, invalid }
+import ./refusals { check_in_team, invalid }
+import ./topics { Label, Minutes, Proposal, Topic, TopicId }
 
 pub const max_topics = 200
 
@@ -260,7 +261,7 @@ fn check_people(proposal: Proposal, members: [Text]) {
   var named = Set<Text>()
   for (field, names) in [("essential", proposal.essential), ("optional", proposal.optional)] {
     for name in names {
-      if not members.has(name) { fail invalid(field, "Someone named isn't in the team.") }
+      check_in_team(name, members, field)
       if not named.add(name) { fail invalid(field, "Someone is named twice.") }
     }
   }
@@ -340,10 +341,7 @@ pub fn Board.open_morning(
   claim if succeeds { @follows_diary(time_zone) }
 
   today = time_zone.to_local(now).date
-  if not opening.free_for.all((name, _) => members.has(name)) {
-    fail invalid("free_for", "Someone named isn't in the team.")
-  }
-
+  for name, _ in opening.free_for { check_in_team(name, members, "free_for") }
   if @latest is some(latest) {
     if not latest.is_over() {
       fail error.conflict("A morning is under way.", code: "under_way")
@@ -411,7 +409,7 @@ pub fn Board.bring_in(edit self, id: TopicId, name: Str, members: [Text], now: M
 
   claim identical(@topics, old @topics)
 
-  if not members.has(name) { fail invalid("name", "Someone named isn't in the team.") }
+  check_in_team(name, members, "name")
   @change_morning(now, (edit latest) => {
     add_guest(edit latest, id, name)
     :other

@@ -4,7 +4,7 @@ import json { Json }
 import time
 import zone { LocalTime }
 import server/store
-import ./topics { invalid }
+import ./refusals { check_in_team, invalid }
 
 pub const max_per_person = 20
 
@@ -52,7 +52,7 @@ fn BusyTime.covers(self, clock: LocalTime) -> Bool {
 
 // `members` is the names of everyone in the team.
 fn BusyTime.check(self, members: [Text], today: time.Date) {
-  if not members.has(@name) { fail invalid("name", "Someone named isn't in the team.") }
+  check_in_team(@name, members, "name")
   if @until.minute <= @from.minute { fail invalid("until", "It has to end after it begins.") }
   if (@date is none) == (@days is none) { fail invalid("date", "Give either a date or days.") }
   if @is_past(today) { fail invalid("date", "That date is past.") }

@@ -1,16 +1,10 @@
 // What a topic is, and how topics rank.
-import error
 import json { Json }
 
 pub const max_minutes = 240
 
 pub type Label = Text
   where not it.is_blank() and it.char_count() <= 200, "must have 1 to 200 characters"
-
-// The 400 for a request with this field at fault.
-pub fn invalid(field: Str, take reason: error.Sentence) -> error.Error {
-  error.with_field(error.bad_request(reason), field)
-}
 
 pub type Minutes = Int where 1 <= it <= max_minutes
 
