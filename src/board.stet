@@ -5,10 +5,12 @@ import json { Json }
 import time
 import zone { Zone }
 import server/store
+import ./bookings { Booking, has_bookings_for_all_waiting }
 import ./busy { BusyId, BusyTime, Diary }
-import ./dispatch { Booking, Cause, has_bookings_for_all_waiting }
-import ./morning { Conversation, Minute, Morning, Outcome, Status }
+import ./dispatch { Cause }
+import ./morning { Conversation, Minute, Morning, Outcome }
 import ./refusals { check_in_team, invalid }
+import ./seats { status_at }
 import ./topics { Label, Minutes, Proposal, Topic, TopicId }
 
 pub const max_topics = 200
@@ -175,7 +177,7 @@ pub fn Board.revise(edit self, id: TopicId, take proposal: Proposal, members: [T
 
   // This can't call `advance`, since the topic's booking may now run into a busy minute.
   if edit @latest is some(latest) and not latest.is_over() {
-    catch_up(edit latest, @bookings, now)
+    seats.catch_up(edit latest, @bookings, now)
     redirect(
       edit latest,
       edit @topics,
@@ -208,7 +210,7 @@ pub fn Board.withdraw(edit self, id: TopicId, now: Moment) {
 
   // This can't call `advance`, since someone may now be waiting for nothing.
   if edit @latest is some(latest) and not latest.is_over() {
-    catch_up(edit latest, @bookings, now)
+    seats.catch_up(edit latest, @bookings, now)
     redirect(edit latest, edit @topics, edit @bookings, :topic_changed(rank))
   }
 }
@@ -519,7 +521,7 @@ pub fn Board.next_review(self) -> Moment? {
   // It's reviewed by the time that any guest is due to leave.
   claim if @latest is some(latest) {
     every name: Text {
-      if leaves_at(latest, @bookings, name) is some(minute) {
+      if seats.leaves_at(latest, @bookings, name) is some(minute) {
         result is some(due) and due <= latest.time_of(minute)
       }
     }
@@ -533,14 +535,16 @@ pub fn Board.next_review(self) -> Moment? {
   }
 
   latest = try @latest
-  starts = @bookings.filter(it => not @awaits_an_ending(latest, it)).map(it => it.start)
+  starts = @bookings.filter(it => not @awaits_a_conversation(latest, it)).map(it => it.start)
   latest.next_review(
-    latest.people.keys().filter_map(name => leaves_at(latest, @bookings, name)) + starts
+    latest.people.keys().filter_map(name => seats.leaves_at(latest, @bookings, name)) + starts
   )
 }
 
-// Whether a booking can't start until someone ends a conversation, or steps out of one.
-fn Board.awaits_an_ending(self, latest: Morning, booked: Booking) -> Bool {
+// Whether a booking needs someone who is in a conversation, or waits on one that's running. Its
+// start needs no timer, since the morning is replanned when that conversation ends or overruns, and
+// when a guest leaves it, by stepping out or by the clock.
+fn Board.awaits_a_conversation(self, latest: Morning, booked: Booking) -> Bool {
   booked.essential.any(name => latest.status_of(name) is :talking(_))
     or @topics[booked.topic].proposal.after.any(id => latest.is_running(id))
 }
@@ -558,58 +562,10 @@ inline fn Board.change_morning(
   }
 
   edit latest = @latest else panic("it's under way")
-  catch_up(edit latest, @bookings, now)
+  seats.catch_up(edit latest, @bookings, now)
   cause = change(edit latest)
   redirect(edit latest, edit @topics, edit @bookings, cause)
   @changes += 1
-}
-
-// When a guest is due to leave their seat, which they only do if they're essential in a booking.
-fn leaves_at(latest: Morning, bookings: [Booking], name: Str) -> Int? {
-  end = try latest.seat_end(name)
-  if bookings.any(it => it.essential.has(name)) { end } else { none }
-}
-
-// Where someone is once the clock has moved on to `now`. They've left their conversation exactly
-// if they had only a seat, its topic's own minutes have just run out, and a booking needs them.
-spec fn status_at(latest: Morning, bookings: [Booking], name: Str, now: Moment) -> Status {
-  has_left = latest.status_of(name) is :talking(id)
-    and latest.conversations.get(id) is some(held)
-    and held.proposal.optional.has(name)
-    and not held.proposal.essential.has(name)
-    and not latest.brought_in.has((id, name))
-    and latest.minute < held.start + held.proposal.minutes <= latest.minute_at(now)
-    and any booked in bookings { booked.essential.has(name) }
-  if has_left { :waiting } else { latest.status_of(name) }
-}
-
-// Moves the morning's clock on, and has the guests who were due to leave by then step out.
-fn catch_up(edit latest: Morning, bookings: [Booking], now: Moment) {
-  claim every name: Text {
-    latest.status_of(name) == status_at(old latest, bookings, name, now)
-  }
-
-  claim latest.minute == (old latest).minute_at(now)
-  claim identical(latest.conversations, (old latest).conversations)
-  claim morning.keeps_finished(old latest, latest), morning.keeps_busy_minutes(old latest, latest)
-
-  minute = latest.minute_at(now)
-  leaving = latest.people.keys()
-    .filter(name => leaves_at(latest, bookings, name) is some(due) and due <= minute)
-  for done, name in leaving {
-    invariant every other: Text {
-      latest.status_of(other)
-        == if leaving[..done].has(other) {
-          status_at(old latest, bookings, other, now)
-        } else {
-          (old latest).status_of(other)
-        }
-    }
-
-    _ = latest.try_step_out(name)
-  }
-
-  latest.set_clock(now)
 }
 
 // It takes the board's fields, since the board's claims don't hold again until it's done.

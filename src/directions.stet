@@ -5,7 +5,7 @@ import json { Json }
 import time
 import zone { Zone }
 import ./board { Board }
-import ./dispatch { Booking }
+import ./bookings { Booking }
 import ./morning { Morning }
 import ./topics { TopicId }
 

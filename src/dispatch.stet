@@ -1,35 +1,12 @@
 // Plans the rest of a morning, starts what's due, and releases whoever isn't needed any more.
+import ./bookings { Booking, has_bookings_for_all_waiting, is_booked }
 import ./keeping { LastPlan, LastSlot }
 import ./morning { Minute, Morning, keeps_busy_minutes, keeps_finished, takes_nobody_out }
 import ./packing { Request }
 import ./planner { Plan }
+import ./seats
 import ./timetable { Group, Timetable }
-import ./topics { Minutes, Rank, Topic, TopicId }
-
-// A conversation that's planned. Until it starts, it may be moved or dropped.
-pub data Booking { topic: TopicId, start: Minute, essential: List<Text>, guests: List<Text> }
-
-pub fn Booking.includes(self, name: Str) -> Bool {
-  claim result == (@essential + @guests).has(name)
-
-  @essential.has(name) or @guests.has(name)
-}
-
-// Whether none of its people is busy in any of its minutes.
-pub spec fn Booking.avoids(self, busy: Map<Text, Set<Int>>, minutes: Int) -> Bool {
-  every name, taken in busy {
-    if @includes(name) {
-      every minute in @start..@start + minutes { not taken.has(minute) }
-    }
-  }
-}
-
-fn Booking.suits_everyone(self, morning: Morning, minutes: Minutes) -> Bool {
-  claim result == @avoids(morning.busy, minutes)
-
-  @essential.all(name => not morning.is_busy_during(name, @start, minutes))
-    and @guests.all(name => not morning.is_busy_during(name, @start, minutes))
-}
+import ./topics { Rank, Topic, TopicId }
 
 // What has happened since the last plan.
 pub type Cause = time_passed | ended_on_time | topic_changed(Rank) | other
@@ -94,16 +71,6 @@ spec fn is_for_one_of(
       and wanted.1.proposal.essential == booked.essential
       and booked.avoids(busy, wanted.1.proposal.minutes)
   }
-}
-
-pub spec fn has_bookings_for_all_waiting(morning: Morning, bookings: [Booking]) -> Bool {
-  every name, person in morning.people {
-    if person.status is :waiting { is_booked(bookings, name) }
-  }
-}
-
-spec fn is_booked(bookings: [Booking], name: Str) -> Bool {
-  any booked in bookings { booked.includes(name) }
 }
 
 fn release_unneeded(edit morning: Morning, upcoming: [Booking]) {
@@ -222,15 +189,7 @@ fn timetable_of(morning: Morning, forecast: Forecast, roster: Roster) -> Timetab
   for id in morning.running() {
     minutes = min(minutes_left_in(morning, forecast, id), timetable.size())
     for name in morning.people_in(id) {
-      person = roster.group_of([name])
-
-      // A guest leaves when their seat is up if a booking needs them, and otherwise stays on.
-      if morning.seat_end(name) is some(end) {
-        timetable.book(person, 0, end - morning.minute)
-        timetable.mark_lingering(person, minutes)
-      } else {
-        timetable.book(person, 0, minutes)
-      }
+      seats.book_stay(edit timetable, morning, name, roster.group_of([name]), minutes)
     }
   }
 

@@ -235,16 +235,6 @@ pub fn Morning.try_bring_in(edit self, id: TopicId, name: Str) -> Bool {
   true
 }
 
-// A guest's seat is good for the topic's own minutes. Returns when those are up, if that's still to
-// come. Someone who was brought in has no such limit, since the conversation asked for them.
-pub fn Morning.seat_end(self, name: Str) -> Int? {
-  :talking(id) = @status_of(name) else return none
-  held = @conversations[id]
-  end = held.start + held.proposal.minutes
-  has_seat = held.proposal.optional.has(name) and not @brought_in.has((id, name))
-  if has_seat and @minute < end { end } else { none }
-}
-
 // Takes a guest out of their conversation. Returns false for anyone who isn't a guest in one.
 pub fn Morning.try_step_out(edit self, name: Str) -> Bool {
   :talking(id) = @status_of(name) else return false

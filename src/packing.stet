@@ -200,9 +200,10 @@ pub fn Draft.finish(take self) -> List<Slot> {
 
 // Gives guests the seats that cost nobody else anything.
 fn Draft.seat_guests(edit self) {
+  // A guest whom no booking needs will stay where they are (seats.book_stay).
   var needed: Group = 0
   for slot in @slots { needed |= @requests[slot.request].essential }
-  @timetable.book_lingering(needed)
+  @timetable.confirm_tentative(except: needed)
   for i in List.filled_by(@slots.size, at => at).sorted_by(at => @slots[at].start) {
     start = @slots[i].start
     request = @requests[@slots[i].request]

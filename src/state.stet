@@ -28,8 +28,8 @@ pub State is store.Tables
 
 pub const database = saved_state.Database<State>.new()
 
-// Keeps each morning moving while a conversation overruns or someone is awaited, even if nobody
-// sends a request.
+// Keeps each morning moving even if nobody sends a request: while a conversation overruns, when a
+// booking that awaited someone's return is due, and when a guest's seat is up.
 pub fn review_mornings_when_due() {
   jobs.when_due(database, state => state.teams.times(it => it.review), review_morning)
 }

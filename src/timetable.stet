@@ -4,8 +4,8 @@
 pub type Group = u64
 
 // Those who are `busy` have something on elsewhere, and those who are `away` have left for good.
-// Those who are `lingering` will still be a guest somewhere, unless a booking needs them.
-data Row { booked: Group = 0, busy: Group = 0, away: Group = 0, lingering: Group = 0 }
+// Those who are `tentative` count as free until that's confirmed.
+data Row { booked: Group = 0, busy: Group = 0, away: Group = 0, tentative: Group = 0 }
 
 // How long a guest who has nothing else to stay for is asked to wait.
 const guest_patience = 5
@@ -24,21 +24,20 @@ pub fn Timetable.mark_away(edit self, group: Group, from: Size) {
 
 pub fn Timetable.mark_busy(edit self, group: Group, minute: Size) { @rows[minute].busy |= group }
 
-pub fn Timetable.mark_lingering(edit self, group: Group, minutes: Size) {
-  for minute in 0..minutes { @rows[minute].lingering |= group }
-}
-
-// Books those who linger for as long as they do, apart from the ones who are needed.
-pub fn Timetable.book_lingering(edit self, needed: Group) {
-  for edit row in @rows { row.booked |= row.lingering & ~needed }
-}
-
 pub fn Timetable.book(edit self, group: Group, start: Size, minutes: Size) {
   for minute in start..start + minutes { @rows[minute].booked |= group }
 }
 
 pub fn Timetable.cancel(edit self, group: Group, start: Size, minutes: Size) {
   for minute in start..start + minutes { @rows[minute].booked &= ~group }
+}
+
+pub fn Timetable.book_tentatively(edit self, group: Group, minutes: Size) {
+  for minute in 0..minutes { @rows[minute].tentative |= group }
+}
+
+pub fn Timetable.confirm_tentative(edit self, except: Group) {
+  for edit row in @rows { row.booked |= row.tentative & ~except }
 }
 
 // The first minute, from `not_before` on, at which the whole group is free for long enough.
