@@ -7,6 +7,7 @@ import zone { Zone }
 import server/store
 import ./bookings { Booking, has_bookings_for_all_waiting }
 import ./busy { BusyId, BusyTime, Diary }
+import ./carrying { is_carried, leftovers }
 import ./dispatch { Cause }
 import ./morning { Conversation, Minute, Morning, Outcome }
 import ./refusals { check_in_team, invalid }
@@ -174,17 +175,8 @@ pub fn Board.revise(edit self, id: TopicId, take proposal: Proposal, members: [T
   @topics[id] = Topic { ..topic, proposal }
   @changes += 1
   rank = min(topic.rank(), @topics[id].rank())
-
-  // This can't call `advance`, since the topic's booking may now run into a busy minute.
-  if edit @latest is some(latest) and not latest.is_over() {
-    seats.catch_up(edit latest, @bookings, now)
-    redirect(
-      edit latest,
-      edit @topics,
-      edit @bookings,
-      if is_waited_on { :other } else { :topic_changed(rank) },
-    )
-  }
+  cause = if is_waited_on { Cause.other } else { :topic_changed(rank) }
+  update_morning(edit @latest, edit @topics, edit @bookings, now, _ => cause)
 }
 
 // A withdrawn topic is never settled, so those that wait on it have to be revised first.
@@ -207,12 +199,7 @@ pub fn Board.withdraw(edit self, id: TopicId, now: Moment) {
   @topics.retain((other, _) => other != id)
   @bookings.retain(booked => booked.topic != id)
   @changes += 1
-
-  // This can't call `advance`, since someone may now be waiting for nothing.
-  if edit @latest is some(latest) and not latest.is_over() {
-    seats.catch_up(edit latest, @bookings, now)
-    redirect(edit latest, edit @topics, edit @bookings, :topic_changed(rank))
-  }
+  update_morning(edit @latest, edit @topics, edit @bookings, now, _ => :topic_changed(rank))
 }
 
 fn Board.is_waited_on(self, id: TopicId) -> Bool {
@@ -365,7 +352,7 @@ pub fn Board.open_morning(
   @diary.remove_past(today)
   var opened = Morning(today, now, opening.minutes, free_until, opening.places)
   opened.set_busy_times(@diary, time_zone)
-  redirect(edit opened, edit @topics, edit @bookings, :other)
+  replan_and_carry_over(edit opened, edit @topics, edit @bookings, :other)
   @latest = opened
   @changes += 1
 }
@@ -441,12 +428,17 @@ fn add_guest(edit latest: Morning, id: TopicId, name: Str) {
   claim succeeds
     == ((old latest).status_of(name) is :waiting
       and may_bring_in(old latest, id, name, (old latest).minute))
-  claim if succeeds { has_brought_in(old latest, latest, id, name) }
-  claim morning.takes_nobody_out(old latest, latest)
+  claim if succeeds {
+    has_brought_in(old latest, latest, id, name)
+  } else {
+    identical(latest, old latest)
+  }
+
+  claim morning.takes_nobody_out(old latest, latest), morning.keeps_finished(old latest, latest)
 
   check_is_running(latest, id)
 
-  // The timer is late, and replanning would end the conversation.
+  // The timer is late, and this change would end the conversation.
   if latest.minute == latest.last_minute() {
     fail error.conflict("It's an hour past the free time.", code: "too_long")
   }
@@ -510,7 +502,7 @@ pub fn Board.dismiss(edit self, name: Str, now: Moment) {
 
 // Brings a morning that's under way up to date with the time and the topics.
 pub fn Board.advance(edit self, now: Moment, cause: Cause = :time_passed) {
-  if @is_under_way() { @change_morning(now, (edit _latest) => cause) }
+  if @is_under_way() { @change_morning(now, _ => cause) }
 }
 
 // When `advance` should next be called, if nothing else happens first.
@@ -551,7 +543,8 @@ fn Board.awaits_a_conversation(self, latest: Morning, booked: Booking) -> Bool {
 
 pub fn Board.is_under_way(self) -> Bool { @latest is some(latest) and not latest.is_over() }
 
-// Makes a change to the morning, and then tells everyone what follows from it.
+// Makes a change to the morning, and then tells everyone what follows from it. `change` returns
+// what kind it was.
 inline fn Board.change_morning(
   edit self,
   now: Moment,
@@ -561,15 +554,50 @@ inline fn Board.change_morning(
     fail error.conflict("No morning is under way.", code: "no_morning")
   }
 
-  edit latest = @latest else panic("it's under way")
-  seats.catch_up(edit latest, @bookings, now)
-  cause = change(edit latest)
-  redirect(edit latest, edit @topics, edit @bookings, cause)
+  update_morning(edit @latest, edit @topics, edit @bookings, now, change)
   @changes += 1
 }
 
-// It takes the board's fields, since the board's claims don't hold again until it's done.
-fn redirect(
+// Every change to a morning that's under way takes these steps. It does nothing to any other.
+//
+// It takes the board's fields, since the board's claims may not hold again until it's done. A topic
+// that has been revised may be booked over a busy minute, and one that has been withdrawn may leave
+// someone waiting for nothing.
+inline fn update_morning(
+  edit under_way: Morning?,
+  edit all: Map<TopicId, Topic>,
+  edit bookings: List<Booking>,
+  now: Moment,
+  change: fn(edit Morning) -> Cause fails error.Error,
+) {
+  if edit under_way is some(latest) and not latest.is_over() {
+    seats.catch_up(edit latest, bookings, now)
+    cause = change(edit latest)
+    end_overdue(edit latest)
+    replan_and_carry_over(edit latest, edit all, edit bookings, cause)
+  }
+}
+
+// In the morning's last minute, ends the conversations that nobody has ended.
+fn end_overdue(edit latest: Morning) {
+  claim morning.keeps_finished(old latest, latest), morning.keeps_busy_minutes(old latest, latest)
+  claim every id: TopicId {
+    latest.conversations.has(id) == (old latest).conversations.has(id)
+      and latest.is_settled(id) == (old latest).is_settled(id)
+  }
+
+  claim if (old latest).minute == (old latest).last_minute() {
+    every _, held in latest.conversations { held.outcome is not none }
+  } else {
+    identical(latest, old latest)
+  }
+
+  if latest.minute == latest.last_minute() { latest.end_all_unsettled() }
+}
+
+// Plans the rest of the morning, starts what's due and releases whoever isn't needed. If that's
+// everyone, the morning is over, and what it hasn't settled is carried over.
+fn replan_and_carry_over(
   edit latest: Morning,
   edit all: Map<TopicId, Topic>,
   edit bookings: List<Booking>,
@@ -597,13 +625,10 @@ fn redirect(
   claim latest.is_over() or avoids_busy_minutes(latest, all, bookings)
   claim morning.keeps_busy_minutes(old latest, latest)
 
-  // Except in the morning's last minute, it leaves the conversations that have begun alone.
-  claim if (old latest).minute != (old latest).last_minute() {
-    morning.takes_nobody_out(old latest, latest)
-      and every id, held in (old latest).conversations { latest.conversations.get(id) == held }
-  }
+  // It leaves the conversations that have begun alone.
+  claim morning.takes_nobody_out(old latest, latest)
+  claim every id, held in (old latest).conversations { latest.conversations.get(id) == held }
 
-  if latest.minute == latest.last_minute() { latest.end_all_unsettled() }
   bookings = dispatch.dispatch(edit latest, pending(all, latest), bookings, cause)
   if latest.is_over() {
     // Nothing is running, since its first essential person would be in it.
@@ -623,34 +648,4 @@ fn pending(all: Map<TopicId, Topic>, latest: Morning) -> List<(TopicId, Topic)> 
   claim every id, topic in all { latest.conversations.has(id) or result.has((id, topic)) }
 
   ranked(all).filter(id => not latest.conversations.has(id)).map(id => (id, all[id]))
-}
-
-// The topics that go on to the next morning.
-fn leftovers(all: Map<TopicId, Topic>, ended: Morning) -> Map<TopicId, Topic> {
-  claim every id: TopicId { result.has(id) == (all.has(id) and not ended.is_settled(id)) }
-  claim every id, kept in result {
-    all.get(id) is some(topic) and is_carried(topic, kept, ended)
-  }
-
-  var kept = Map<TopicId, Topic>()
-  for id, topic in all {
-    if ended.is_settled(id) { continue }
-    after = topic.proposal.after.filter(earlier => not ended.is_settled(earlier))
-    kept[id] = Topic {
-      ..topic,
-      proposal: Proposal { ..topic.proposal, after },
-      carried: topic.carried + 1,
-    }
-  }
-
-  kept
-}
-
-// It has been carried once more, waits on just what wasn't settled, and is otherwise the same.
-fn is_carried(topic: Topic, kept: Topic, ended: Morning) -> Bool {
-  kept.carried == topic.carried + 1
-    and kept.author == topic.author
-    and Proposal { ..kept.proposal, after: topic.proposal.after } == topic.proposal
-    and (topic.proposal.after.all(id => kept.proposal.after.has(id) or ended.is_settled(id)))
-    and kept.proposal.after.all(id => topic.proposal.after.has(id) and not ended.is_settled(id))
 }

@@ -3,7 +3,7 @@
 // A seat is good for the topic's own minutes, however long the conversation goes on. When those are
 // up, the guest leaves if they're essential in a booking. If they aren't at that moment, they stay
 // until it ends or they step out. So does anyone who was brought in, since it asked for them.
-import ./bookings { Booking }
+import ./bookings { Booking, has_bookings_for_all_waiting }
 import ./morning { Morning, Status, keeps_busy_minutes, keeps_finished }
 import ./timetable { Group, Timetable }
 
@@ -31,6 +31,9 @@ pub fn catch_up(edit latest: Morning, bookings: [Booking], now: Moment) {
   claim latest.minute == (old latest).minute_at(now)
   claim identical(latest.conversations, (old latest).conversations)
   claim keeps_finished(old latest, latest), keeps_busy_minutes(old latest, latest)
+  claim if has_bookings_for_all_waiting(old latest, bookings) {
+    has_bookings_for_all_waiting(latest, bookings)
+  }
 
   minute = latest.minute_at(now)
   leaving = latest.people.keys()
