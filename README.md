@@ -31,7 +31,7 @@ api $ann $team/morning/me | field message    # You're finished for this morning.
 
 ## Routes
 
-Bodies are JSON. A failure is `{"error", "message"}`, with `field` if one is at fault. A write that repeats an `idempotency-key` header gets the first reply. In the table, `…` is `/teams/:team`, and `?` marks what may be left out.
+Bodies are JSON. A failure is `{"error", "message"}`, with `field` if one is at fault. A write that repeats an `idempotency-key` header gets the first reply. In the table, `…` is `/teams/:team_id`, and `?` marks what may be left out.
 
 | Route | Body | What it does |
 |-|-|-|

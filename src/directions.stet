@@ -37,11 +37,14 @@ pub data Directions {
   date: time.Date,
   status: Instruction,
   message: Text,
-  now: ConversationView?,
+  current: ConversationView?,
   next: BookingView?,
 }
 
-pub Directions is Json { writes_null = true }
+pub Directions is Json {
+  writes_null = true
+  current as "now"
+}
 
 pub data MorningView {
   date: time.Date,
@@ -85,40 +88,40 @@ pub fn overview(board: Board, time_zone: Zone, now: Moment) -> MorningView {
   }
 }
 
-pub fn for_person(board: Board, time_zone: Zone, name: Str, asked_at: Moment) -> Directions {
+pub fn for_person(board: Board, time_zone: Zone, name: Str, now: Moment) -> Directions {
   claim succeeds
-    == (board.latest is some(morning)
-      and not morning.is_past(time_zone.to_local(asked_at).date, asked_at))
+    == (board.latest is some(morning) and not morning.is_past(time_zone.to_local(now).date, now))
   claim if succeeds {
     board.latest is some(morning)
       and (result.status is :finished) == (morning.status_of(name) is :finished)
   }
 
-  claim if succeeds and result.status is :finished { result.now is none and result.next is none }
+  claim if succeeds and result.status is :finished {
+    result.current is none and result.next is none
+  }
 
   // They're told to go exactly when they're in a conversation, and that's the one that's named.
   claim if succeeds and board.latest is some(morning) {
     if morning.people.get(name)?.status is some(:talking(id)) {
       result.status is :go
-        and result.now is some(now)
+        and result.current is some(current)
         and morning.conversations.get(id) is some(held)
         and board.topics.get(id) is some(topic)
-        and now.topic == id
-        and now.title == topic.proposal.title
-        and now.place == held.place
-        and now.stage is :running | :overrunning
-        and now.people.has(name)
-        and result.message == "Go to {now.place} for: {now.title}"
+        and current.topic == id
+        and current.title == topic.proposal.title
+        and current.place == held.place
+        and current.stage is :running | :overrunning
+        and current.people.has(name)
+        and result.message == "Go to {current.place} for: {current.title}"
     } else {
-      result.status is not :go and result.now is none
+      result.status is not :go and result.current is none
     }
   }
 
   // They're busy exactly when they'd otherwise wait, in a busy minute of theirs.
   claim if succeeds and board.latest is some(morning) {
     (result.status is :busy)
-      == (morning.status_of(name) is :waiting
-        and morning.is_busy(name, morning.minute_at(asked_at)))
+      == (morning.status_of(name) is :waiting and morning.is_busy(name, morning.minute_at(now)))
   }
 
   // Whoever waits or is busy has something next, which is the earliest of their own bookings.
@@ -135,7 +138,7 @@ pub fn for_person(board: Board, time_zone: Zone, name: Str, asked_at: Moment) ->
     }
   }
 
-  if not has_directions(board, time_zone, asked_at) { fail error.not_found() }
+  if not has_directions(board, time_zone, now) { fail error.not_found() }
   latest = board.latest else panic("there are directions")
   next = board.bookings
     .filter(it => it.includes(name))
@@ -143,20 +146,20 @@ pub fn for_person(board: Board, time_zone: Zone, name: Str, asked_at: Moment) ->
     .map(it => booking_view(board, latest, it))
   match latest.status_of(name) {
     :talking(id) => {
-      now = conversation_view(latest, id)
+      current = conversation_view(latest, id)
       Directions {
         name,
         date: latest.date,
         status: :go,
-        message: "Go to {now.place} for: {now.title}",
-        now,
+        message: "Go to {current.place} for: {current.title}",
+        current,
         next,
       }
     }
     :waiting => {
       prove next is not none  // So this never panics.
       awaited = next else panic("someone with nothing to wait for is released")
-      (status, lead_in) = if latest.is_elsewhere(name, asked_at) {
+      (status, lead_in) = if latest.is_elsewhere(name, now) {
         (Instruction.busy, "Come back at")
       } else {
         (Instruction.wait, "Wait until")
@@ -164,11 +167,11 @@ pub fn for_person(board: Board, time_zone: Zone, name: Str, asked_at: Moment) ->
 
       message =
         "{lead_in} about {time_zone.format("%H:%M", awaited.starts_at)} for: {awaited.title}"
-      Directions { name, date: latest.date, status, message, now: none, next }
+      Directions { name, date: latest.date, status, message, current: none, next }
     }
     :finished => {
       message = "You're finished for this morning."
-      Directions { name, date: latest.date, status: :finished, message, now: none, next: none }
+      Directions { name, date: latest.date, status: :finished, message, current: none, next: none }
     }
   }
 }

@@ -270,7 +270,7 @@ fn World.check(edit self) {
       == (groups == 0
         and is_expected
         and @is_any_busy([person.name], this_minute, this_minute + 1m))
-    expect person.now == going_on.first_where(it => it.people.has(person.name))
+    expect person.current == going_on.first_where(it => it.people.has(person.name))
     expect person.next
       == view.upcoming.first_where(it => (it.essential + it.guests).has(person.name))
     if person.status is :finished {

@@ -452,7 +452,7 @@ test "a stranger can't tell that a team exists, or learn its code" {
       _ = bring(zed, team, 1, "ann")
       _ = zed.post("{team}/busy", weekly_call)
     },
-    except: ["POST /teams/:team/members"],
+    except: ["POST /teams/:team_id/members"],
   )
 }
 
@@ -494,7 +494,7 @@ fn set_up_customer(name: Str) -> Customer {
 test "each route keeps teams apart" {
   set_time_limit(5m)
   access_test.run(with_server, set_up_customer, [
-    :shared_input("POST /teams/:team/members", "join_code"),
+    :shared_input("POST /teams/:team_id/members", "join_code"),
   ])
 }
 

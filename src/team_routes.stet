@@ -9,9 +9,9 @@ import ./topics { Label }
 pub fn add_routes(edit router: http.Router<Text>) {
   router.read("GET /teams", list)
   router.write("POST /teams", create)
-  router.read("GET /teams/:team", show)
-  router.write("POST /teams/:team/members", join)
-  router.write("DELETE /teams/:team/members/:name", remove_member)
+  router.read("GET /teams/:team_id", show)
+  router.write("POST /teams/:team_id/members", join)
+  router.write("DELETE /teams/:team_id/members/:name", remove_member)
 }
 
 data TeamView is Json {
@@ -43,8 +43,8 @@ fn list(caller: SignedIn<Text>, request: Request) -> TeamList {
   })
 }
 
-fn show(caller: SignedIn<Text>, request: Request, team: Str) -> TeamView {
-  database.read(request, state => team_view(state, caller, team))
+fn show(caller: SignedIn<Text>, request: Request, team_id: Str) -> TeamView {
+  database.read(request, state => team_view(state, caller, team_id))
 }
 
 data NewTeam is Json { name: Label, time_zone: ZoneName }
@@ -58,16 +58,16 @@ fn create(caller: SignedIn<Text>, request: Request, new: NewTeam) -> Response {
 
 data Joining is Json { join_code: Text }
 
-fn join(caller: SignedIn<Text>, request: Request, team: Str, joining: Joining) -> Response {
+fn join(caller: SignedIn<Text>, request: Request, team_id: Str, joining: Joining) -> Response {
   database.write(request, caller, (state, tx) => {
-    state.join_team(tx, team, joining.join_code)
-    http.json_of(200, team_view(state, caller, team))
+    state.join_team(tx, team_id, joining.join_code)
+    http.json_of(200, team_view(state, caller, team_id))
   })
 }
 
-fn remove_member(caller: SignedIn<Text>, request: Request, team: Str, name: Str) -> Response {
+fn remove_member(caller: SignedIn<Text>, request: Request, team_id: Str, name: Str) -> Response {
   database.write(request, caller, (state, tx) => {
-    state.remove_from_team(edit tx, team, name)
+    state.remove_from_team(edit tx, team_id, name)
     http.empty(204)
   })
 }

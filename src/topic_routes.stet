@@ -8,11 +8,11 @@ import ./state { database }
 import ./topics { Proposal, TopicId }
 
 pub fn add_routes(edit router: http.Router<Text>) {
-  router.read("GET /teams/:team/topics", list)
-  router.write("POST /teams/:team/topics", submit)
-  router.read("GET /teams/:team/topics/:id", show)
-  router.write("PUT /teams/:team/topics/:id", revise)
-  router.write("DELETE /teams/:team/topics/:id", withdraw)
+  router.read("GET /teams/:team_id/topics", list)
+  router.write("POST /teams/:team_id/topics", submit)
+  router.read("GET /teams/:team_id/topics/:id", show)
+  router.write("PUT /teams/:team_id/topics/:id", revise)
+  router.write("DELETE /teams/:team_id/topics/:id", withdraw)
 }
 
 data TopicView is Json {
@@ -36,25 +36,25 @@ fn topic_view(board: Board, id: TopicId) -> TopicView {
 
 data TopicList is Json { topics: List<TopicView> }
 
-fn list(caller: SignedIn<Text>, request: Request, team: Str) -> TopicList {
+fn list(caller: SignedIn<Text>, request: Request, team_id: Str) -> TopicList {
   database.read(request, state => {
-    (_, found) = state.read_team(caller, team)
-    TopicList { topics: found.board.ranked_ids().map(id => topic_view(found.board, id)) }
+    (_, team) = state.read_team(caller, team_id)
+    TopicList { topics: team.board.ranked_ids().map(id => topic_view(team.board, id)) }
   })
 }
 
-fn show(caller: SignedIn<Text>, request: Request, team: Str, id: TopicId) -> TopicView {
+fn show(caller: SignedIn<Text>, request: Request, team_id: Str, id: TopicId) -> TopicView {
   database.read(request, state => {
-    (_, found) = state.read_team(caller, team)
-    topic_view(found.board, id)
+    (_, team) = state.read_team(caller, team_id)
+    topic_view(team.board, id)
   })
 }
 
-fn submit(caller: SignedIn<Text>, request: Request, team: Str, proposal: Proposal) -> Response {
+fn submit(caller: SignedIn<Text>, request: Request, team_id: Str, proposal: Proposal) -> Response {
   database.write(request, caller, (state, tx) => {
-    state.change_team(tx, team, (viewer, edit found) => {
-      id = found.board.submit(proposal, viewer.name, found.names(), tx.now)
-      Created(topic_view(found.board, id)).respond()
+    state.change_team(tx, team_id, (viewer, edit team) => {
+      id = team.board.submit(proposal, viewer.name, team.names(), tx.now)
+      Created(topic_view(team.board, id)).respond()
     })
   })
 }
@@ -62,24 +62,24 @@ fn submit(caller: SignedIn<Text>, request: Request, team: Str, proposal: Proposa
 fn revise(
   caller: SignedIn<Text>,
   request: Request,
-  team: Str,
+  team_id: Str,
   id: TopicId,
   proposal: Proposal,
 ) -> Response {
   database.write(request, caller, (state, tx) => {
-    state.change_team(tx, team, (viewer, edit found) => {
-      viewer.permit_changing(found.board.topic(id))
-      found.board.revise(id, proposal, found.names(), tx.now)
-      http.json_of(200, topic_view(found.board, id))
+    state.change_team(tx, team_id, (viewer, edit team) => {
+      viewer.permit_changing(team.board.topic(id))
+      team.board.revise(id, proposal, team.names(), tx.now)
+      http.json_of(200, topic_view(team.board, id))
     })
   })
 }
 
-fn withdraw(caller: SignedIn<Text>, request: Request, team: Str, id: TopicId) -> Response {
+fn withdraw(caller: SignedIn<Text>, request: Request, team_id: Str, id: TopicId) -> Response {
   database.write(request, caller, (state, tx) => {
-    state.change_team(tx, team, (viewer, edit found) => {
-      viewer.permit_changing(found.board.topic(id))
-      found.board.withdraw(id, tx.now)
+    state.change_team(tx, team_id, (viewer, edit team) => {
+      viewer.permit_changing(team.board.topic(id))
+      team.board.withdraw(id, tx.now)
       http.empty(204)
     })
   })
