@@ -1,6 +1,6 @@
 // Scenes about logging in and out and deleting an account, on the real server.
 import server/scenarios { anonymous, as_user }
-import ./berlin { on_monday }
+import ./helpers/berlin { on_monday }
 
 with scenarios
 

@@ -1,12 +1,10 @@
 import time
-import ./examples { busy_time, everyone, names, proposal }
-import ./topics { Urgency }
-
-fn board_with(proposals: [Proposal]) -> Board {
-  var board = Board()
-  for each_one in proposals { _ = board.submit(each_one, "ann", everyone, at(2)) }
-  board
+import ./helpers/boards {
+  at, board_with, board_with_cy_waiting, keep_busy, morning_of, open, run_to_time, still_here,
+  upcoming,
 }
+import ./helpers/examples { busy_time, everyone, names, proposal }
+import ./topics { Urgency }
 
 // ## Topics
 
@@ -57,43 +55,31 @@ test "a topic can't be withdrawn while another waits on it, and its number isn't
 
 // ## Mornings
 
-fn at(minute: Int, day: Int = 0) -> Moment { Moment.epoch() + 24h * day + 9h + 1m * minute }
-
-fn Board.open(edit self, minutes: Minutes, day: Int = 0) {
-  @open_morning(Opening { minutes }, everyone, Zone.new_utc(), at(0, day))
-}
-
-fn Board.today(self) -> Morning { @latest else panic("no morning has opened") }
-
-fn Board.still_here(self) -> List<Text> {
-  everyone.filter(name => @today().status_of(name) is not :finished)
-}
-
 test "when a conversation ends early, the next starts at once and its people go" {
   var board = board_with([proposal(10, "ann bo"), proposal(10, "cy dee"), proposal(20, "bo cy")])
-  board.open(30)
-  expect board.today().running() == [1, 2] and board.still_here() == names("ann bo cy dee")
+  open(edit board, 30)
+  expect morning_of(board).running() == [1, 2] and still_here(board) == names("ann bo cy dee")
   board.end_conversation(1, :settled, at(3))
-  expect board.today().running() == [2] and board.still_here() == names("bo cy dee")
+  expect morning_of(board).running() == [2] and still_here(board) == names("bo cy dee")
   board.end_conversation(2, :settled, at(4))
-  expect board.today().conversations[3].start == 4 and board.still_here() == names("bo cy")
+  expect morning_of(board).conversations[3].start == 4 and still_here(board) == names("bo cy")
   board.end_conversation(3, :settled, at(20))
   expect not board.is_under_way() and board.topics.is_empty()
 }
 
 test "time that's saved goes to a topic that didn't fit, unless its people have gone" {
   var board = board_with([proposal(20, "ann bo"), proposal(5, "ann cy"), proposal(5, "ann bo")])
-  board.open(20)
-  expect board.bookings.is_empty() and board.still_here() == names("ann bo")
+  open(edit board, 20)
+  expect board.bookings.is_empty() and still_here(board) == names("ann bo")
   board.end_conversation(1, :settled, at(5))
-  expect board.today().running() == [3]
+  expect morning_of(board).running() == [3]
   board.end_conversation(3, :settled, at(10))
   expect not board.is_under_way() and board.topics.keys() == [2]
 }
 
 test "a late topic is held today only if its people are still here" {
   var board = board_with([proposal(10, "ann bo")])
-  board.open(30)
+  open(edit board, 30)
   expect board.submit(proposal(5, "ann cy", urgency: :high), "ann", everyone, at(2)) == 2
   expect board.submit(proposal(5, "ann", "cy"), "ann", everyone, at(2)) == 3
   expect board.bookings.map(it => (it.topic, it.start, it.guests.size)) == [(3, 10, 0)]
@@ -101,22 +87,22 @@ test "a late topic is held today only if its people are still here" {
 
 test "leftovers outrank tomorrow's topics of the same urgency, but not more urgent ones" {
   var board = board_with([proposal(10, "ann bo"), proposal(10, "ann bo", after: [1])])
-  board.open(10)
+  open(edit board, 10)
   board.end_conversation(1, :settled, at(10))
   expect board.topic(2).carried == 1 and board.topic(2).proposal.after.is_empty()
 
   // The short new one would mean less waiting if it went first.
   _ = board.submit(proposal(2, "ann cy dee eli"), "ann", everyone, at(2))
   _ = board.submit(proposal(5, "ann fay", urgency: :high), "ann", everyone, at(2))
-  board.open(30, day: 1)
-  expect board.today().running() == [4]
+  open(edit board, 30, day: 1)
+  expect morning_of(board).running() == [4]
   expect board.bookings.map(it => (it.topic, it.start)) == [(2, 5), (3, 15)]
 }
 
 test "an unsettled topic is carried over, and so is one that waits on it" {
   var board = board_with([proposal(5, "ann"), proposal(5, "bo", after: [1])])
   for day in 0..2 {
-    board.open(30, day)
+    open(edit board, 30, day)
     board.end_conversation(1, :unsettled, at(5, day))
     board.advance(at(6, day))
     expect board.topics.values().map(topic => topic.carried) == [day + 1, day + 1]
@@ -127,23 +113,23 @@ test "an unsettled topic is carried over, and so is one that waits on it" {
 
 test "revising a topic keeps its author and its count of carries" {
   var board = board_with([proposal(20, "ann")])
-  board.open(10)
+  open(edit board, 10)
   board.revise(1, proposal(5, "bo"), everyone, at(2))
   expect board.topic(1) == Topic { proposal: proposal(5, "bo"), author: "ann", carried: 1 }
 }
 
 test "a team has one morning a day" {
   var board = board_with([proposal(5, "ann")])
-  board.open(30, day: 1)
-  expect board.open(30, day: 2) fails error.Error { status: 409, .. }
+  open(edit board, 30, day: 1)
+  expect open(edit board, 30, day: 2) fails error.Error { status: 409, .. }
   board.end_conversation(1, :unsettled, at(5, day: 1))
-  expect board.open(30, day: each(0, 1)) fails error.Error { status: 409, .. }
-  board.open(30, day: 2)
+  expect open(edit board, 30, day: each(0, 1)) fails error.Error { status: 409, .. }
+  open(edit board, 30, day: 2)
 }
 
 test "a topic can't be changed once it's being discussed or is settled" {
   var board = board_with([proposal(5, "ann"), proposal(5, "bo")])
-  board.open(30)
+  open(edit board, 30)
   board.end_conversation(1, :settled, at(1))
   id = each(1, 2)
   expect board.withdraw(id, at(2)) fails error.Error { status: 409, .. }
@@ -152,7 +138,7 @@ test "a topic can't be changed once it's being discussed or is settled" {
 
 test "a topic that's withdrawn after its conversation counts toward the 200 until the morning is over" {
   var board = board_with([proposal(5, "ann")])
-  board.open(30)
+  open(edit board, 30)
   for id in 1..200 {
     _ = board.submit(proposal(5, "ann"), "ann", everyone, at(0))
     board.end_conversation(id, :unsettled, at(0))
@@ -171,8 +157,8 @@ test "a topic that's withdrawn after its conversation counts toward the 200 unti
 test "an optional person puts off no topic, and gets a seat only if that's soon enough" {
   (minutes, guests, status) = each((6, "", morning.Status.finished), (5, "cy", :waiting))
   var board = board_with([proposal(minutes, "ann bo"), proposal(minutes, "ann", "cy")])
-  board.open(30)
-  expect board.today().running() == [1] and board.today().status_of("cy") == status
+  open(edit board, 30)
+  expect morning_of(board).running() == [1] and morning_of(board).status_of("cy") == status
   expect board.bookings.map(it => (it.topic, it.start, it.guests)) == [(2, minutes, names(guests))]
 }
 
@@ -195,27 +181,21 @@ fn Board.left_out(self) -> List<TopicId> {
   @topics.keys().filter(id => @progress_of(id) is :open and not @bookings.any(it => it.topic == id))
 }
 
-fn Board.run_to_time(edit self) {
-  while @today().running().min_by(id => @today().conversations[id].end) is some(id) {
-    @end_conversation(id, :settled, @today().time_of(@today().conversations[id].end))
-  }
-}
-
 test "an early end costs no equal its booking" {
   var board = board_with(seven_topics())
-  board.open(30)
-  expect board.today().running().sorted() == [2, 3] and board.bookings.size == 5
+  open(edit board, 30)
+  expect morning_of(board).running().sorted() == [2, 3] and board.bookings.size == 5
   board.end_conversation(2, :settled, at(3))
   expect board.left_out().is_empty()
-  board.run_to_time()
-  expect board.today().conversations.size == 7 and board.topics.is_empty()
+  board = run_to_time(board)
+  expect morning_of(board).conversations.size == 7 and board.topics.is_empty()
 }
 
 test "an early end doesn't give a carried-over topic's time to a new one" {
   var board = board_with(seven_topics())
-  board.open(1)
+  open(edit board, 1)
   _ = board.submit(proposal(15, "bo"), "ann", everyone, at(2))
-  board.open(30, day: 1)
+  open(edit board, 30, day: 1)
   expect board.left_out() == [8]
   board.end_conversation(2, :settled, at(3, day: 1))
   expect board.left_out() == [8]
@@ -240,30 +220,23 @@ test "a withdrawal doesn't give a booked topic's time to a younger one" {
 
 // ## Overruns
 
-// Ann and Bo are talking until minute 10, and Cy is waiting to talk to Bo for 10 more.
-fn board_with_cy_waiting(length: Minutes) -> Board {
-  var board = board_with([proposal(10, "ann bo"), proposal(10, "bo cy", after: [1])])
-  board.open(length)
-  board
-}
-
 test "a conversation that ends within its last minute costs the next one nothing" {
   var board = board_with_cy_waiting(20)
   board.advance(at(10) + 30s)
-  expect board.today().running() == [1] and board.next_review() == at(11)
+  expect morning_of(board).running() == [1] and board.next_review() == at(11)
   board.end_conversation(1, :settled, at(10) + 59s)
-  expect board.today().running() == [2]
+  expect morning_of(board).running() == [2]
 }
 
 test "an overrun puts the next conversation back, and gives it up only when it can't fit" {
   var board = board_with_cy_waiting(30)
   for (minute, start) in [(11, 12), (15, 20), (16, 16), (20, 20)] {
     board.advance(at(minute))
-    expect board.today().running() == [1] and board.bookings.map(it => it.start) == [start]
+    expect morning_of(board).running() == [1] and board.bookings.map(it => it.start) == [start]
   }
 
   board.advance(at(21))
-  expect board.bookings.is_empty() and board.still_here() == names("ann bo")
+  expect board.bookings.is_empty() and still_here(board) == names("ann bo")
 }
 
 test "those who wait for an overrun get on with something else" {
@@ -273,12 +246,12 @@ test "those who wait for an overrun get on with something else" {
     proposal(10, "bo cy"),
     proposal(3, "cy dee", urgency: :low),
   ])
-  board.open(60)
+  open(edit board, 60)
   board.end_conversation(2, :settled, at(10))
   board.advance(at(12))
-  expect board.today().running() == [1]
+  expect morning_of(board).running() == [1]
   board.advance(at(13))
-  expect board.today().running() == [1, 4]
+  expect morning_of(board).running() == [1, 4]
 }
 
 test "asking for more time releases at once whoever it would keep waiting in vain" {
@@ -286,7 +259,7 @@ test "asking for more time releases at once whoever it would keep waiting in vai
   board.extend_conversation(1, 5, at(8))
   expect board.bookings.map(it => it.start) == [15] and board.next_review() == at(16)
   board.extend_conversation(1, 1, at(9))
-  expect board.still_here() == names("ann bo")
+  expect still_here(board) == names("ann bo")
   expect board.extend_conversation(1, 70, at(9)) fails error.Error { status: 409, .. }
 }
 
@@ -303,19 +276,19 @@ test "a conversation that nobody ends is carried over, an hour after the free ti
 
 test "a guest holds up a conversation that needs them until they step out" {
   var board = board_with([proposal(10, "ann", "bo"), proposal(10, "cy")])
-  board.open(30)
+  open(edit board, 30)
   _ = board.submit(proposal(5, "bo cy"), "ann", everyone, at(1))
   board.end_conversation(2, :settled, at(2))
-  expect board.today().running() == [1]
+  expect morning_of(board).running() == [1]
   expect board.step_out(each("ann", "cy", "dee"), at(3)) fails error.Error { status: 409, .. }
   board.step_out("bo", at(3))
-  expect board.today().running() == [1, 3] and board.today().people_in(1) == names("ann")
+  expect morning_of(board).running() == [1, 3] and morning_of(board).people_in(1) == names("ann")
 }
 
 test "a guest who would stay in an extended conversation isn't promised another seat meanwhile" {
   var board = board_with([proposal(10, "ann", "cy"), proposal(5, "bo", "cy")])
-  board.keep_busy("bo", 0, 10)
-  board.open(30)
+  keep_busy(edit board, "bo", 0, 10)
+  open(edit board, 30)
   board.extend_conversation(1, 5, at(1))
   expect board.bookings.map(it => it.guests) == [[]]
 
@@ -323,13 +296,13 @@ test "a guest who would stay in an extended conversation isn't promised another 
   _ = board.submit(proposal(5, "bo cy", after: [2]), "ann", everyone, at(2))
   expect board.bookings.map(it => it.guests) == [["cy"], []]
   board.advance(at(10))
-  expect board.today().people_in(2) == names("bo cy")
+  expect morning_of(board).people_in(2) == names("bo cy")
 }
 
 test "a guest leaves on time for a booking that's later, and whatever gets there before the timer" {
   var board = board_with([proposal(10, "ann", "cy"), proposal(5, "bo cy")])
-  board.keep_busy("bo", 0, 20)
-  board.open(30)
+  keep_busy(edit board, "bo", 0, 20)
+  open(edit board, 30)
   board.extend_conversation(1, 15, at(1))
   expect board.next_review() == at(10)
   match each(0..4) {
@@ -339,7 +312,7 @@ test "a guest leaves on time for a booking that's later, and whatever gets there
     else => _ = board.submit(proposal(5, "ann"), "ann", everyone, at(10))
   }
 
-  expect board.today().status_of("cy") == :waiting and board.booked_starts()[0] == (2, 20)
+  expect morning_of(board).status_of("cy") == :waiting and upcoming(board)[0] == (2, 20)
 }
 
 test "someone who can't stay for their topic is released, and can't come back" {
@@ -347,7 +320,7 @@ test "someone who can't stay for their topic is released, and can't come back" {
   board.set_free_for("cy", 18, at(2))
   expect board.bookings.size == 1
   board.set_free_for("cy", 17, at(2))
-  expect board.still_here() == names("ann bo")
+  expect still_here(board) == names("ann bo")
   expect board.set_free_for("cy", 30, at(3)) fails error.Error { status: 409, .. }
 }
 
@@ -355,66 +328,57 @@ test "withdrawing a booked topic releases whoever was waiting only for that" {
   var board = board_with_cy_waiting(30)
   changes = board.changes
   board.withdraw(2, at(3))
-  expect board.bookings.is_empty() and board.still_here() == names("ann bo")
-  expect board.today().minute == 3 and board.changes > changes
+  expect board.bookings.is_empty() and still_here(board) == names("ann bo")
+  expect morning_of(board).minute == 3 and board.changes > changes
 }
 
 test "a conversation goes on without a guest who leaves the team, but not without someone essential" {
   var board = board_with([proposal(10, "ann bo", "cy")])
-  board.open(30)
+  open(edit board, 30)
   board.dismiss("cy", at(1))
-  expect board.today().people_in(1) == names("ann bo")
+  expect morning_of(board).people_in(1) == names("ann bo")
   board.dismiss("bo", at(2))
   expect not board.is_under_way() and board.topic(1).carried == 1
 }
 
 // ## Busy times
 
-// The minutes count from the opening.
-fn Board.keep_busy(edit self, name: Str, from: Int, until: Int, now: Moment = at(0)) {
-  _ = @add_busy_time(busy_time(name, 540 + from, 540 + until), everyone, Zone.new_utc(), now)
-}
-
-fn Board.booked_starts(self) -> List<(TopicId, Minute)> {
-  @bookings.map(it => (it.topic, it.start)).sorted()
-}
-
 test "a booking that awaits someone's return starts on time, whatever else is running" {
   var board = board_with([proposal(5, "ann bo"), proposal(each(9, 10, 20), "cy")])
-  board.keep_busy("bo", 0, 10)
-  board.open(30)
+  keep_busy(edit board, "bo", 0, 10)
+  open(edit board, 30)
   expect board.next_review() == at(10)
   board.advance(at(10))
-  expect board.today().running() == [2, 1]
+  expect morning_of(board).running() == [2, 1]
 }
 
 test "the clock isn't consulted about a booking that awaits a conversation's end" {
   var board =
     board_with([proposal(10, "ann"), proposal(5, "ann bo"), proposal(5, "cy", after: [1])])
-  board.keep_busy("bo", 0, 10)
-  board.open(30)
-  expect board.booked_starts() == [(2, 10), (3, 10)] and board.next_review() == at(11)
+  keep_busy(edit board, "bo", 0, 10)
+  open(edit board, 30)
+  expect upcoming(board) == [(2, 10), (3, 10)] and board.next_review() == at(11)
 }
 
 test "if a return is missed, the time that's left is shared out again" {
   var board = board_with([proposal(10, "ann bo"), proposal(5, "ann bo cy dee")])
-  board.keep_busy("bo", 0, 15)
-  board.open(30)
-  expect board.booked_starts() == [(1, 20), (2, 15)] and board.today().running().is_empty()
+  keep_busy(edit board, "bo", 0, 15)
+  open(edit board, 30)
+  expect upcoming(board) == [(1, 20), (2, 15)] and morning_of(board).running().is_empty()
   var much_later = copy board
   board.advance(at(17))
-  expect board.today().running() == [1] and board.bookings.is_empty()
+  expect morning_of(board).running() == [1] and board.bookings.is_empty()
   much_later.advance(at(0, day: 3))
   expect not much_later.is_under_way() and much_later.topics.values().all(it => it.carried == 1)
 }
 
 test "a busy time doesn't stop a conversation, nor keep it from overrunning or being extended" {
   var board = board_with([proposal(10, "ann bo", "cy")])
-  board.open(30)
-  for name in ["bo", "cy"] { board.keep_busy(name, 0, 30, at(1)) }
+  open(edit board, 30)
+  for name in ["bo", "cy"] { keep_busy(edit board, name, 0, 30, at(1)) }
   board.extend_conversation(1, 5, at(2))
   board.advance(at(16))
-  expect board.today().people_in(1) == names("ann bo cy")
+  expect morning_of(board).people_in(1) == names("ann bo cy")
 }
 
 test "a busy time that's past leaves the store when a morning opens" {
@@ -422,7 +386,7 @@ test "a busy time that's past leaves the store when a morning opens" {
   first_day = time.date(at(0))
   dated = BusyTime { ..busy_time("bo", 0, 1), days: none, date: first_day }
   _ = board.add_busy_time(dated, everyone, Zone.new_utc(), at(0))
-  board.open(30, day: 1)
+  open(edit board, 30, day: 1)
   expect board.diary.ids(first_day).is_empty()
 }
 
@@ -437,23 +401,23 @@ fn Board.refusal_of(edit self, name: Str, now: Moment) -> Text? {
 test "someone who is brought in joins as a guest, and the conversation is due to end when it was" {
   var board = board_with_cy_waiting(30)
   board.bring_in(1, "cy", everyone, at(3))
-  expect board.today().people_in(1) == names("ann bo cy") and board.booked_starts() == [(2, 10)]
-  expect board.today().conversations[1].end == 10
+  expect morning_of(board).people_in(1) == names("ann bo cy") and upcoming(board) == [(2, 10)]
+  expect morning_of(board).conversations[1].end == 10
   expect board.topic(1).proposal == proposal(10, "ann bo")
 }
 
 test "a guest who began it, stepped out and is brought back is on record once" {
   var board = board_with([proposal(10, "ann", "cy"), proposal(5, "cy", after: [1])])
-  board.open(30)
+  open(edit board, 30)
   board.step_out("cy", at(1))
   board.bring_in(1, "cy", everyone, at(2))
-  expect board.today().conversations[1].guests == ["cy"]
+  expect morning_of(board).conversations[1].guests == ["cy"]
 }
 
 test "nobody is brought in from another conversation, unless they step out of it" {
   var board =
     board_with([proposal(10, "ann"), proposal(10, "bo", "cy"), proposal(5, "bo cy", after: [2])])
-  board.open(30)
+  open(edit board, 30)
   expect board.refusal_of("ann", at(1)) == "already_in"
   for name in ["bo", "cy"] { expect board.refusal_of(name, at(1)) == "in_another" }
   board.step_out("cy", at(2))
@@ -462,7 +426,7 @@ test "nobody is brought in from another conversation, unless they step out of it
 
 test "nobody who is finished is brought in, even if stepping out is what finished them" {
   var board = board_with([proposal(10, "ann", "cy")])
-  board.open(30)
+  open(edit board, 30)
   board.step_out("cy", at(1))
   expect board.refusal_of(each("bo", "cy"), at(2)) == "finished"
 }
@@ -483,23 +447,23 @@ test "nobody is brought in who is busy just now, or in a planned minute that's s
     (13, 15, 12, false),
   )
   var board = board_with_cy_waiting(60)
-  board.keep_busy("cy", from, until)
+  keep_busy(edit board, "cy", from, until)
   expect board.refusal_of("cy", at(minute)) == if is_refused { "busy" } else { none }
 }
 
 test "the minutes of an extension are planned ones too" {
   var board = board_with_cy_waiting(60)
-  board.keep_busy("cy", 11, 12)
+  keep_busy(edit board, "cy", 11, 12)
   board.extend_conversation(1, 2, at(1))
   expect board.refusal_of("cy", at(2)) == "busy"
 }
 
 test "someone who has to leave early may be brought in, at the cost of their own booking" {
   var board = board_with([proposal(10, "ann"), proposal(4, "bo"), proposal(4, "bo cy", after: [2])])
-  board.open(30)
+  open(edit board, 30)
   board.set_free_for("cy", 8, at(0))
   board.bring_in(1, "cy", everyone, at(1))
-  expect board.today().people_in(1) == names("ann cy") and board.bookings.is_empty()
+  expect morning_of(board).people_in(1) == names("ann cy") and board.bookings.is_empty()
 }
 
 test "nobody is brought into a conversation that the timer should have ended" {

@@ -3,9 +3,9 @@ import tasks
 import server/scenarios {
   TestClient, becomes_true, checkpoint, day, kill, move_clock, power_loss, start, wait,
 }
-import ./berlin { on_monday, open_at, outline, time_until, wait_until }
-import ./examples { proposal }
-import ./scenes { join, open_morning, settle, sign_up, statuses, submit }
+import ./helpers/berlin { on_monday, open_at, outline, time_until, wait_until }
+import ./helpers/examples { proposal }
+import ./helpers/scenes { join, open_morning, settle, sign_up, statuses, submit }
 import ./topics { Proposal }
 
 with scenarios

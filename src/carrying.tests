@@ -3,44 +3,20 @@
 import random { Rng }
 import zone { Zone }
 import ./board { Board, FreeMinutes, Opening }
-import ./dispatch
-import ./examples { busy_time, everyone, proposal }
-import ./morning { Minute, Morning }
-import ./topics { Minutes, Proposal, TopicId, Urgency }
-
-fn opening_time(day: Int) -> Moment { Moment.epoch() + 24h * day + 9h }
-
-fn open(edit board: Board, opening: Opening, members: [Text], day: Int) {
-  board.open_morning(opening, members, Zone.new_utc(), opening_time(day))
+import ./helpers/boards {
+  at, board_with, carry_over, end_on_time, morning_of, open, open_with, replanned, run_to_time,
+  starts,
 }
-
-// Holds a morning that nobody comes to.
-fn carry_over(edit board: Board, members: [Text], day: Int) {
-  open(
-    edit board,
-    Opening { minutes: 1, free_for: Map.of(members, name => (name, 0)) },
-    members,
-    day,
-  )
-}
-
-fn morning_of(board: Board) -> Morning { board.latest else panic("no morning has opened") }
-
-// The minute that each conversation began, or is planned to.
-fn starts(board: Board) -> Map<TopicId, Int> {
-  var found = Map<TopicId, Int>.of(board.bookings, it => (it.topic, it.start))
-  for id, held in morning_of(board).conversations { found[id] = held.start }
-  found
-}
+import ./helpers/examples { busy_time, everyone, proposal }
+import ./topics { Minutes, Urgency }
 
 // ## Examples
 
 fn second_morning(leftovers: [Proposal], new: [Proposal], minutes: Minutes) -> Board {
-  var board = Board()
-  for wanted in leftovers { _ = board.submit(wanted, "ann", everyone, opening_time(0)) }
+  var board = board_with(leftovers)
   carry_over(edit board, everyone, 0)
-  for wanted in new { _ = board.submit(wanted, "ann", everyone, opening_time(1)) }
-  open(edit board, Opening { minutes }, everyone, 1)
+  for wanted in new { _ = board.submit(wanted, "ann", everyone, at(0, day: 1)) }
+  open(edit board, minutes, day: 1)
   board
 }
 
@@ -63,9 +39,9 @@ test "a new topic takes a carried-over one's booking if something of higher rank
 test "a new topic that overruns keeps its people, even from a carried-over one" {
   leftovers = [proposal(10, "ann"), proposal(10, "ann bo", after: [1])]
   var board = second_morning(leftovers, [proposal(10, "bo")], 20)
-  board.end_conversation(1, :settled, opening_time(1) + 10m)
+  board.end_conversation(1, :settled, at(10, day: 1))
   expect starts(board).get(2) == 10
-  board.advance(opening_time(1) + 11m)
+  board.advance(at(11, day: 1))
   expect not starts(board).has(2)
 }
 
@@ -74,24 +50,16 @@ test "a carried-over topic keeps its time from a new one, however its prerequisi
     proposal(5, "ann", urgency: :low),
     proposal(5, "ann bo", urgency: :low),
   ]
-  var board = Board()
-  for wanted in earlier + [proposal(5, "ann", after: each([1, 2], [2, 1]))] {
-    _ = board.submit(wanted, "ann", everyone, opening_time(0))
-  }
-
+  var board = board_with(earlier + [proposal(5, "ann", after: each([1, 2], [2, 1]))])
   carry_over(edit board, everyone, 0)
-  _ = board.submit(proposal(15, "ann"), "ann", everyone, opening_time(1))
-  open(edit board, Opening { minutes: 15, free_for: Map.of_pairs([("bo", 5)]) }, everyone, 1)
+  _ = board.submit(proposal(15, "ann"), "ann", everyone, at(0, day: 1))
+  open_with(edit board, Opening { minutes: 15, free_for: Map.of_pairs([("bo", 5)]) }, everyone, 1)
   expect starts(board) == Map.of_pairs([(2, 0), (1, 5), (3, 10)])
 }
 
 // Once 5 has begun, 3 and 4 would also fit as they're listed, but 4 would then have Bo in 7's time.
 test "prerequisites that were reordered keep their times while the morning goes to plan" {
-  var board = Board()
-  for wanted in [proposal(3, "bo", urgency: :high), proposal(5, "dee", urgency: :high)] {
-    _ = board.submit(wanted, "ann", everyone, opening_time(0))
-  }
-
+  var board = board_with([proposal(3, "bo", urgency: :high), proposal(5, "dee", urgency: :high)])
   carry_over(edit board, everyone, 0)
   for wanted in [
     proposal(4, "ann", urgency: :low),
@@ -100,31 +68,25 @@ test "prerequisites that were reordered keep their times while the morning goes 
     proposal(1, "ann", urgency: :high, after: [3, 4, 5]),
     proposal(4, "bo dee"),
   ] {
-    _ = board.submit(wanted, "ann", everyone, opening_time(1))
+    _ = board.submit(wanted, "ann", everyone, at(0, day: 1))
   }
 
   carry_over(edit board, everyone, 1)
-  open(edit board, Opening { minutes: 10, free_for: Map.of_pairs([("cy", 3)]) }, everyone, 2)
+  open_with(edit board, Opening { minutes: 10, free_for: Map.of_pairs([("cy", 3)]) }, everyone, 2)
   expect starts(board).get(7) == 5 and starts(run_to_time(board)) == starts(board)
 }
 
 // Five prerequisites are packed in the order that they're listed, and Bo can't stay for the second.
 test "a topic with many prerequisites may fit only once one has begun, and then takes its place by rank" {
   has_many = each(false, true)
-  var board = Board()
-  for wanted in [proposal(5, "ann"), proposal(5, "ann bo"), proposal(5, "ann")] {
-    _ = board.submit(wanted, "ann", everyone, opening_time(0))
-  }
-
-  for name in ["cy", "dee", "eli"] {
-    _ = board.submit(proposal(5, name), "ann", everyone, opening_time(0))
-  }
+  var board = board_with([proposal(5, "ann"), proposal(5, "ann bo"), proposal(5, "ann")])
+  for name in ["cy", "dee", "eli"] { _ = board.submit(proposal(5, name), "ann", everyone, at(0)) }
 
   urgent =
     proposal(5, "ann", urgency: :high, after: [1, 2, 4, 5, 6][..if has_many { 5 } else { 4 }])
-  _ = board.submit(urgent, "ann", everyone, opening_time(0))
+  _ = board.submit(urgent, "ann", everyone, at(0))
   carry_over(edit board, everyone, 0)
-  open(edit board, Opening { minutes: 15, free_for: Map.of_pairs([("bo", 5)]) }, everyone, 1)
+  open_with(edit board, Opening { minutes: 15, free_for: Map.of_pairs([("bo", 5)]) }, everyone, 1)
   of_ann = [1, 2, 3, 7]
   expect of_ann.map(id => starts(board).get(id) else -1)
     == if has_many { [5, 0, 10, -1] } else { [5, 0, -1, 10] }
@@ -139,11 +101,11 @@ test "a carried-over topic that's shortened, or whose prerequisite is, takes its
   )
   expect starts(board).keys().sorted() == [1, 3]
   if each(false, true) {
-    board.revise(2, proposal(5, "ann", after: [4]), everyone, opening_time(1))
+    board.revise(2, proposal(5, "ann", after: [4]), everyone, at(0, day: 1))
     expect starts(board).keys().sorted() == [1, 3]
-    board.revise(4, proposal(5, "bo"), everyone, opening_time(1))
+    board.revise(4, proposal(5, "bo"), everyone, at(0, day: 1))
   } else {
-    board.revise(2, proposal(10, "ann"), everyone, opening_time(1))
+    board.revise(2, proposal(10, "ann"), everyone, at(0, day: 1))
   }
 
   expect starts(board).has(2) and not starts(board).has(3)
@@ -155,7 +117,7 @@ test "a carried-over topic that an early end makes room for takes its place from
     [],
     15,
   )
-  board.end_conversation(1, :settled, opening_time(1) + 4m)
+  board.end_conversation(1, :settled, at(4, day: 1))
   expect starts(board) == Map.of_pairs([(1, 0), (2, 4)])
 }
 
@@ -164,7 +126,7 @@ test "an early end brings an urgent topic forward, even if that costs a carried-
   leftovers = [proposal(5, "cy"), proposal(5, "bo cy", after: [3]), proposal(5, "cy", after: [4])]
   var board = second_morning(urgent[..] + leftovers, [], 15)
   expect starts(board).get(2) == 10 and starts(board).get(5) == 10
-  board.end_conversation(1, :settled, opening_time(1) + 3m)
+  board.end_conversation(1, :settled, at(3, day: 1))
   expect starts(board).get(2) == 3 and not starts(board).has(5)
 }
 
@@ -172,7 +134,7 @@ test "when an urgent topic drops out, its time goes to the oldest carried-over o
   urgent = [proposal(5, "ann", urgency: :high), proposal(4, "ann", urgency: :high, after: [1])]
   var board = second_morning(urgent + [proposal(11, "ann"), proposal(7, "ann")], [], 16)
   expect starts(board).keys().sorted() == [1, 2, 4]
-  now = opening_time(1) + 5m
+  now = at(5, day: 1)
   match each(0..3) {
     0 => board.end_conversation(1, :unsettled, now)
     1 => board.revise(2, proposal(4, "ann", urgency: :low), everyone, now)
@@ -191,10 +153,10 @@ test "when time runs short, the oldest carried-over topic keeps its place, even 
   var board = second_morning(leftovers, [proposal(5, "ann")], 20)
   expect starts(board) == Map.of_pairs([(1, 0), (3, 5), (2, 10)])
   if each(false, true) {
-    board.revise(4, proposal(5, "ann", urgency: :high), everyone, opening_time(1))
+    board.revise(4, proposal(5, "ann", urgency: :high), everyone, at(0, day: 1))
   } else {
     // This gets there before the timer has dealt with the overrun.
-    board.withdraw(4, opening_time(1) + 6m)
+    board.withdraw(4, at(6, day: 1))
   }
 
   expect starts(board).has(2) and not starts(board).has(3)
@@ -238,7 +200,7 @@ fn Sample.new(scale: Scale, seed: Int) -> Sample {
   for day, count in [older, scale.leftovers - older, scale.new] {
     for _ in 0..count {
       wanted = sample.draw(if has_urgencies { Urgency.all[sample.rng.below(3)] } else { :normal })
-      _ = sample.board.submit(wanted, "person 0", sample.members, opening_time(day))
+      _ = sample.board.submit(wanted, "person 0", sample.members, at(0, day))
     }
 
     if day < today { carry_over(edit sample.board, sample.members, day) }
@@ -257,7 +219,7 @@ fn Sample.new(scale: Scale, seed: Int) -> Sample {
       from,
       from + 1 + sample.rng.below(15),
     )
-    _ = sample.board.add_busy_time(busy, sample.members, Zone.new_utc(), opening_time(today))
+    _ = sample.board.add_busy_time(busy, sample.members, Zone.new_utc(), at(0, day: today))
   }
 
   sample
@@ -278,7 +240,7 @@ fn Sample.draw(edit self, urgency: Urgency) -> Proposal {
 }
 
 fn Sample.opened(self, take board: Board) -> Board {
-  open(edit board, @opening, @members, today)
+  open_with(edit board, @opening, @members, today)
   board
 }
 
@@ -301,7 +263,7 @@ fn dispensable(board: Board) -> List<TopicId> {
 }
 
 fn without_new(take board: Board) -> Board {
-  for id in dispensable(board) { board.withdraw(id, opening_time(today)) }
+  for id in dispensable(board) { board.withdraw(id, at(0, day: today)) }
   board
 }
 
@@ -322,15 +284,6 @@ test "a morning opens with the same carried-over topics booked, with or without 
   }
 }
 
-// Which of the topics ahead of new ones are booked if `changed` is replanned without some others.
-fn booked_by_replan(board: Board, take changed: Morning, omitted: [TopicId]) -> List<TopicId> {
-  pending = board.ranked_ids()
-    .filter(id => not changed.conversations.has(id) and not omitted.has(id))
-    .map(id => (id, board.topics[id]))
-  plan = dispatch.dispatch(edit changed, pending, board.bookings)
-  ahead_of_new(board).filter(id => changed.conversations.has(id) or plan.any(it => it.topic == id))
-}
-
 test "after an early end, an overrun or a change of free time, a replan books the same ones too" {
   set_time_limit(120s)
   scale = each(Scale.all)
@@ -343,25 +296,12 @@ test "after an early end, an overrun or a change of free time, a replan books th
       changed.set_clock(now)
       changed.set_free_for(changed.people_in(id)[0], sample.rng.below(scale.minutes))
       changed.end(id, :settled)
-      expect booked_by_replan(board, changed, [])
-        == booked_by_replan(board, changed, dispensable(board))
+      (with_new, without) =
+        (replanned(board, changed), replanned(board, changed, dispensable(board)))
+      expect ahead_of_new(board).all(it => with_new.has(it) == without.has(it))
       board.end_conversation(id, :settled, now)
     }
   }
-}
-
-// Ends the next conversation that's due, exactly on time, unless the timer is due first.
-fn end_on_time(edit board: Board) {
-  latest = copy morning_of(board)
-  review = board.next_review() else return
-  id = latest.running().min_by(it => latest.conversations[it].end) else return board.advance(review)
-  end = latest.time_of(latest.conversations[id].end)
-  if review <= end { board.advance(review) } else { board.end_conversation(id, :settled, end) }
-}
-
-fn run_to_time(take board: Board) -> Board {
-  while board.is_under_way() { end_on_time(edit board) }
-  board
 }
 
 // Whether the same carried-over topics among `ahead` are booked. That may only change from the rank
@@ -534,20 +474,11 @@ test "a morning opens with the same topics at the same times as it would if nobo
     var without_guests = copy sample.board
     for id, topic in sample.board.topics {
       plain = Proposal { ..topic.proposal, optional: [] }
-      without_guests.revise(id, plain, sample.members, opening_time(today))
+      without_guests.revise(id, plain, sample.members, at(0, day: today))
     }
 
     expect starts(sample.opened(sample.board)) == starts(sample.opened(without_guests))
   }
-}
-
-// When each topic is booked for, if the morning is replanned as it now is.
-fn replanned(board: Board, take changed: Morning) -> List<(TopicId, Minute)> {
-  pending = board.ranked_ids()
-    .filter(id => not changed.conversations.has(id))
-    .map(id => (id, board.topics[id]))
-  booked = dispatch.dispatch(edit changed, pending, board.bookings).map(it => (it.topic, it.start))
-  (booked + changed.conversations.map((id, held) => (id, held.start))).sorted()
 }
 
 test "however a conversation is extended, a seat costs others no more than a meeting of its own length" {

@@ -2,7 +2,8 @@
 import random
 import ./board { Opening }
 import ./busy { BusyId, BusyTime }
-import ./examples { busy_time, everyone }
+import ./helpers/boards { morning_of, run_to_time, starts }
+import ./helpers/examples { busy_time, everyone }
 import ./morning { Outcome }
 import ./topics { Proposal, Urgency }
 
@@ -97,7 +98,7 @@ fn World.check_who_left(self, before: World) {
       not (is_up and has_seat and before.board.bookings.any(it => it.essential.has(name)))
     })
 
-    still_there = (@board.latest else panic("it's running")).people_in(id)
+    still_there = morning_of(@board).people_in(id)
     expect was.people_in(id).filter(name => still_there.has(name)) == staying
   }
 }
@@ -186,7 +187,7 @@ fn World.may_bring_in(self, id: TopicId, name: Str) -> Bool {
 
 // When the morning's current minute began. That doesn't go back with the clock.
 fn World.this_minute(self) -> Moment {
-  latest = @board.latest else panic("it has opened")
+  latest = morning_of(@board)
   latest.time_of(max((@now - latest.opened_at).seconds() / 60, latest.minute))
 }
 
@@ -381,7 +382,7 @@ test "new topics never make a carried-over one of the same urgency miss its turn
 
   // At each minute that a carried-over topic isn't booked to start, though it could have been,
   // another carried-over one has its people.
-  slots = world.starts()
+  slots = starts(world.board)
   for id in carried {
     wanted = world.owed[id]
     for minute in 0..(slots.get(id) else length * 2 - wanted.minutes + 1) {
@@ -396,26 +397,6 @@ test "new topics never make a carried-over one of the same urgency miss its turn
   }
 
   // Later plans may reorder them, but only give one up for an older one.
-  world.run_to_time()
-  held = world.starts()
+  held = starts(run_to_time(world.board))
   expect carried.map(id => held.has(id)) >= carried.map(id => slots.has(id))
-}
-
-// The minute that each conversation began, or is planned to.
-fn World.starts(self) -> Map<TopicId, Int> {
-  var starts = Map<TopicId, Int>.of(@board.bookings, it => (it.topic, it.start))
-  for id, held in (@board.latest else panic("it has opened")).conversations {
-    starts[id] = held.start
-  }
-
-  starts
-}
-
-// Ends each conversation exactly when it's due to end.
-fn World.run_to_time(edit self) {
-  loop {
-    latest = copy (@board.latest else panic("it has opened"))
-    id = latest.running().min_by(it => latest.conversations[it].end) else return
-    @board.end_conversation(id, :settled, latest.time_of(latest.conversations[id].end))
-  }
 }

@@ -1,5 +1,5 @@
 import time
-import ./examples { everyone, names, proposal }
+import ./helpers/examples { everyone, names, proposal }
 import ./topics { Proposal }
 
 fn new_morning() -> Morning {

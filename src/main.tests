@@ -7,10 +7,10 @@ import server/scenarios {
   Reply, TestClient, anonymous, kill, start, becomes_true, day, stored_rows, wait,
 }
 import server/two_worlds
-import ./scenes {
+import ./helpers/scenes {
   bring, found_team, join, open_morning, settle, sign_up, statuses, submit, team_of_three,
 }
-import ./examples { proposal }
+import ./helpers/examples { proposal }
 
 with scenarios
 

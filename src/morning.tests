@@ -1,6 +1,6 @@
 import tzdata
 import ./busy { BusyTime }
-import ./examples { busy_time, names, proposal }
+import ./helpers/examples { busy_time, names, proposal }
 
 // It's 30 minutes long, and Dee has to leave after 10.
 fn new_morning() -> Morning {

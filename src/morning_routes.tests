@@ -2,9 +2,9 @@
 import json
 import tasks
 import server/scenarios { TestClient, day, kill, move_clock, power_loss, start }
-import ./berlin { on_monday, open_at, outline, time_until, wait_until }
-import ./examples { proposal }
-import ./scenes { bring, join, open_morning, settle, sign_up, statuses, submit }
+import ./helpers/berlin { on_monday, open_at, outline, time_until, wait_until }
+import ./helpers/examples { proposal }
+import ./helpers/scenes { bring, join, open_morning, settle, sign_up, statuses, submit }
 import ./topics { Proposal }
 
 with scenarios

@@ -1,7 +1,7 @@
 // These tests break each rule in `State.rules` on purpose. The routes never do, so nothing else
 // would notice if a rule were weakened or removed.
 import ./board { Opening }
-import ./examples { proposal }
+import ./helpers/examples { proposal }
 import ./topics { Minutes }
 
 const opened: Moment = Moment.epoch()

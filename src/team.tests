@@ -1,4 +1,4 @@
-import ./examples { proposal }
+import ./helpers/examples { proposal }
 
 fn numbered(number: Int) -> Member { Member { id: "{number}", name: "p{number}" } }
 

@@ -1,9 +1,9 @@
 // Scenes about submitting, revising and withdrawing topics, on the real server.
 import json
 import server/scenarios
-import ./berlin { on_monday, open_at, outline, wait_until }
-import ./examples { proposal }
-import ./scenes { found_team, join, settle }
+import ./helpers/berlin { on_monday, open_at, outline, wait_until }
+import ./helpers/examples { proposal }
+import ./helpers/scenes { found_team, join, settle }
 
 with scenarios
 

@@ -1,6 +1,6 @@
 // Values that the tests of several modules share.
-import ./busy { BusyTime, ClockTime, Weekday }
-import ./topics { Minutes, Proposal, Topic, TopicId, Urgency }
+import ../busy { BusyTime, ClockTime, Weekday }
+import ../topics { Minutes, Proposal, Topic, TopicId, Urgency }
 
 pub const everyone: List<Text> = ["ann", "bo", "cy", "dee", "eli", "fay"]
 

@@ -3,8 +3,8 @@ import json
 import time
 import tzdata
 import server/scenarios { TestClient, checkpoint, move_clock, start, wait }
-import ./directions { MorningView }
-import ./main
+import ../directions { MorningView }
+import ../main
 import ./scenes { open_morning, team_of_three }
 
 // How long it is until Berlin's clocks show this time on that Monday.
