@@ -3,34 +3,17 @@
 
 Run it in an empty folder, with PROGRAM, PORT and URL set. An argument gives another number of teams.
 """
-import json
-import os
-import subprocess
 import sys
 import time
-import urllib.request
 from concurrent.futures import ThreadPoolExecutor
+from pathlib import Path
+
+sys.path.insert(0, str(Path(__file__).resolve().parent.parent / "test"))
+from server import call, running_server
 
 team_count = int(sys.argv[1]) if sys.argv[1:] else 100
 names = [f"{number:02}".ljust(64, "x") for number in range(64)]
 password = "a long password"
-
-
-def call(token, method, path, body=None):
-    headers = {"content-type": "application/json"}
-    if token:
-        headers["authorization"] = f"Bearer {token}"
-    data = None if body is None else json.dumps(body).encode()
-    request = urllib.request.Request(os.environ["URL"] + path, data, headers, method=method)
-    with urllib.request.urlopen(request, timeout=60) as response:
-        reply = response.read()
-    return json.loads(reply) if reply else None
-
-
-def start():
-    server = subprocess.Popen([os.environ["PROGRAM"]], stdout=subprocess.PIPE)
-    assert server.stdout.readline(), "the server didn't start"
-    return server
 
 
 def found_team(tokens):
@@ -44,8 +27,7 @@ def found_team(tokens):
     return path
 
 
-server = start()
-try:
+with running_server() as server:
     tokens = [call(None, "POST", "/join", {"name": name, "password": password})["token"] for name in names]
     with ThreadPoolExecutor(4) as pool:
         paths = list(pool.map(found_team, [tokens] * team_count))
@@ -57,8 +39,8 @@ try:
     deleted_at = time.monotonic()
     time.sleep(0.2)
     server.kill()
-    server.wait()
-    server = start()
+
+with running_server():
     for path in paths:
         while (team := call(tokens[1], "GET", path))["lead"] != names[1]:
             assert time.monotonic() - deleted_at < 60, "the founder still leads a team after a minute"
@@ -67,6 +49,3 @@ try:
     print(f"They left {team_count} teams in {time.monotonic() - deleted_at:.1f} s.")
     for path in paths:
         assert len(call(tokens[1], "GET", path + "/topics")["topics"]) == 200
-finally:
-    server.terminate()
-    server.wait()

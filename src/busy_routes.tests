@@ -1,27 +1,12 @@
 // Scenes about busy times, on the real server. Each has a team in Berlin, on Monday 2027-01-11.
 import tasks
-import server/scenarios {
-  TestClient, becomes_true, checkpoint, day, kill, move_clock, power_loss, start, wait,
-}
-import ./helpers/berlin { on_monday, open_at, outline, time_until, wait_until }
+import server/scenarios { becomes_true, checkpoint, day, kill, move_clock, power_loss, start, wait }
+import ./helpers/berlin { add_busy, monday, on_monday, open_at, outline, time_until, wait_until }
 import ./helpers/examples { proposal }
 import ./helpers/scenes { join, open_morning, settle, sign_up, statuses, submit }
 import ./topics { Proposal }
 
 with scenarios
-
-const monday = `"date":"2027-01-11"`
-
-// `rest` is the other fields, as JSON.
-fn add_busy(
-  member: TestClient,
-  team: Str,
-  from: Str,
-  until: Str,
-  rest: Str = monday,
-) -> scenarios.Reply {
-  member.post("{team}/busy", "\{\"from\":\"{from}\",\"until\":\"{until}\",{rest}}")
-}
 
 // ## Recording them
 

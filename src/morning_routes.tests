@@ -1,8 +1,7 @@
 // Scenes of a morning, on the real server.
-import json
 import tasks
 import server/scenarios { TestClient, day, kill, move_clock, power_loss, start }
-import ./helpers/berlin { on_monday, open_at, outline, time_until, wait_until }
+import ./helpers/berlin { add_busy, on_monday, open_at, outline, time_until, wait_until }
 import ./helpers/examples { proposal }
 import ./helpers/scenes { bring, join, open_morning, settle, sign_up, statuses, submit }
 import ./topics { Proposal }
@@ -87,8 +86,7 @@ test "a topic that's submitted during a morning is carried once, and days with n
 
 // Ann is discussing topic 1 until 09:40, when Bo is back from another meeting.
 fn open_without_bo(ann: TestClient, team: Str, optional: Str, others: [Proposal]) {
-  away = `{"name":"bo","from":"09:30","until":"09:40","days":["mon"]}`
-  expect ann.post("{team}/busy", away).status() == 201
+  expect add_busy(ann, team, "09:30", "09:40", `"days":["mon"],"name":"bo"`).status() == 201
   for wanted in [proposal(10, "ann", optional)] + others { submit(ann, team, wanted) }
   open_at("09:30:00", ann, team)
 }
@@ -264,8 +262,7 @@ test "someone may be brought into an overrun, which is still one" {
 test "someone who is back from another meeting may be brought in, but not ahead of one" {
   on_monday((team, ann, _, cy) => {
     (from, until, is_back) = each(("09:00", "09:33", true), ("09:39", "09:40", false))
-    away = json.object().put("from", from).put("until", until).put("date", "2027-01-11").finish()
-    expect cy.post("{team}/busy", away).status() == 201
+    expect add_busy(cy, team, from, until).status() == 201
     submit(ann, team, proposal(10, "ann bo", urgency: :high))
     submit(ann, team, proposal(5, "bo cy"))
     open_at("09:30:00", ann, team)
@@ -305,8 +302,7 @@ test "a refusal to bring someone in says why, and changes nothing" {
   with_cy_waiting((team, ann, _, cy) => {
     (dee, zed) = (sign_up("dee"), sign_up("zed"))
     expect join(dee, team, ann).status() == 200
-    busy = `{"from":"09:38","until":"09:39","days":["mon"]}`
-    expect cy.post("{team}/busy", busy).status() == 201
+    expect add_busy(cy, team, "09:38", "09:39", `"days":["mon"]`).status() == 201
     before = ann.get("{team}/morning").body
     events = ann.stream("{team}/morning/events")
     expect events.next(5s).contains("changed")

@@ -4,38 +4,30 @@
 The first replans of a morning are its largest, so this stops after ten unless it's given --to-the-end.
 """
 import datetime
-import json
-import os
 import random
-import subprocess
 import sys
 import time
-import urllib.request
+
+from server import call, running_server
 
 to_the_end = "--to-the-end" in sys.argv
 slowest = {}
 
 
-def call(token, method, route, body=None, **parts):
-    headers = {"content-type": "application/json"}
-    if token:
-        headers["authorization"] = f"Bearer {token}"
-    data = None if body is None else json.dumps(body).encode()
-    request = urllib.request.Request(os.environ["URL"] + route.format(**parts), data, headers, method=method)
+def timed_call(token, method, route, body=None, **parts):
     began = time.monotonic()
-    with urllib.request.urlopen(request, timeout=60) as response:
-        reply = response.read()
+    reply = call(token, method, route.format(**parts), body)
     slowest[method, route] = max(slowest.get((method, route), 0), time.monotonic() - began)
-    return json.loads(reply) if reply else None
+    return reply
 
 
 def run_morning(tokens, topic_for, busy_for=None):
     names = list(tokens)
     lead = tokens[names[0]]
-    team = call(lead, "POST", "/teams", {"name": "Largest", "time_zone": "UTC"})
+    team = timed_call(lead, "POST", "/teams", {"name": "Largest", "time_zone": "UTC"})
 
     def send(method, route, body=None, token=lead, **parts):
-        return call(token, method, "/teams/{team}" + route, body, team=team["id"], **parts)
+        return timed_call(token, method, "/teams/{team}" + route, body, team=team["id"], **parts)
 
     for name in names[1:]:
         send("POST", "/members", {"join_code": team["join_code"]}, tokens[name])
@@ -91,7 +83,7 @@ def run_morning(tokens, topic_for, busy_for=None):
 
 def main():
     names = [f"{number:02}".ljust(64, "x") for number in range(64)]
-    tokens = {name: call(None, "POST", "/join", {"name": name, "password": "a long password"})["token"] for name in names}
+    tokens = {name: timed_call(None, "POST", "/join", {"name": name, "password": "a long password"})["token"] for name in names}
     draw = random.Random(1)
 
     def crowded(_number):
@@ -116,10 +108,5 @@ def main():
         print(f"{seconds * 1000:6.0f} ms  {method} {route}")
 
 
-server = subprocess.Popen([os.environ["PROGRAM"]], stdout=subprocess.PIPE)
-try:
-    assert server.stdout.readline(), "the server didn't start"
+with running_server():
     main()
-finally:
-    server.terminate()
-    server.wait()

@@ -2,7 +2,7 @@
 import json
 import time
 import tzdata
-import server/scenarios { TestClient, checkpoint, move_clock, start, wait }
+import server/scenarios { Reply, TestClient, checkpoint, move_clock, start, wait }
 import ../directions { MorningView }
 import ../main
 import ./scenes { open_morning, team_of_three }
@@ -28,6 +28,13 @@ pub fn wait_until(clock: Str) { wait(time_until(clock)) }
 pub fn open_at(clock: Str, lead: TestClient, team: Str) {
   wait_until(clock)
   expect open_morning(lead, team, 30).status() == 201
+}
+
+pub const monday = `"date":"2027-01-11"`
+
+// `rest` is the other fields, as JSON.
+pub fn add_busy(member: TestClient, team: Str, from: Str, until: Str, rest: Str = monday) -> Reply {
+  member.post("{team}/busy", "\{\"from\":\"{from}\",\"until\":\"{until}\",{rest}}")
 }
 
 // What's running, what's booked and what's left, as in "2 at 09:30:00 | 1 at 09:50:00 | [3]".
