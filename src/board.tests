@@ -1,9 +1,9 @@
-import time
 import ./helpers/boards {
-  at, board_with, board_with_cy_waiting, keep_busy, morning_of, open, run_to_time, still_here,
-  upcoming,
+  at, board_with, board_with_cy_waiting, end_on_time, keep_busy, morning_of, open, starts,
+  still_here, upcoming,
 }
 import ./helpers/examples { busy_time, everyone, names, proposal }
+import ./helpers/samples { Sample, Scale }
 import ./topics { Urgency }
 
 // ## Topics
@@ -67,48 +67,12 @@ test "when a conversation ends early, the next starts at once and its people go"
   expect not board.is_under_way() and board.topics.is_empty()
 }
 
-test "time that's saved goes to a topic that didn't fit, unless its people have gone" {
-  var board = board_with([proposal(20, "ann bo"), proposal(5, "ann cy"), proposal(5, "ann bo")])
-  open(edit board, 20)
-  expect board.bookings.is_empty() and still_here(board) == names("ann bo")
-  board.end_conversation(1, :settled, at(5))
-  expect morning_of(board).running() == [3]
-  board.end_conversation(3, :settled, at(10))
-  expect not board.is_under_way() and board.topics.keys() == [2]
-}
-
 test "a late topic is held today only if its people are still here" {
   var board = board_with([proposal(10, "ann bo")])
   open(edit board, 30)
   expect board.submit(proposal(5, "ann cy", urgency: :high), "ann", everyone, at(2)) == 2
   expect board.submit(proposal(5, "ann", "cy"), "ann", everyone, at(2)) == 3
   expect board.bookings.map(it => (it.topic, it.start, it.guests.size)) == [(3, 10, 0)]
-}
-
-test "leftovers outrank tomorrow's topics of the same urgency, but not more urgent ones" {
-  var board = board_with([proposal(10, "ann bo"), proposal(10, "ann bo", after: [1])])
-  open(edit board, 10)
-  board.end_conversation(1, :settled, at(10))
-  expect board.topic(2).carried == 1 and board.topic(2).proposal.after.is_empty()
-
-  // The short new one would mean less waiting if it went first.
-  _ = board.submit(proposal(2, "ann cy dee eli"), "ann", everyone, at(2))
-  _ = board.submit(proposal(5, "ann fay", urgency: :high), "ann", everyone, at(2))
-  open(edit board, 30, day: 1)
-  expect morning_of(board).running() == [4]
-  expect board.bookings.map(it => (it.topic, it.start)) == [(2, 5), (3, 15)]
-}
-
-test "an unsettled topic is carried over, and so is one that waits on it" {
-  var board = board_with([proposal(5, "ann"), proposal(5, "bo", after: [1])])
-  for day in 0..2 {
-    open(edit board, 30, day)
-    board.end_conversation(1, :unsettled, at(5, day))
-    board.advance(at(6, day))
-    expect board.topics.values().map(topic => topic.carried) == [day + 1, day + 1]
-  }
-
-  expect board.topic(2).proposal.after == [1]
 }
 
 test "revising a topic keeps its author and its count of carries" {
@@ -152,70 +116,6 @@ test "a topic that's withdrawn after its conversation counts toward the 200 unti
 
   board.end_conversation(200, :settled, at(1))
   for _ in 0..200 { _ = board.submit(proposal(5, "ann"), "ann", everyone, at(2)) }
-}
-
-test "an optional person puts off no topic, and gets a seat only if that's soon enough" {
-  (minutes, guests, status) = each((6, "", morning.Status.finished), (5, "cy", :waiting))
-  var board = board_with([proposal(minutes, "ann bo"), proposal(minutes, "ann", "cy")])
-  open(edit board, 30)
-  expect morning_of(board).running() == [1] and morning_of(board).status_of("cy") == status
-  expect board.bookings.map(it => (it.topic, it.start, it.guests)) == [(2, minutes, names(guests))]
-}
-
-// ## Freeing time
-
-// They all fit in 30 minutes, but only just.
-fn seven_topics() -> List<Proposal> {
-  [
-    proposal(3, "bo cy"),
-    proposal(5, "bo dee"),
-    proposal(10, "ann cy eli"),
-    proposal(5, "bo dee"),
-    proposal(10, "dee eli"),
-    proposal(10, "ann eli fay"),
-    proposal(15, "bo fay"),
-  ]
-}
-
-fn Board.left_out(self) -> List<TopicId> {
-  @topics.keys().filter(id => @progress_of(id) is :open and not @bookings.any(it => it.topic == id))
-}
-
-test "an early end costs no equal its booking" {
-  var board = board_with(seven_topics())
-  open(edit board, 30)
-  expect morning_of(board).running().sorted() == [2, 3] and board.bookings.size == 5
-  board.end_conversation(2, :settled, at(3))
-  expect board.left_out().is_empty()
-  board = run_to_time(board)
-  expect morning_of(board).conversations.size == 7 and board.topics.is_empty()
-}
-
-test "an early end doesn't give a carried-over topic's time to a new one" {
-  var board = board_with(seven_topics())
-  open(edit board, 1)
-  _ = board.submit(proposal(15, "bo"), "ann", everyone, at(2))
-  open(edit board, 30, day: 1)
-  expect board.left_out() == [8]
-  board.end_conversation(2, :settled, at(3, day: 1))
-  expect board.left_out() == [8]
-}
-
-test "a withdrawal doesn't give a booked topic's time to a younger one" {
-  var board = board_with([
-    proposal(10, "ann dee eli"),
-    proposal(10, "bo fay"),
-    proposal(10, "cy fay"),
-    proposal(10, "cy dee"),
-    proposal(10, "ann bo cy"),
-    proposal(5, "dee eli fay"),
-    proposal(10, "ann cy dee"),
-  ])
-  opening = Opening { minutes: 30, free_for: Map.of_pairs([("eli", 20)]) }
-  board.open_morning(opening, everyone, Zone.new_utc(), at(0))
-  expect board.left_out() == [7]
-  board.withdraw(5, at(1))
-  expect board.bookings.map(it => it.topic).sorted() == [2, 4, 6] and board.left_out() == [7]
 }
 
 // ## Overruns
@@ -273,47 +173,6 @@ test "a conversation that nobody ends is carried over, an hour after the free ti
 }
 
 // ## Coming and going
-
-test "a guest holds up a conversation that needs them until they step out" {
-  var board = board_with([proposal(10, "ann", "bo"), proposal(10, "cy")])
-  open(edit board, 30)
-  _ = board.submit(proposal(5, "bo cy"), "ann", everyone, at(1))
-  board.end_conversation(2, :settled, at(2))
-  expect morning_of(board).running() == [1]
-  expect board.step_out(each("ann", "cy", "dee"), at(3)) fails error.Error { status: 409, .. }
-  board.step_out("bo", at(3))
-  expect morning_of(board).running() == [1, 3] and morning_of(board).people_in(1) == names("ann")
-}
-
-test "a guest who would stay in an extended conversation isn't promised another seat meanwhile" {
-  var board = board_with([proposal(10, "ann", "cy"), proposal(5, "bo", "cy")])
-  keep_busy(edit board, "bo", 0, 10)
-  open(edit board, 30)
-  board.extend_conversation(1, 5, at(1))
-  expect board.bookings.map(it => it.guests) == [[]]
-
-  // Once she has a booking of her own she'll leave, and can have the seat on the way.
-  _ = board.submit(proposal(5, "bo cy", after: [2]), "ann", everyone, at(2))
-  expect board.bookings.map(it => it.guests) == [["cy"], []]
-  board.advance(at(10))
-  expect morning_of(board).people_in(2) == names("bo cy")
-}
-
-test "a guest leaves on time for a booking that's later, and whatever gets there before the timer" {
-  var board = board_with([proposal(10, "ann", "cy"), proposal(5, "bo cy")])
-  keep_busy(edit board, "bo", 0, 20)
-  open(edit board, 30)
-  board.extend_conversation(1, 15, at(1))
-  expect board.next_review() == at(10)
-  match each(0..4) {
-    0 => board.advance(each(at(10), at(13)))
-    1 => board.extend_conversation(1, 1, at(10))
-    2 => board.revise(2, proposal(6, "bo cy"), everyone, at(10))
-    else => _ = board.submit(proposal(5, "ann"), "ann", everyone, at(10))
-  }
-
-  expect morning_of(board).status_of("cy") == :waiting and upcoming(board)[0] == (2, 20)
-}
 
 test "someone who can't stay for their topic is released, and can't come back" {
   var board = board_with_cy_waiting(30)
@@ -388,6 +247,31 @@ test "a busy time that's past leaves the store when a morning opens" {
   _ = board.add_busy_time(dated, everyone, Zone.new_utc(), at(0))
   open(edit board, 30, day: 1)
   expect board.diary.ids(first_day).is_empty()
+}
+
+test "when someone comes back on time, nothing moves, and no booking is ever left to run late" {
+  var returns = 0
+  for seed in 0..Scale.interrupted.samples {
+    var sample = Sample(:interrupted, seed), board = sample.opened(sample.board)
+    while board.is_under_way() {
+      before = copy board
+      end_on_time(edit board)
+      expect before.bookings.all(it => it.start >= morning_of(board).minute)
+      if morning_of(before).running().all(id => morning_of(board).is_running(id)) {
+        expect starts(board) == starts(before)
+
+        // The timer never goes off for nothing. If nobody has come back, a guest has left.
+        (was, latest) = (morning_of(before), morning_of(board))
+        if latest.running().size > was.running().size {
+          returns += 1
+        } else {
+          expect was.running().any(id => latest.people_in(id).size < was.people_in(id).size)
+        }
+      }
+    }
+  }
+
+  expect returns >= 500
 }
 
 // ## Bringing someone in

@@ -44,6 +44,15 @@ pub fn carry_over(edit board: Board, members: [Text], day: Int) {
   open_with(edit board, all_away, members, day)
 }
 
+// Opens a morning that has both topics that were carried over and new ones.
+pub fn second_morning(leftovers: [Proposal], new: [Proposal], minutes: Minutes) -> Board {
+  var board = board_with(leftovers)
+  carry_over(edit board, everyone, 0)
+  for wanted in new { _ = board.submit(wanted, "ann", everyone, at(0, day: 1)) }
+  open(edit board, minutes, day: 1)
+  board
+}
+
 // ## Running to time
 
 // Ends the next conversation that's due, exactly on time, unless the timer is due first.
