@@ -4,7 +4,6 @@ part board/bringing_in, board/busy_times, board/mornings, board/timer, board/top
 
 import error
 import json { Json }
-import time
 import zone { Zone }
 import server/store
 import ./bookings { Booking, has_bookings_for_all_waiting }

@@ -1,5 +1,6 @@
 // A carried-over topic outranks new ones. Most of these compare plans with and without those.
 import ./board { Board, Opening }
+import ./board_model { Short, Wish, World }
 import ./helpers/boards {
   at, board_with, carry_over, end_on_time, morning_of, open, open_with, replanned, run_to_time,
   second_morning, starts,
@@ -254,4 +255,46 @@ test "submitting, revising or withdrawing a new topic during a morning leaves th
     board.withdraw(id, now)
     expect books_the_same(ahead, before, board)
   }
+}
+
+// The topics wait on nothing, since one that does may bring a new topic forward with it.
+test "new topics never make a carried-over one of the same urgency miss its turn" (
+  leftovers: List<Wish>,
+  new: List<Wish>,
+  length: Short,
+) {
+  var world = World {}
+  for wish in leftovers.first_items(6) {
+    world.play(:submit(Wish { ..wish, urgency: :normal, after: none }))
+  }
+
+  if world.board.topics.is_empty() { return }
+  carry_over(edit world.board, everyone, 0)
+  world.now = at(0, day: 1)
+  carried = world.board.topics.keys()
+  for wish in new.first_items(6) {
+    world.play(:submit(Wish { ..wish, urgency: :normal, after: none }))
+  }
+
+  world.open(length * 2)
+
+  // At each minute that a carried-over topic isn't booked to start, though it could have been,
+  // another carried-over one has its people.
+  slots = starts(world.board)
+  for id in carried {
+    wanted = world.owed[id]
+    for minute in 0..(slots.get(id) else length * 2 - wanted.minutes + 1) {
+      expect carried.any(other => {
+        other != id
+          and slots.get(other) is some(start)
+          and start < minute + wanted.minutes
+          and minute < start + world.owed[other].minutes
+          and world.owed[other].essential.any(name => wanted.essential.has(name))
+      })
+    }
+  }
+
+  // Later plans may reorder them, but only give one up for an older one.
+  held = starts(run_to_time(world.board))
+  expect carried.map(id => held.has(id)) >= carried.map(id => slots.has(id))
 }

@@ -1,18 +1,22 @@
-// Plays any sequence of events over several days, and watches only what people are told.
+// A model of the whole board. It plays any sequence of events over several days, and checks every
+// rule by what people are told.
 import random
-import ./board { Opening }
+import time
+import zone { Zone }
+import ./board { Board, Opening }
 import ./busy { BusyId, BusyTime }
-import ./helpers/boards { morning_of, run_to_time, starts }
+import ./directions { busy_people, overview }
+import ./helpers/boards { morning_of }
 import ./helpers/examples { busy_time, everyone }
 import ./morning { Outcome }
-import ./topics { Proposal, Urgency }
+import ./topics { Proposal, TopicId, Urgency }
 
-type Someone = Int where 0 <= it < 6
-type Short = Int where 1 <= it <= 12
-type Seconds = Int where -200 <= it <= 900  // The clock may be set back.
+pub type Someone = Int where 0 <= it < 6
+pub type Short = Int where 1 <= it <= 12
+pub type Seconds = Int where -200 <= it <= 900  // The clock may be set back.
 
 // Each number picks from whatever there is at the time.
-data Wish {
+pub data Wish {
   minutes: Short,
   urgency: Urgency,
   people: (Someone, Someone),
@@ -21,9 +25,9 @@ data Wish {
 }
 
 // It's for today, and begins about now.
-data Errand { who: Someone, delay: Short, minutes: Short }
+pub data Errand { who: Someone, delay: Short, minutes: Short }
 
-type Event =
+pub type Event =
   | submit(Wish)
   | revise(u8, Wish)
   | withdraw(u8)
@@ -61,7 +65,7 @@ fn Wish.proposal(self, board: Board) -> Proposal {
   proposal
 }
 
-type World {
+pub data World {
   board: Board = Board(),
   now: Moment = Moment.epoch(),
   owed: Map<TopicId, Proposal> = Map(),  // submitted, and neither settled nor withdrawn
@@ -75,7 +79,7 @@ type World {
 fn World.running(self) -> List<TopicId> { @board.latest.map(latest => latest.running()) else [] }
 
 // As in the server, an event that's refused changes nothing.
-fn World.play(edit self, event: Event) {
+pub fn World.play(edit self, event: Event) {
   before = copy self
   @apply(event) catch e {
     expect 400 <= e.status < 500
@@ -191,7 +195,7 @@ fn World.this_minute(self) -> Moment {
   latest.time_of(max((@now - latest.opened_at).seconds() / 60, latest.minute))
 }
 
-fn World.open(edit self, minutes: Int) {
+pub fn World.open(edit self, minutes: Int) {
   @board.open_morning(Opening { minutes }, everyone, Zone.new_utc(), @now)
 }
 
@@ -356,47 +360,4 @@ test "however busy a morning is, it's about 200 topics at most, and has room for
   }
 
   expect most == 200
-}
-
-// The topics wait on nothing, since one that does may bring a new topic forward with it.
-test "new topics never make a carried-over one of the same urgency miss its turn" (
-  leftovers: List<Wish>,
-  new: List<Wish>,
-  length: Short,
-) {
-  var world = World {}
-  for wish in leftovers.first_items(6) {
-    world.play(:submit(Wish { ..wish, urgency: :normal, after: none }))
-  }
-
-  if world.board.topics.is_empty() { return }
-  all_away = Opening { minutes: 1, free_for: Map.of(everyone, name => (name, 0)) }
-  world.board.open_morning(all_away, everyone, Zone.new_utc(), world.now)
-  world.now += 24h
-  carried = world.board.topics.keys()
-  for wish in new.first_items(6) {
-    world.play(:submit(Wish { ..wish, urgency: :normal, after: none }))
-  }
-
-  world.open(length * 2)
-
-  // At each minute that a carried-over topic isn't booked to start, though it could have been,
-  // another carried-over one has its people.
-  slots = starts(world.board)
-  for id in carried {
-    wanted = world.owed[id]
-    for minute in 0..(slots.get(id) else length * 2 - wanted.minutes + 1) {
-      expect carried.any(other => {
-        other != id
-          and slots.get(other) is some(start)
-          and start < minute + wanted.minutes
-          and minute < start + world.owed[other].minutes
-          and world.owed[other].essential.any(name => wanted.essential.has(name))
-      })
-    }
-  }
-
-  // Later plans may reorder them, but only give one up for an older one.
-  held = starts(run_to_time(world.board))
-  expect carried.map(id => held.has(id)) >= carried.map(id => slots.has(id))
 }
