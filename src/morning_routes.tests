@@ -1,14 +1,94 @@
 // Scenes of a morning, on the real server.
 import tasks
-import server/scenarios { TestClient, day, kill, move_clock, power_loss, start }
+import server/scenarios { TestClient, becomes_true, day, kill, move_clock, power_loss, start, wait }
 import ./helpers/berlin { add_busy, on_monday, open_at, outline, time_until, wait_until }
 import ./helpers/examples { proposal }
-import ./helpers/scenes { bring, join, open_morning, settle, sign_up, statuses, submit }
+import ./helpers/scenes {
+  bring, join, open_morning, settle, sign_up, statuses, submit, team_of_three, with_server,
+}
 import ./topics { Proposal }
 
 with scenarios
 
-// ## Opening
+// It's 09:33. Ann and Bo are discussing topic 1 until 09:40, and Cy is waiting for topic 2.
+fn with_cy_waiting(scene: fn(Text, TestClient, TestClient, TestClient)) {
+  on_monday((team, ann, bo, cy) => {
+    submit(ann, team, Proposal { ..proposal(10, "ann bo", urgency: :high), title: "Flaky test" })
+    submit(ann, team, Proposal { ..proposal(5, "bo cy"), title: "Release date" })
+    open_at("09:30:00", ann, team)
+    wait_until("09:33:01")
+    scene(team, ann, bo, cy)
+  })
+}
+
+// ## A whole morning
+
+test "a morning runs from its opening, through a crash, to tomorrow's leftovers" {
+  with_server(() => {
+    (team, ann, bo, cy) = team_of_three("Europe/Berlin")
+    expect open_morning(bo, team, 20).text_at("error") == "no_topics"
+    expect bo.get("{team}/morning").status() == 404
+    submit(ann, team, proposal(10, "ann bo"))
+    submit(ann, team, proposal(10, "bo cy", after: [1]))
+    submit(ann, team, proposal(15, "ann bo"))
+    opened = bo.post("{team}/morning", `{"minutes":20,"places":["Kitchen"]}`)
+    expect opened.status() == 201 and opened.json_at("for_tomorrow") == "[3]"
+    expect ann.get("{team}/morning/me").text_at("message") == "Go to Kitchen for: A topic"
+    expect cy.get("{team}/morning/me").text_at("message") == "Wait until about 10:10 for: A topic"
+
+    wait(6m)
+    expect settle(cy, team, 1).status() == 403
+    expect settle(bo, team, 1).text_at("conversations.0.stage") == "settled"
+    kill()
+    start([])
+    expect statuses([ann, bo, cy], team) == "finished go go"
+
+    // There's time for this one, but Ann has been told that she's finished.
+    submit(cy, team, proposal(1, "ann cy", urgency: :high))
+    expect settle(ann, team, 2).json_at("is_over") == "true"
+    expect open_morning(ann, team, 20).text_at("error") == "already_held"
+
+    wait(day)
+    submit(cy, team, proposal(1, "ann bo cy"))
+    tomorrow = open_morning(ann, team, 16)
+    expect tomorrow.int_at("conversations.0.topic") == 4
+      and tomorrow.int_at("upcoming.0.topic") == 3
+    expect tomorrow.json_at("for_tomorrow") == "[5]"
+  })
+}
+
+test "when several people act at once, a morning opens once and a conversation ends once" {
+  with_server(() => {
+    (team, ann, bo, cy) = team_of_three()
+    for people in ["ann bo", "cy"] { submit(ann, team, proposal(5, people)) }
+    submit(ann, team, proposal(5, "bo cy", after: [1, 2]))
+    endings = [(ann, 1), (bo, 1), (cy, 2)]
+    (opened, ended) = simulate(only: [], () => {
+      openings = tasks.map_index(2, i => open_morning([ann, bo][i], team, 30).status())
+      (openings, tasks.map_index(3, i => settle(endings[i].0, team, endings[i].1).status()))
+    })
+
+    expect opened.sorted() == [201, 409] and ended.sorted() == [200, 200, 409]
+    expect statuses([ann, bo, cy], team) == "finished go go"
+  })
+}
+
+test "whatever fails, someone who has been told that they're finished stays finished" {
+  with_server(() => {
+    (team, ann, bo, cy) = team_of_three()
+    submit(ann, team, proposal(10, "ann bo"))
+    submit(ann, team, proposal(10, "bo cy", after: [1]))
+    expect open_morning(ann, team, 60).status() == 201
+    (ended, told) = simulate(() => (settle(bo, team, 1), ann.get("{team}/morning/me")))
+    was_released = ended.end is :status(200)
+      or (told.end is :status(200) and told.text_at("status") == "finished")
+
+    // Ending one conversation and starting the next are saved together or not at all.
+    submit(cy, team, proposal(1, "ann", urgency: :high))
+    after = statuses([ann, bo, cy], team)
+    expect after == "finished go go" or (after == "go go wait" and not was_released)
+  })
+}
 
 test "a numbered place passes over the name of one that the morning was given" {
   on_monday((team, ann, bo, cy) => {
@@ -22,6 +102,28 @@ test "a numbered place passes over the name of one that the morning was given" {
 
 // ## Overruns
 
+test "the clock alone deals with an overrun, even across a restart" {
+  with_server(() => {
+    (team, ann, bo, cy) = team_of_three()
+    submit(ann, team, proposal(10, "ann bo"))
+    submit(ann, team, proposal(10, "bo cy", after: [1]))
+    expect open_morning(ann, team, 25).status() == 201
+    expect cy.post("{team}/topics/1/extend", `{"minutes":2}`).status() == 403
+    expect bo.post("{team}/topics/1/extend", `{"minutes":2}`).status() == 200
+    wait(13m + 5s)
+    expect bo.get("{team}/morning/me").text_at("now.stage") == "overrunning"
+    expect statuses([ann, bo, cy], team) == "go go wait"
+    wait(3m)
+    expect statuses([ann, bo, cy], team) == "go go finished"
+
+    kill()
+    wait(day)
+    start([])
+    expect becomes_true(1m, () => ann.get("{team}/topics/1").int_at("carried") == 1)
+    expect open_morning(ann, team, 25).status() == 201
+  })
+}
+
 test "an overrun is extended from the current minute, and is then no longer one" {
   with_cy_waiting((team, ann, _, _) => {
     wait_until("09:43:01")
@@ -34,6 +136,26 @@ test "an overrun is extended from the current minute, and is then no longer one"
 }
 
 // ## Coming and going
+
+test "people step out, run short of time and leave the team during a morning" {
+  with_server(() => {
+    (team, ann, bo, cy) = team_of_three()
+    submit(ann, team, proposal(10, "ann", "cy"))
+    submit(ann, team, proposal(10, "bo cy", after: [1]))
+    expect open_morning(ann, team, 30).status() == 201
+    expect cy.post("{team}/morning/me/step-out", "").status() == 200
+    expect statuses([ann, bo, cy], team) == "go wait wait"
+
+    expect cy.put("{team}/morning/people/bo", `{"free_for":0}`).status() == 403
+    expect ann.put("{team}/morning/people/zed", `{"free_for":0}`).status() == 404
+    expect bo.put("{team}/morning/people/bo", `{"free_for":20}`).status() == 200
+    expect statuses([ann, bo, cy], team) == "go wait wait"
+
+    // Joining again is no way back into the morning.
+    expect bo.delete("{team}/members/bo").status() == 204 and join(bo, team, ann).status() == 200
+    expect statuses([ann, bo, cy], team) == "go finished finished"
+  })
+}
 
 test "someone who has no time left stays in their conversation, and loses their next one" {
   on_monday((team, ann, bo, cy) => {
@@ -63,7 +185,100 @@ test "a topic that needs someone who has left the team waits until they join aga
   })
 }
 
+// ## The event stream
+
+test "a stream tells someone when their directions change, until they leave the team" {
+  with_server(() => {
+    (team, ann, _, cy) = team_of_three()
+    submit(ann, team, proposal(10, "ann bo"))
+    submit(ann, team, proposal(10, "bo cy", after: [1]))
+    expect sign_up("dee").get("{team}/morning/events").status() == 404
+    events = cy.stream("{team}/morning/events")
+    expect events.next(5s).contains("changed")
+    expect open_morning(ann, team, 30).status() == 201
+    expect events.next(5s).contains("changed") and statuses([cy], team) == "wait"
+    expect settle(ann, team, 1).status() == 200
+    expect events.next(5s).contains("changed") and statuses([cy], team) == "go"
+    expect settle(cy, team, 2).status() == 200
+    expect events.next(5s).contains("changed") and statuses([cy], team) == "finished"
+    expect ann.delete("{team}/members/cy").status() == 204
+    expect events.next(1m).is_closed()
+  })
+}
+
+test "a stream tells someone when tomorrow's topics change after the morning is over" {
+  with_server(() => {
+    (team, ann, bo, _) = team_of_three()
+    submit(ann, team, proposal(10, "ann"))
+    expect open_morning(ann, team, 5).json_at("is_over") == "true"
+    events = bo.stream("{team}/morning/events")
+    expect events.next(5s).contains("changed")
+    submit(ann, team, proposal(5, "bo"))
+    expect bo.get("{team}/morning").json_at("for_tomorrow") == "[1,2]"
+    expect events.next(5s).contains("changed")
+  })
+}
+
+test "a stream tells someone when yesterday's directions lapse" {
+  with_server(() => {
+    (team, ann, bo, _) = team_of_three("Pacific/Honolulu")  // where it's 23:00
+    submit(ann, team, proposal(5, "ann"))
+    expect open_morning(ann, team, 5).status() == 201 and settle(ann, team, 1).status() == 200
+    wait(64m)
+    events = bo.stream("{team}/morning/events")
+    expect events.next(5s).contains("changed") and statuses([bo], team) == "finished"
+    wait(1m)
+    expect events.next(5s).contains("changed") and bo.get("{team}/morning/me").status() == 404
+  })
+}
+
 // ## From one day to the next
+
+test "a day is the team's own, and someone who's away is finished from the start" {
+  with_server(() => {
+    (team, ann, bo, cy) = team_of_three("Pacific/Honolulu")  // where it's 23:00
+    submit(ann, team, proposal(5, "ann bo"))
+    expect ann.post("{team}/morning", `{"minutes":9,"free_for":{"zed":0}}`).status() == 400
+    opened = ann.post("{team}/morning", `{"minutes":9,"free_for":{"bo":0}}`)
+    expect opened.text_at("date") == "2027-02-28" and opened.json_at("is_over") == "true"
+    wait(2h)
+    expect open_morning(ann, team, 9).text_at("date") == "2027-03-01"
+    expect statuses([ann, bo, cy], team) == "go go finished"
+  })
+}
+
+test "nobody is told that they're finished before the day's morning has opened" {
+  with_server(() => {
+    (team, ann, bo, _) = team_of_three()
+    submit(ann, team, proposal(5, "ann bo"))
+    expect open_morning(ann, team, 30).status() == 201 and settle(ann, team, 1).status() == 200
+    wait(14h)
+    expect statuses([bo], team) == "finished"
+
+    wait(10h)
+    submit(ann, team, proposal(5, "ann bo"))
+    expect bo.get("{team}/morning/me").status() == 404
+    expect bo.get("{team}/morning").json_at("people") == "[]"
+    expect open_morning(ann, team, 30).status() == 201 and statuses([bo], team) == "go"
+  })
+}
+
+test "midnight is no way to call back someone who has just been released" {
+  with_server(() => {
+    (team, ann, bo, _) = team_of_three("Pacific/Honolulu")  // where it's 23:00
+    wait(55m)
+    submit(ann, team, proposal(10, "ann bo"))
+    expect open_morning(ann, team, 30).status() == 201
+    wait(10m)
+    expect settle(ann, team, 1).status() == 200 and statuses([bo], team) == "finished"
+    submit(ann, team, proposal(5, "ann bo"))
+    expect open_morning(ann, team, 30).status() == 409
+
+    // The next standup is on the date that this one ended on.
+    wait(day - 10m)
+    expect open_morning(ann, team, 30).status() == 201
+  })
+}
 
 test "a topic that's submitted during a morning is carried once, and days with no morning don't count" {
   on_monday((team, ann, bo, _) => {
@@ -154,17 +369,6 @@ test "someone who was brought in stays, even if they had a seat before" {
 }
 
 // ## Bringing someone in
-
-// It's 09:33. Ann and Bo are discussing topic 1 until 09:40, and Cy is waiting for topic 2.
-fn with_cy_waiting(scene: fn(Text, TestClient, TestClient, TestClient)) {
-  on_monday((team, ann, bo, cy) => {
-    submit(ann, team, Proposal { ..proposal(10, "ann bo", urgency: :high), title: "Flaky test" })
-    submit(ann, team, Proposal { ..proposal(5, "bo cy"), title: "Release date" })
-    open_at("09:30:00", ann, team)
-    wait_until("09:33:01")
-    scene(team, ann, bo, cy)
-  })
-}
 
 const all_three = `["ann","bo","cy"]`
 

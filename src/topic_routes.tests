@@ -1,11 +1,49 @@
 // Scenes about submitting, revising and withdrawing topics, on the real server.
 import json
+import tasks
 import server/scenarios
 import ./helpers/berlin { on_monday, open_at, outline, wait_until }
 import ./helpers/examples { proposal }
-import ./helpers/scenes { found_team, join, settle }
+import ./helpers/scenes {
+  found_team, join, settle, sign_up, submit_once, team_of_three, with_server,
+}
 
 with scenarios
+
+test "a topic is numbered, filled in with defaults and listed by rank" {
+  with_server(() => {
+    ann = sign_up("ann")
+    team = found_team(ann)
+    body = `{"title":"Flaky test","minutes":10,"essential":["ann"]}`
+    created = ann.post("{team}/topics", body)
+    expect created.status() == 201
+    expect created.body
+      == `{"id":1,"title":"Flaky test","minutes":10,"urgency":"normal","essential":["ann"],`
+        + `"optional":[],"after":[],"author":"ann","carried":0,"progress":"open"}`
+    expect ann.get("{team}/topics/1").body == created.body
+    expect ann.get("{team}/topics/2").status() == 404
+    expect ann.post("{team}/topics", body.replace("10", "0")).text_at("field") == "minutes"
+    expect ann.post("{team}/topics", body.replace("ann", "zed")).text_at("field") == "essential"
+
+    scenes.submit(ann, team, proposal(5, "ann", urgency: :high))
+    expect ann.get("{team}/topics").int_at("topics.0.id") == 2
+  })
+}
+
+test "only its author or the lead revises or withdraws a topic" {
+  with_server(() => {
+    (team, ann, bo, cy) = team_of_three()
+    for _ in 0..2 { scenes.submit(bo, team, proposal(5, "bo")) }
+    longer = json.encode(proposal(15, "bo cy"))
+    expect cy.put("{team}/topics/1", longer).status() == 403
+    expect cy.delete("{team}/topics/1").status() == 403
+    expect bo.put("{team}/topics/1", longer).int_at("minutes") == 15
+    expect ann.put("{team}/topics/2", longer).text_at("author") == "bo"
+    expect bo.delete("{team}/topics/1").status() == 204
+    expect ann.delete("{team}/topics/2").status() == 204
+    expect cy.get("{team}/topics").int_at("topics.size") == 0
+  })
+}
 
 test "a topic may wait on a settled one, until the morning is over" {
   on_monday((team, ann, _, _) => {
@@ -24,6 +62,24 @@ test "a topic may wait on a settled one, until the morning is over" {
     refused = ann.post("{team}/topics", json.encode(follow_up))
     expect refused.status() == 400 and refused.text_at("field") == "after"
     expect ann.get("{team}/topics/1").status() == 404
+  })
+}
+
+// ## Repeated writes
+
+test "whatever fails, an acknowledged topic is kept and a retry doesn't save it twice" {
+  with_server(() => {
+    ann = sign_up("ann")
+    team = found_team(ann)
+    replies = simulate(() => tasks.map_index(3, i => submit_once(ann, team, i)))
+    for i, reply in replies {
+      if reply.end is :status(201) {
+        expect ann.get("{team}/topics/{reply.int_at("id")}").int_at("minutes") == i + 1
+      }
+    }
+
+    expect tasks.map_index(3, i => submit_once(ann, team, i)).all(reply => reply.status() == 201)
+    expect ann.get("{team}/topics").int_at("topics.size") == 3
   })
 }
 

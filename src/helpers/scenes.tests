@@ -1,7 +1,11 @@
 // Steps that the scenes share.
 import json
 import server/scenarios { Reply, TestClient, anonymous, as_user }
+import ../main
 import ../topics { Proposal }
+import ./examples { proposal }
+
+pub fn with_server(scene: fn()) { scenarios.run(main.main, scene) }
 
 pub fn sign_up(name: Str) -> TestClient {
   as_user(name).with_login(anonymous().post("/join", "name={name}&password={name}+password", :form))
@@ -22,6 +26,12 @@ pub fn join(newcomer: TestClient, team: Str, lead: TestClient) -> Reply {
 
 pub fn submit(author: TestClient, team: Str, proposal: Proposal) {
   expect author.post("{team}/topics", json.encode(proposal)).status() == 201
+}
+
+// Each `i` is another topic, with an idempotency key of its own.
+pub fn submit_once(author: TestClient, team: Str, i: Int) -> Reply {
+  author.with_header("idempotency-key", "key-{i}")
+    .post("{team}/topics", json.encode(proposal(i + 1, "ann")))
 }
 
 // Returns the team's path, and then Ann, who leads it, Bo and Cy.
