@@ -1,51 +1,39 @@
 import random
-import ./keeping { LastSlot }
-import ./timetable { Group }
-import ./topics { Minutes, Rank }
-
-const ann: Group = 1
-const bo: Group = 2
-const cy: Group = 4
-const dee: Group = 8
-
-const urgent: Rank = (-2, 0)
-const carried: Rank = (-1, -1)
-const new: Rank = (-1, 0)
-
-fn request(rank: Rank, minutes: Minutes, essential: Group, after: [Size] = []) -> Request {
-  Request { rank, minutes, essential, after }
+import ./helpers/requests {
+  ann, as_last, bo, carried, cy, dee, last_plan, new, pack_as_listed, request, urgent,
 }
+import ./timetable { Group }
 
 // Returns each request's start, or -1 if it's left out.
-fn starts(requests: [Request], minutes: Size) -> List<Int> {
+fn planned_starts(requests: [Request], minutes: Size) -> List<Int> {
   slots = plan(requests, Timetable(minutes)).slots
   List.filled_by(requests.size, i => slots.first_where(it => it.request == i)?.start else -1)
 }
 
 test "separate groups meet at once" {
   requests = [request(new, 10, ann | bo), request(new, 10, cy | dee), request(new, 10, bo | cy)]
-  expect starts(requests, 20) == [0, 0, 10]
-  expect starts(requests, 19) == [0, 0, -1]
-  expect starts(requests, 0) == [-1, -1, -1]
-  expect starts([], 20).is_empty()
+  expect planned_starts(requests, 20) == [0, 0, 10]
+  expect planned_starts(requests, 19) == [0, 0, -1]
+  expect planned_starts(requests, 0) == [-1, -1, -1]
+  expect planned_starts([], 20).is_empty()
 }
 
 test "a carried-over topic goes first, and gets time that two new ones could have used" {
   requests = [request(carried, 20, ann | bo), request(new, 5, ann | cy), request(new, 5, bo | dee)]
-  expect starts(requests, 25) == [0, 20, 20]
-  expect starts(requests, 20) == [0, -1, -1]
+  expect planned_starts(requests, 25) == [0, 20, 20]
+  expect planned_starts(requests, 20) == [0, -1, -1]
 }
 
 test "a new topic fills a gap only if it's over in time" {
   ahead = [request(urgent, 10, ann), request(carried, 10, ann | bo)]
-  expect starts(ahead + [request(new, 10, bo)], 60) == [0, 10, 0]
-  expect starts(ahead + [request(new, 11, bo)], 60) == [0, 10, 20]
+  expect planned_starts(ahead + [request(new, 10, bo)], 60) == [0, 10, 0]
+  expect planned_starts(ahead + [request(new, 11, bo)], 60) == [0, 10, 20]
 }
 
 test "an urgent topic takes what it waits on to the front, but only if both fit" {
   requests = [request(urgent, 10, bo, after: [2]), request(carried, 10, ann), request(new, 10, ann)]
-  expect starts(requests, 20) == [10, 10, 0]
-  expect starts(requests, 19) == [-1, 0, -1]
+  expect planned_starts(requests, 20) == [10, 10, 0]
+  expect planned_starts(requests, 19) == [-1, 0, -1]
 }
 
 test "a new topic doesn't steer the search away from fitting all the carried-over ones" {
@@ -56,8 +44,8 @@ test "a new topic doesn't steer the search away from fitting all the carried-ove
     request(carried, 2, ann | bo),
     request(carried, 5, ann | dee),
   ]
-  expect not starts(leftovers, 15).has(-1)
-  expect not starts(leftovers + [request(new, 2, bo | cy)], 15)[..5].has(-1)
+  expect not planned_starts(leftovers, 15).has(-1)
+  expect not planned_starts(leftovers + [request(new, 2, bo | cy)], 15)[..5].has(-1)
 }
 
 test "a topic that's left out isn't tried again for one of lower rank that waits on it" {
@@ -112,11 +100,12 @@ test "busy minutes don't count as waiting when an order is chosen" {
 // ## Waiting
 
 test "a short topic goes first, so that its people can leave" {
-  expect starts([request(new, 20, ann | bo), request(new, 5, ann | cy | dee)], 30) == [5, 0]
+  expect planned_starts([request(new, 20, ann | bo), request(new, 5, ann | cy | dee)], 30) == [5, 0]
 }
 
 test "when time is short, the topic that was submitted first keeps its place" {
-  expect starts([request(new, 20, ann | bo), request(new, 5, ann | cy | dee)], 20) == [0, -1]
+  expect planned_starts([request(new, 20, ann | bo), request(new, 5, ann | cy | dee)], 20)
+    == [0, -1]
 }
 
 test "topics are rearranged to fit one more" {
@@ -126,94 +115,7 @@ test "topics are rearranged to fit one more" {
     request(new, 10, ann | cy),
     request(new, 10, bo | cy),
   ]
-  expect not starts(requests, 20).has(-1)
-}
-
-// ## Keeping the last plan
-
-// A plan that gave the requests these starts, in turn, where -1 is for one that was left out.
-fn last_plan(starts: [Int], standing: Size = 0) -> LastPlan {
-  slots = List.filled_by(starts.size, i => LastSlot { request: i, start: starts[i] })
-  LastPlan { slots: slots.filter(it => it.start >= 0), standing }
-}
-
-fn Plan.as_last(self, standing: Size = 0) -> LastPlan {
-  LastPlan { slots: @slots.map(it => LastSlot { request: it.request, start: it.start }), standing }
-}
-
-// Packs the requests in the order that they're listed, with no search.
-fn pack_as_listed(requests: [Request], timetable: Timetable, last: LastPlan = LastPlan {}) -> Plan {
-  keeper = Keeper(requests, timetable, last, [])
-  Packed { draft, is_left_out, cost, .. } = take keeper.pack(List.filled_by(requests.size, i => i))
-  Plan { slots: draft.finish(), is_left_out, cost }
-}
-
-test "the last plan stands if nothing is better" {
-  requests = [request(new, 10, ann | bo), request(new, 10, ann | cy)]
-  last = LastPlan { slots: [LastSlot { request: 1, start: 0 }, LastSlot { request: 0, start: 10 }] }
-  expect plan(requests, Timetable(20), last).slots.map(it => it.request) == [1, 0]
-}
-
-test "a plan that stands is packed again as it was, even where a prerequisite went out of turn" {
-  requests = [
-    request(carried, 5, cy, after: [2, 1]),
-    request(carried, 5, ann),
-    request(new, 5, ann | bo),
-  ]
-  var timetable = Timetable(15)
-  timetable.mark_away(bo, 5)
-  first = plan(requests, timetable)
-  expect first.slots.map(it => (it.request, it.start)).sorted() == [(0, 10), (1, 5), (2, 0)]
-  expect plan(requests, timetable, first.as_last(standing: 2)) == first
-}
-
-test "a plan that stands keeps its times, even if no order of turns would give them" {
-  requests = [
-    request(carried, 5, ann, after: [2]),
-    request(carried, 5, ann, after: [3]),
-    request(new, 5, ann),
-    request(new, 5, ann),
-  ]
-  last_starts = [10, 15, 0, 5]
-  again = plan(requests, Timetable(20), last_plan(last_starts, standing: each(2, 4)))
-  expect again.slots.map(it => it.start) == last_starts
-}
-
-test "an older topic that gains a booking costs one to nobody but those whose time it takes" {
-  requests = [
-    request(new, 10, dee),
-    request(new, 10, dee),
-    request(new, 5, ann),
-    request(new, 5, ann | bo),
-  ]
-  var timetable = Timetable(10)
-  timetable.mark_away(bo, 5)
-
-  // There's no search here, as in a team that has used up its budget.
-  packed = pack_as_listed(requests, timetable, last_plan([-1, 0, 5, 0]))
-  expect packed.is_left_out == [false, true, false, false]
-}
-
-// ## Guests
-
-// Returns who is a guest in a topic of Ann's that has to wait for another of hers.
-fn guests_after(minutes: Minutes, others: [Request] = []) -> Group {
-  invitation = Request { ..request(new, 10, ann), optional: bo }
-  slots = plan([request(urgent, minutes, ann)] + others + [invitation], Timetable(60)).slots
-  (slots.last() else panic("they all fit")).guests
-}
-
-test "a guest waits five minutes at most, unless they have to stay anyway" {
-  expect guests_after(5) == bo and guests_after(6) == 0
-  expect guests_after(15, [request(urgent, 10, bo)]) == bo
-  expect guests_after(16, [request(urgent, 10, bo)]) == 0
-  expect guests_after(16, [Request { ..request(urgent, 5, bo), not_before: 40 }]) == bo
-}
-
-test "a guest who is needed elsewhere holds nobody up" {
-  requests = [Request { ..request(carried, 10, ann), optional: bo }, request(new, 10, bo | cy)]
-  expect plan(requests, Timetable(30)).slots
-    == [Slot { request: 0, start: 0 }, Slot { request: 1, start: 0 }]
+  expect not planned_starts(requests, 20).has(-1)
 }
 
 // ## Any requests
@@ -416,7 +318,7 @@ test "optional people have no say in any plan's bookings, whatever the last plan
 test "planning again is never worse" (drawn: List<Drawn>, horizon: Horizon) {
   requests = requests_from(drawn)
   first = plan(requests, Timetable(horizon))
-  again = plan(requests, Timetable(horizon), first.as_last())
+  again = plan(requests, Timetable(horizon), as_last(first))
   expect (again.is_left_out, again.cost) <= (first.is_left_out, first.cost)
 }
 

@@ -3,8 +3,11 @@ import error
 import zone { Zone }
 import ./helpers/boards { at, board_with, keep_busy, morning_of, open, replanned, starts, upcoming }
 import ./helpers/examples { busy_time, everyone, names, proposal }
+import ./helpers/requests { ann, bo, carried, cy, new, request, urgent }
 import ./helpers/samples { Sample, Scale, today }
-import ./topics { Proposal }
+import ./packing { Request, Slot }
+import ./planner { plan }
+import ./topics { Minutes, Proposal }
 
 // ## Who gets a seat
 
@@ -29,6 +32,26 @@ test "a morning opens with the same topics at the same times as it would if nobo
 
     expect starts(sample.opened(sample.board)) == starts(sample.opened(without_guests))
   }
+}
+
+// Returns who is a guest in a topic of Ann's that has to wait for another of hers.
+fn guests_after(minutes: Minutes, others: [Request] = []) -> Group {
+  invitation = Request { ..request(new, 10, ann), optional: bo }
+  slots = plan([request(urgent, minutes, ann)] + others + [invitation], Timetable(60)).slots
+  (slots.last() else panic("they all fit")).guests
+}
+
+test "a guest waits five minutes at most, unless they have to stay anyway" {
+  expect guests_after(5) == bo and guests_after(6) == 0
+  expect guests_after(15, [request(urgent, 10, bo)]) == bo
+  expect guests_after(16, [request(urgent, 10, bo)]) == 0
+  expect guests_after(16, [Request { ..request(urgent, 5, bo), not_before: 40 }]) == bo
+}
+
+test "a guest who is needed elsewhere holds nobody up" {
+  requests = [Request { ..request(carried, 10, ann), optional: bo }, request(new, 10, bo | cy)]
+  expect plan(requests, Timetable(30)).slots
+    == [Slot { request: 0, start: 0 }, Slot { request: 1, start: 0 }]
 }
 
 // ## When a guest leaves
