@@ -1,37 +1,60 @@
 # Huddles After the Standup
 
-An HTTP service that books the follow-up conversations raised in a daily team meeting. Members submit topics, and when the meeting ends, someone opens the *morning*. The service books around people's other meetings, starts separate groups at once, replans whenever a conversation ends or overruns, tells each person to go, wait, come back or leave, and carries leftovers into the next morning.
+A team's daily meeting often raises a dozen topics, each of which needs a different few people. This HTTP service books those conversations into the free time after the meeting. It runs separate groups at once, plans around people's other meetings, and lets each person go as soon as nothing needs them.
+
+## How a morning goes
+
+1. Members submit *topics*. Each has a length and the *essential* people that it can't do without. It may also name *optional* people, and other topics that have to be settled first.
+2. When the meeting ends, any member opens the *morning*, and says how many minutes are free. The service starts the conversations that it can, and gives each other topic that fits a *booking* for later. An optional person who is free gets a *seat* as a guest.
+3. Each person reads their *directions*, which tell them to go to a conversation, to wait for one, or that they're finished. Someone who is finished isn't called back that morning.
+4. A conversation lasts until someone ends it, and says whether its topic is settled. The service plans again whenever one ends, overruns or is extended, and the next ones start by themselves.
+5. The morning is over when everyone is finished. What it hasn't settled is *carried over* to the next one, where it goes ahead of new topics of the same urgency.
 
 ## Running it
 
-The service is for a trusted network. Anyone who can reach it may sign up, and one account can slow every team down, as the end of this page measures.
-
     stet build && tmp/main
 
-It listens on 127.0.0.1:8080 and keeps its data in data/. Set `HOST`, `PORT` and `DATA` to change those, and `HOSTS` to the names that it's reached by. Data from earlier releases still loads, but they can't read what this one saves. This session uses curl and Python:
+The service listens on 127.0.0.1:8080 and keeps its data in data/. Set `HOST`, `PORT` and `DATA` to change those, and `HOSTS` to the names that it's reached by. Data from earlier releases still loads, but they may not be able to read what this one saves.
+
+Run it only on a trusted network. Anyone who can reach it may sign up, and nothing limits how often a member makes changes, so one account can slow every team down.
+
+## An example
+
+Start the service with no data, and paste this into another terminal. It needs Python and curl 7.82 or later.
 
 ```sh
-api() { curl -s -w '\n' -H "Authorization: Bearer $1" "127.0.0.1:8080$2" ${3:+--json "$3"}; }
+url=http://127.0.0.1:8080
+get() { curl -fsS -H "Authorization: Bearer $1" "$url$2"; }
+post() { curl -fsS -H "Authorization: Bearer $1" "$url$2" --json "$3"; }
 field() { python3 -c 'import json, sys; print(json.load(sys.stdin)[sys.argv[1]])' "$1"; }
-sign_up() { curl -s 127.0.0.1:8080/join --json "{\"name\": \"$1\", \"password\": \"a long password\"}" | field token; }
+sign_up() { curl -fsS $url/join --json "{\"name\": \"$1\", \"password\": \"a long password\"}" | field token; }
 
 ann=$(sign_up ann); bo=$(sign_up bo); cy=$(sign_up cy)
-team=/teams/$(api $ann /teams '{"name": "Core", "time_zone": "Europe/Berlin"}' | field id)
-code=$(api $ann $team | field join_code)
-for member in $bo $cy; do api $member $team/members "{\"join_code\": \"$code\"}"; done
+team=/teams/$(post $ann /teams '{"name": "Core", "time_zone": "Europe/Berlin"}' | field id)
+code=$(get $ann $team | field join_code)
+for member in $bo $cy; do post $member $team/members "{\"join_code\": \"$code\"}" > /dev/null; done
 
-api $ann $team/topics '{"title": "Flaky test", "minutes": 10, "essential": ["ann", "bo"]}'
-api $cy $team/topics '{"title": "Release date", "minutes": 5, "essential": ["bo", "cy"], "after": [1]}'
-api $ann $team/morning '{"minutes": 30, "places": ["Kitchen", "Booth"]}'
-api $cy $team/morning/me | field message     # Wait until about 09:40 for: Release date
-api $bo $team/topics/1/end '{"settled": true}'
-api $cy $team/morning/me | field message     # Go to Kitchen for: Release date
-api $ann $team/morning/me | field message    # You're finished for this morning.
+post $ann $team/topics '{"title": "Flaky test", "minutes": 10, "essential": ["ann", "bo"]}' > /dev/null
+post $cy $team/topics '{"title": "Release date", "minutes": 5, "essential": ["bo", "cy"], "after": [1]}' > /dev/null
+post $ann $team/morning '{"minutes": 30, "places": ["Kitchen", "Booth"]}' > /dev/null
+echo "Cy:  $(get $cy $team/morning/me | field message)"
+
+post $bo $team/topics/1/end '{"settled": true}' > /dev/null
+echo "Cy:  $(get $cy $team/morning/me | field message)"
+echo "Ann: $(get $ann $team/morning/me | field message)"
+```
+
+Ann founds a team, Bo and Cy join it, and they open a morning with two topics. Cy waits while Ann and Bo discuss the first. Bo ends that early, so the second starts at once, and Ann can leave. It prints these three lines, where HH:MM is the time in Berlin ten minutes from now.
+
+```text
+Cy:  Wait until about HH:MM for: Release date
+Cy:  Go to Kitchen for: Release date
+Ann: You're finished for this morning.
 ```
 
 ## Routes
 
-Bodies are JSON. A failure is `{"error", "message"}`, with `field` if one is at fault. A write that repeats an `idempotency-key` header gets the first reply. In the table, `…` is `/teams/:team_id`, and `?` marks what may be left out.
+Bodies are JSON. A failure is `{"error", "message"}`, with `field` if one is at fault. In the table, `…` is `/teams/:team_id`, and `?` marks what may be left out.
 
 | Route | Body | What it does |
 |-|-|-|
@@ -55,42 +78,91 @@ Bodies are JSON. A failure is `{"error", "message"}`, with `field` if one is at 
 | `POST …/topics/:id/bring-in` | `name` | Brings someone who is waiting into it as a guest, likewise. It's 409 if they're finished, in a conversation, or busy now or in a planned minute that's still to come |
 | `POST …/morning/me/step-out` | | Leaves a conversation in which you're a guest |
 | `PUT …/morning/people/:name` | `free_for` | Says how many more minutes you have. The lead may say so for anyone |
+| `GET /healthz` | | Answers `ok` while the service is up, and needs no token |
+
+A write that repeats an `idempotency-key` header isn't done twice, and usually gets the first reply again. It gets 409 `already_done` instead if that reply was very large, or if the caller has since left or been removed from a team, even another one.
 
 NOTES.md has the finer rules and the limits.
 
 ## What's proved, and what's tested
 
-Proved, for every input:
-- **Starting.** A conversation starts only if all its essential people are waiting and have time for it, and what it waits on is settled. It keeps those people until it ends, its topic can't change meanwhile, and nobody is in two at once.
-- **Busy times.** Nobody, essential or guest, is booked for or called into a conversation if they're busy in a planned minute of it that hasn't gone by. For bookings, that's because each one that the planner proposes is checked. The morning takes its busy minutes from the team's busy times when it opens, and whenever someone adds or removes one. Someone who is already in a conversation can still be kept into a busy time, by an extension, an overrun or a busy time that's added later.
-- **Bringing someone in.** It works exactly when they're a member who is waiting, the conversation is running, it isn't yet an hour past the free time, and they aren't busy in that minute or a planned one that's still to come. They're then in it as a guest, it's due to end when it was, it has taken nobody out of any conversation, and no topic has changed. Who may ask, and that a guest is listed just once after the end, are only tested.
-- **Seats.** The step that moves a morning's clock on takes out just those guests who weren't brought in, whose topic's own minutes have just run out, and who are essential in a booking. The timer is set for that minute or sooner. That every change takes that step, and that plans count on it, are only tested.
-- **Going on by itself.** A morning that's under way always has a timer set. If nothing is running, it's set for the next booking or sooner, or for the next minute if that booking is already due. That the timer then runs, even after a restart, and starts the conversation is only tested.
-- **Being finished.** No route or timer calls back someone who is finished, for as long as that morning gives directions. That it gives them until midnight, or an hour after its free time if that's later, is only tested.
-- **Directions.** They say `finished` exactly when the person is. They say `go` exactly when the person is in a conversation, and name its topic and place. They say `busy` exactly when the person would otherwise wait, in a busy minute of theirs. Whoever is told `wait` or `busy` has a booking for a topic that hasn't begun, and `next` is the earliest of theirs. That you're sent your own directions, and the wording of the messages to wait and to come back, are only tested.
-- **Rank.** A carried-over topic ranks above a new one of the same urgency. The planner gives topics their turns by rank, and its search for a slot finds the earliest free one. Its search for a better order never changes which topics of a higher rank are booked. That the final plan therefore favors the carried-over topic is only tested, as described below.
-- **No topic is lost.** After any route or timer, each topic is as it was, carried over or recorded as settled, apart from one that its author or the lead is revising or withdrawing. Only a team's last member can delete the team with its topics. Nothing but ending a conversation settles a topic. That it takes someone sending `"settled": true` for that very topic, and that a withdrawn topic's number isn't used again, are only tested.
-- **Withdrawing and carrying over.** A topic can be withdrawn exactly when it's open and nothing waits on it, and that removes no other. A topic that's carried over counts as carried once more, and loses nothing but its settled prerequisites.
-- **Announcing changes.** Every change to a team's topics, busy times or morning raises a counter. That the event stream then announces it is only tested.
-- **Names.** A team whose members have different names never comes to list one twice.
-- **Outsiders.** No route lets someone who is signed in change a team that they aren't in, except by adding themselves to it. That this takes the join code is only tested. The lookup by which routes read a team succeeds exactly for its members, and neither its answer nor its refusal depends on a team that the caller isn't in.
+Each rule below says how it's kept. What's **proved** holds for every input. What's **checked** is looked at in every change, and a change that breaks it is refused. What's **tested** has only been tried on examples and on generated mornings.
 
-These proofs go by what the morning has recorded, and take the store's word for what it saves. It's only tested that the record is right in three respects: which minute it is, how much free time each person said they have, and whether a busy time covers a given date and time on the team's clock.
+The proofs go by what a morning has recorded, and take the store's word for what it saves. So it's only tested that the record has the right minute, the free time that each person gave, and the right answer to whether a busy time covers a given date and time on the team's clock.
 
-Checked on every change: a change with no caller, such as the timer's, only touches a board that's due, no change is to more than one team, and nobody is in more than 100 teams.
+### A conversation starts only when its people are free
+- **Proved:** It starts only if all its essential people are waiting and have time for it, and what it waits on is settled.
+- **Proved:** It keeps those people until it ends, its topic can't change meanwhile, and nobody is in two at once.
 
-Only tested:
-- That freeing time costs a topic its booking only if that goes to one of higher rank, or to an older equal that had none, each with what it waits on. Time is freed by an early end, a withdrawal, stepping out, removing a busy time or giving more free time.
-- That a morning opens with the same topics at the same times as it would if nobody were optional.
-- That a new topic doesn't cost a carried-over one of the same urgency its booking, unless a topic of higher rank waits on it. Carried-over topics may trade places to suit a new one, so one of them can start later than it would have. But each plan books the same ones with or without the new topics, and they keep their bookings as new topics are submitted, revised or withdrawn, and as conversations end and people come back on time. The tests include prerequisites, short free time, busy times, replans, and teams that use up the search. Two things can still take a booking away:
-  - The morning doesn't go to plan, as when a conversation overruns or is extended, someone is brought in, a busy time is added, or the service is down when someone comes back. The time that's left is then shared out again by rank, but a conversation that has begun keeps its essential people, even if its topic is new. Freed time can do it too, but only for a topic that's ahead, as above.
-  - A topic of higher rank that waits on more than four others, directly or not, turns out to fit after all, since the planner doesn't try that many in every order.
-- That a topic that waits on up to four others is left out only if no times would fit them all, around busy minutes, the conversations that have begun and what's booked for topics of its own rank and above.
-- The rest of the planner, including that a booking can be kept, and that busy minutes don't count as waiting. Its order comes from a bounded search, and may not be the best possible. On generated mornings of a dozen topics, it has about half the waiting of first come, first served.
-- That a morning never stalls, that its leftovers are carried just once, and what happens in an overrun.
-- That no reply to a stranger or a former member depends on a team's topics, busy times or mornings. How long a reply takes isn't compared.
-- That a deleted account leaves all of its teams within a minute, even across a restart. slow/deleted_founder.py tries that with 100 of the largest teams.
-- Which busy times are accepted, who may add and remove them, and when they go.
-- The rest about guests, and places, the other roles, join codes, time zones, the event stream, and surviving crashes and power failures.
+### Someone who is finished isn't called back
+- **Proved:** No route or timer calls them back, for as long as that morning gives directions.
+- **Tested:** It gives directions until midnight, or an hour after its free time if that's later.
 
-At the largest size, of 64 people, 200 topics and 20 busy times each, a replan takes up to about a tenth of a second, and other teams' changes wait for it. One account that replanned 40 such mornings at once held them up for 0.8 s. A deleted account leaves its teams one at a time, which took about 2.5 s for 100 of the largest, with mornings under way. Accounts that are deleted together wait for one another.
+### A carried-over topic outranks new ones of the same urgency
+- **Proved:** It has the higher rank, and the planner gives topics their turns by rank. Its search for a slot finds the earliest free one, and its search for a better order never changes which topics of a higher rank are booked.
+- **Tested:** The final plan books the same carried-over topics with or without the new ones, unless a topic of higher rank waits on a new one. They may start later, since they can trade places to suit a new one.
+- **Tested:** They keep their bookings as new topics are submitted, revised or withdrawn, and as conversations end and people come back on time.
+
+A carried-over topic can still lose its booking in three ways:
+1. The morning doesn't go to plan. A conversation may overrun or be extended, someone may be brought in, a busy time may be added, or the service may be down when someone comes back. The time that's left is then shared out again by rank, but a conversation that has begun keeps its essential people, even if its topic is new.
+2. Time is freed, and a topic that's ahead of it moves into its place.
+3. A topic of higher rank turns out to fit after all. That can happen if it waits on more than four others, directly or not, since the planner doesn't try that many in every order.
+
+### No topic is lost
+- **Proved:** After any route or timer, each topic is as it was, carried over or recorded as settled, apart from one that its author or the lead is revising or withdrawing. Only a team's last member can delete the team with its topics.
+- **Proved:** Nothing but ending a conversation settles a topic.
+- **Proved:** A topic can be withdrawn exactly when it's open and nothing waits on it, and that removes no other.
+- **Proved:** A topic that's carried over counts as carried once more, and loses nothing but its settled prerequisites.
+- **Tested:** Settling a topic takes someone sending `"settled": true` for that very topic. A morning's leftovers are carried just once, and a withdrawn topic's number isn't used again.
+
+### Outsiders can't see or change a team
+- **Proved:** No route lets someone who is signed in change a team that they aren't in, except by adding themselves to it.
+- **Proved:** The lookup by which routes read a team succeeds exactly for its members. Neither its answer nor its refusal depends on a team that the caller isn't in.
+- **Checked:** A change with no caller, such as the timer's, only touches a team whose timer is due. No change is to more than one team.
+- **Tested:** Joining takes the join code. No reply to a stranger or a former member depends on a team's topics, busy times or mornings, though how long a reply takes isn't compared.
+
+### Directions are true
+- **Proved:** They say `finished` exactly when the person is. They say `go` exactly when the person is in a conversation, and name its topic and place. They say `busy` exactly when the person would otherwise wait, in a busy minute of theirs.
+- **Proved:** Whoever is told `wait` or `busy` has a booking for a topic that hasn't begun, and `next` is the earliest of theirs.
+- **Proved:** Every change to a team's topics, busy times or morning raises a counter.
+- **Tested:** The event stream then announces the change. You're sent your own directions, and the messages to wait and to come back are worded properly.
+
+### Nobody is booked over a busy time
+- **Proved:** Nobody, essential or guest, is booked for or called into a conversation if they're busy in a planned minute of it that hasn't gone by. For bookings, that's because each one that the planner proposes is checked.
+- **Proved:** A morning takes its busy minutes from the team's busy times when it opens, and whenever someone adds or removes one.
+- **Tested:** The right busy times are accepted, the right people may add and remove them, and they go when they should.
+
+Someone who is already in a conversation can still be kept into a busy time, by an extension, an overrun or a busy time that's added later.
+
+### A morning goes on by itself
+- **Proved:** A morning that's under way always has a timer set. If nothing is running, it's set for the next booking or sooner, or for the next minute if that booking is already due.
+- **Tested:** The timer then runs, even after a restart, and starts the conversation. A morning never stalls.
+
+### Bringing someone in adds a guest
+- **Proved:** It works exactly when they're a member who is waiting, the conversation is running, it isn't yet an hour past the free time, and they aren't busy in that minute or a planned one that's still to come.
+- **Proved:** They're then in it as a guest, it's due to end when it was, it has taken nobody out of any conversation, and no topic has changed.
+- **Tested:** Only those in the conversation or the lead may ask, and a guest is listed just once after the end.
+
+### Freed time costs a topic nothing, except to one that's ahead of it
+- **Tested:** A topic loses its booking only if that goes to one of higher rank, or to an older equal that had none, each with what it waits on.
+
+### Optional people don't change the plan, and guests leave for their own bookings
+- **Proved:** The step that moves a morning's clock on takes out just those guests who weren't brought in, whose topic's own minutes have just run out, and who are essential in a booking. The timer is set for that minute or sooner.
+- **Tested:** Every change takes that step, and plans count on it.
+- **Tested:** A morning opens with the same topics at the same times as it would if nobody were optional.
+
+### A team's list of members stays right
+- **Proved:** A team whose members have different names never comes to list one twice.
+- **Checked:** Nobody is in more than 100 teams.
+- **Tested:** A deleted account leaves all of its teams within a minute, even across a restart. That minute was measured for one account at a time.
+
+### Everything else is only tested
+- **Tested:** Each booking in a plan can be kept, and busy minutes don't count as waiting. The order comes from a bounded search, and may not be the best possible. On generated mornings of a dozen topics, it has about half the waiting of first come, first served.
+- **Tested:** A topic that waits on up to four others is left out only if no times would fit them all, around busy minutes, the conversations that have begun and what's booked for topics of its own rank and above.
+- **Tested:** Overruns, places, roles, join codes, time zones and the rest about guests work as described, and the data survives crashes and power failures.
+
+## Speed
+
+The largest team has 64 people, 200 topics and 20 busy times for each person. Planning its morning takes up to about a tenth of a second, and other teams' changes wait for that. One account that replanned 40 such mornings at once held them up for 0.8 s.
+
+A deleted account took about 2.5 s to leave 100 of the largest teams, with mornings under way, as slow/deleted_founder.py measures. Accounts that are deleted together wait for one another, so many at once may take over a minute.
