@@ -111,7 +111,7 @@ A carried-over topic can still lose its booking in three ways:
 ### No topic is lost
 - **Proved:** After any route or timer, each topic is as it was, carried over or recorded as settled, apart from one that its author or the lead is revising or withdrawing. Only a team's last member can delete the team with its topics.
 - **Proved:** Nothing but ending a conversation settles a topic.
-- **Proved:** A topic can be withdrawn exactly when it's open and nothing waits on it, and that removes no other.
+- **Proved:** A topic can be withdrawn exactly when it's neither being discussed nor settled, and nothing waits on it. That removes no other.
 - **Proved:** A topic that's carried over counts as carried once more, and loses nothing but its settled prerequisites.
 - **Tested:** Settling a topic takes someone sending `"settled": true` for that very topic. A morning's leftovers are carried just once, and a withdrawn topic's number isn't used again.
 
