@@ -15,7 +15,7 @@ None.
 9. A morning that's waiting for someone to come back goes on by itself, even after a restart.
 10. Bringing someone in takes nobody out of that conversation, and doesn't change the topic. If that's carried over, it names the same people as before.
 11. Freeing time never costs my topic its booking, though its time may move. Time is freed by an early end, a withdrawal, stepping out, removing a busy time or giving more free time. Only a topic that's ahead of mine, with what it waits on, may take my slot or push another into it. That's one of higher rank, which moves forward or gains a booking as soon as it's able, or an older equal that had no booking.
-12. Optional people have no say in which topics are booked, or when, so a morning opens as it would if nobody were optional.
+12. Optional people have no say in which topics a plan books, or when, so a morning opens with the same topics at the same times as it would if nobody were optional.
 13. A deleted account leaves all of its teams within a minute, one at a time, even across a restart. No team lists a name twice, so someone new who has taken its name gets 409 (`name_taken`) for joining a team that it's still in.
 
 ## Other rules
@@ -46,7 +46,8 @@ Guests
 
 Busy times
 - A minute of a morning is busy for someone if, as it begins, the team's clock is within one of their busy times for that day. `from` is within it, and `until` isn't. So after midnight the new day's apply, and an hour that the clocks repeat is busy both times.
-- Adding or removing one during a morning replans at once.
+- Adding or removing one during a morning replans at once, but takes nobody out of a conversation.
+- A booking that waits for someone's return starts at its planned minute, unless the service is down then.
 - Times are written with two digits each, as in `09:05`. Busy times may overlap, and one for today may be added even if its hours have gone by.
 - A dated one goes once its date is past on the team's clock: it isn't listed, doesn't count toward the limit and can't be removed (404). The store drops it when the next morning opens, at the latest. All of a person's go when they leave the team.
 
