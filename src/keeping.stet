@@ -1,5 +1,5 @@
 // Packs an order so that it keeps what it should of the last plan. That's two things:
-// - The requests that stand keep their times.
+// - The requests that stand get their old times again, unless the search has them trade places.
 // - If any booking's old minutes are still there to be had, it's only lost to a higher rank, or to
 //   an older equal that had none.
 import ./packing { Draft, Request, is_by_rank }
